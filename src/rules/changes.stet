@@ -1,0 +1,38 @@
+// What can happen to a mandate, and the reasons for which it can be refused.
+pub module
+
+import ./dormancy { EventDate }
+
+// A name that a creditor gives to a mandate or to a collection.
+pub type Id = Text where is_id(it), "has to be one word of printable ASCII"
+
+// Text that staff type in, such as a name or an account number.
+pub type Detail = Text where is_detail(it), "has to be one line of text, and can't be blank"
+
+pub type Money = Decimal(2)
+pub type Amount = Money where it > 0, "has to be more than zero"
+
+fn is_id(text: Str) -> Bool {
+  not text.is_empty() and text.bytes.all(byte => byte is '!'..='~')
+}
+
+fn is_detail(text: Str) -> Bool {
+  not text.is_blank() and not text.chars.any(char => char.is_unsafe_to_print())
+}
+
+pub data Details { debtor: Detail, account: Detail, creditor_reference: Detail }
+
+// How a change that wasn't refused turned out. A repeat asks for what's already recorded, as a job
+// does when it's run again after a crash, and so it changes nothing.
+pub type Outcome = applied | repeat
+
+pub table Refusal     | message: Str {
+  lapsed              | "the mandate has lapsed"
+  before_signing      | "the date is before the mandate was signed"
+  collection_id_taken | "that collection was already submitted, with another date or amount"
+  unknown_collection  | "the mandate has no such collection"
+  before_submission   | "the date is before the collection was submitted"
+  already_settled     | "the collection was already settled, on another date"
+  already_returned    | "the collection was already returned"
+  not_dormant         | "the mandate's lapse date hasn't come"
+}

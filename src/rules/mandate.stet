@@ -1,0 +1,138 @@
+// One mandate, with its collections and its dormancy clock.
+pub module
+
+import time { Date }
+import ./changes { Amount, Details, Id, Outcome, Refusal }
+import ./dormancy { EventDate }
+
+pub type Status = active | lapsed
+
+// A collection has both later dates if the bank returned it after it had settled.
+pub data Collection {
+  amount: Amount,
+  submitted_on: EventDate,
+  settled_on: EventDate? = none,
+  returned_on: EventDate? = none,
+}
+
+pub type Mandate {
+  pub readonly details: Details,
+  pub readonly signed_on: EventDate,
+  pub readonly status: Status = :active,
+  pub readonly collections: Map<Id, Collection> = Map(),
+  pub readonly dormant_since: EventDate,
+}
+  // The clock runs from the latest settlement that wasn't returned, or else from signing.
+  claim is_latest_activity(@dormant_since, @signed_on, @collections)
+
+  // A mandate that has ended stays as it ended, and gains no collection.
+  claim every method {
+    if old @status is not :active {
+      @status == old @status and every id, _ in @collections { (old @collections).has(id) }
+    }
+  }
+
+spec fn is_latest_activity(date: Date, signed_on: Date, collections: Map<Id, Collection>) -> Bool {
+  signed_on <= date
+    and (every _, collection in collections {
+      if collection.returned_on is none and collection.settled_on is some(on) { on <= date }
+    })
+    and (date == signed_on or any _, collection in collections {
+      collection.returned_on is none and collection.settled_on == date
+    })
+}
+
+pub fn Mandate.new(details: Details, signed_on: EventDate) -> Mandate {
+  Mandate { details, signed_on, dormant_since: signed_on }
+}
+
+pub fn Mandate.lapse_date(self) -> Date { dormancy.lapse_date(@dormant_since) }
+
+// Returns whether the mandate is still marked as active, although its lapse date has come.
+pub fn Mandate.is_due_to_lapse(self, on: Date) -> Bool {
+  @status is :active and @lapse_date() <= on
+}
+
+// The date is tested as well as the mark, so that a missed nightly run gives nobody more time.
+fn Mandate.check_in_force(self, on: EventDate) {
+  if @status is :lapsed or @is_due_to_lapse(on) { fail Refusal.lapsed }
+  if on < @signed_on { fail Refusal.before_signing }
+}
+
+pub fn Mandate.submit(edit self, id: Id, amount: Amount, on: EventDate) -> Outcome fails Refusal {
+  // A new collection is accepted from signing until the day before the lapse date, and only then.
+  claim if not (old @collections).has(id) {
+    succeeds == (old @status is :active and @signed_on <= on and on < (old self).lapse_date())
+  }
+
+  claim @dormant_since == old @dormant_since
+
+  if @collections.get(id) is some(known) {
+    if known.amount == amount and known.submitted_on == on { return :repeat }
+    fail Refusal.collection_id_taken
+  }
+
+  @check_in_force(on)
+  @collections[id] = Collection { amount, submitted_on: on }
+  :applied
+}
+
+// A collection that's under way can settle after its mandate has ended, since the money has moved.
+pub fn Mandate.settle(edit self, id: Id, on: EventDate) -> Outcome fails Refusal {
+  // A settlement that comes too late doesn't save the mandate.
+  claim if succeeds and result is :applied and on >= (old self).lapse_date() {
+    @status is not :active
+  }
+
+  is_too_late = @is_due_to_lapse(on)
+  edit collection = @collections.get(id) else fail Refusal.unknown_collection
+  if collection.settled_on == on { return :repeat }
+  if collection.returned_on is not none { fail Refusal.already_returned }
+  if collection.settled_on is not none { fail Refusal.already_settled }
+  if on < collection.submitted_on { fail Refusal.before_submission }
+
+  collection.settled_on = on
+  if on > @dormant_since { @dormant_since = on }
+  if is_too_late { @status = :lapsed }
+  :applied
+}
+
+pub fn Mandate.mark_returned(edit self, id: Id, on: EventDate) -> Outcome fails Refusal {
+  // A return never gives the mandate more time, and it only takes back what its own settlement
+  // gave.
+  claim @dormant_since <= old @dormant_since
+  claim if (old @collections).get(id) is some(collection) and collection.settled_on is none {
+    @dormant_since == old @dormant_since
+  }
+
+  edit collection = @collections.get(id) else fail Refusal.unknown_collection
+  if collection.returned_on == on { return :repeat }
+  if collection.returned_on is not none { fail Refusal.already_returned }
+  if on < collection.submitted_on { fail Refusal.before_submission }
+
+  collection.returned_on = on
+  @dormant_since = latest_activity(@signed_on, @collections)
+  :applied
+}
+
+fn latest_activity(signed_on: EventDate, collections: Map<Id, Collection>) -> EventDate {
+  claim is_latest_activity(result, signed_on, collections)
+
+  var latest = signed_on
+  for _, collection in collections {
+    if collection.returned_on is none and collection.settled_on is some(on) and on > latest {
+      latest = on
+    }
+  }
+
+  latest
+}
+
+pub fn Mandate.mark_lapsed(edit self, on: EventDate) -> Outcome fails Refusal {
+  claim succeeds == (old self).is_due_to_lapse(on)
+  claim if succeeds { @status is :lapsed }
+
+  if not @is_due_to_lapse(on) { fail Refusal.not_dormant }
+  @status = :lapsed
+  :applied
+}

@@ -1,0 +1,90 @@
+import ./examples { ann, day }
+
+// This one lapses on 2023-01-15, unless a collection settles.
+fn signed() -> Mandate { Mandate.new(ann(), day("2020-01-15")) }
+
+fn Mandate.collect(edit self, id: Id, on: Str) {
+  expect @submit(id, 10, day(on)) == :applied
+  expect @settle(id, day(on)) == :applied
+}
+
+test "the clock runs from signing until a collection settles" {
+  var mandate = signed()
+  expect mandate.submit("a", 10, day("2021-03-01")) == :applied
+  expect mandate.lapse_date() == day("2023-01-15")
+  expect mandate.settle("a", day("2021-03-04")) == :applied
+  expect mandate.lapse_date() == day("2024-03-04")
+}
+
+test "the latest settlement counts, whichever is reported last" {
+  var mandate = signed()
+  mandate.collect("b", "2022-06-01")
+  mandate.collect("a", "2021-06-01")
+  expect mandate.lapse_date() == day("2025-06-01")
+}
+
+test "a returned collection leaves the lapse date alone, and can't settle afterwards" {
+  var mandate = signed()
+  _ = mandate.submit("a", 10, day("2022-03-01"))
+  expect mandate.mark_returned("a", day("2022-03-03")) == :applied
+  expect mandate.settle("a", day("2022-03-04")) fails :already_returned
+  expect mandate.lapse_date() == day("2023-01-15")
+}
+
+test "a return takes back only the time that its own settlement gave" {
+  var mandate = signed()
+  mandate.collect("a", "2021-06-01")
+  mandate.collect("b", "2022-06-01")
+  mandate.collect("same-day", "2022-06-01")
+  for (id, lapse_date) in [("b", "2025-06-01"), ("same-day", "2024-06-01"), ("a", "2023-01-15")] {
+    expect mandate.mark_returned(id, day("2022-07-01")) == :applied
+    expect mandate.lapse_date() == day(lapse_date)
+  }
+}
+
+test "a collection is refused from the lapse date on, even before the mandate is marked" {
+  var mandate = signed()
+  expect mandate.submit("a", 10, day("2020-01-14")) fails :before_signing
+  expect mandate.submit("a", 10, day("2023-01-15")) fails :lapsed
+  expect mandate.submit("a", 10, day("2023-01-14")) == :applied
+}
+
+test "a lapsed mandate takes no collection, and a settlement doesn't bring it back" {
+  var mandate = signed()
+  _ = mandate.submit("a", 10, day("2023-01-10"))
+  expect mandate.mark_lapsed(day("2023-01-14")) fails :not_dormant
+  expect mandate.mark_lapsed(day("2023-01-15")) == :applied
+  expect mandate.settle("a", day("2023-01-12")) == :applied
+  expect mandate.status == :lapsed
+  expect mandate.submit("b", 10, day("2023-01-13")) fails :lapsed
+}
+
+test "a settlement on the lapse date is too late, even before the mandate is marked" {
+  var mandate = signed()
+  _ = mandate.submit("a", 10, day("2023-01-10"))
+  expect mandate.settle("a", day("2023-01-15")) == :applied
+  expect mandate.status == :lapsed
+}
+
+test "a report that's given again is a repeat, and one that contradicts it is refused" {
+  var mandate = signed()
+  mandate.collect("a", "2021-06-01")
+  expect mandate.settle("a", day("2021-06-02")) fails :already_settled
+  _ = mandate.mark_returned("a", day("2021-06-05"))
+
+  expect mandate.submit("a", 10, day("2021-06-01")) == :repeat
+  expect mandate.settle("a", day("2021-06-01")) == :repeat
+  expect mandate.mark_returned("a", day("2021-06-05")) == :repeat
+  expect mandate.submit("a", 11, day("2021-06-01")) fails :collection_id_taken
+  expect mandate.mark_returned("a", day("2021-06-06")) fails :already_returned
+  expect mandate.lapse_date() == day("2023-01-15")
+}
+
+test "a collection has to be submitted before it's settled or returned" {
+  var mandate = signed()
+  expect mandate.settle("a", day("2021-06-01")) fails :unknown_collection
+  expect mandate.mark_returned("a", day("2021-06-01")) fails :unknown_collection
+  _ = mandate.submit("a", 10, day("2021-06-02"))
+  expect mandate.settle("a", day("2021-06-01")) fails :before_submission
+  expect mandate.mark_returned("a", day("2021-06-01")) fails :before_submission
+}

@@ -22,13 +22,22 @@ fn is_detail(text: Str) -> Bool {
 
 pub data Details { debtor: Detail, account: Detail, creditor_reference: Detail }
 
+// The details that an amendment replaces. Those that are none stay as they were.
+pub data Amendment {
+  debtor: Detail? = none,
+  account: Detail? = none,
+  creditor_reference: Detail? = none,
+}
+
 // How a change that wasn't refused turned out. A repeat asks for what's already recorded, as a job
 // does when it's run again after a crash, and so it changes nothing.
 pub type Outcome = applied | repeat
 
 pub table Refusal     | message: Str {
   lapsed              | "the mandate has lapsed"
+  cancelled           | "the mandate was cancelled"
   before_signing      | "the date is before the mandate was signed"
+  before_amendment    | "the date is before the mandate's latest amendment"
   collection_id_taken | "that collection was already submitted, with another date or amount"
   unknown_collection  | "the mandate has no such collection"
   before_submission   | "the date is before the collection was submitted"

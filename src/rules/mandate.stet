@@ -2,10 +2,10 @@
 pub module
 
 import time { Date }
-import ./changes { Amount, Details, Id, Outcome, Refusal }
+import ./changes { Amendment, Amount, Details, Id, Outcome, Refusal }
 import ./dormancy { EventDate }
 
-pub type Status = active | lapsed
+pub type Status = active | lapsed | cancelled(on: EventDate)
 
 // A collection has both later dates if the bank returned it after it had settled.
 pub data Collection {
@@ -18,6 +18,7 @@ pub data Collection {
 pub type Mandate {
   pub readonly details: Details,
   pub readonly signed_on: EventDate,
+  amended_on: EventDate? = none,
   pub readonly status: Status = :active,
   pub readonly collections: Map<Id, Collection> = Map(),
   pub readonly dormant_since: EventDate,
@@ -53,10 +54,53 @@ pub fn Mandate.is_due_to_lapse(self, on: Date) -> Bool {
   @status is :active and @lapse_date() <= on
 }
 
+fn Mandate.check_not_ended(self) {
+  match @status {
+    :active => {}
+    :lapsed => fail Refusal.lapsed
+    :cancelled(_) => fail Refusal.cancelled
+  }
+}
+
 // The date is tested as well as the mark, so that a missed nightly run gives nobody more time.
 fn Mandate.check_in_force(self, on: EventDate) {
-  if @status is :lapsed or @is_due_to_lapse(on) { fail Refusal.lapsed }
+  @check_not_ended()
+  if @is_due_to_lapse(on) { fail Refusal.lapsed }
   if on < @signed_on { fail Refusal.before_signing }
+}
+
+pub fn Mandate.amend(edit self, amendment: Amendment, on: EventDate) -> Outcome fails Refusal {
+  claim @dormant_since == old @dormant_since
+
+  @check_in_force(on)
+  amended = Details {
+    debtor: amendment.debtor else @details.debtor,
+    account: amendment.account else @details.account,
+    creditor_reference: amendment.creditor_reference else @details.creditor_reference,
+  }
+
+  if amended == @details { return :repeat }
+
+  // Otherwise an old letter that's entered late would replace a newer account.
+  if @amended_on is some(latest) and on < latest { fail Refusal.before_amendment }
+
+  @details = amended
+  @amended_on = on
+  :applied
+}
+
+// The lapse date isn't tested here. Until the mandate is marked, a settlement that's reported late
+// can still move that date, and the customer's cancellation has to stand if it does.
+pub fn Mandate.cancel(edit self, on: EventDate) -> Outcome fails Refusal {
+  claim if old @status is :active and @signed_on <= on { succeeds }
+  claim if succeeds { @status == :cancelled(on) }
+
+  if @status == :cancelled(on) { return :repeat }
+  @check_not_ended()
+  if on < @signed_on { fail Refusal.before_signing }
+
+  @status = :cancelled(on)
+  :applied
 }
 
 pub fn Mandate.submit(edit self, id: Id, amount: Amount, on: EventDate) -> Outcome fails Refusal {

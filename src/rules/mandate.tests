@@ -88,3 +88,43 @@ test "a collection has to be submitted before it's settled or returned" {
   expect mandate.settle("a", day("2021-06-01")) fails :before_submission
   expect mandate.mark_returned("a", day("2021-06-01")) fails :before_submission
 }
+
+test "an amendment replaces only what it names, and leaves the clock alone" {
+  var mandate = signed()
+  expect mandate.amend(Amendment { account: "DE02" }, day("2021-01-01")) == :applied
+  expect mandate.details == Details { ..ann(), account: "DE02" }
+  expect mandate.amend(Amendment { account: "DE02" }, day("2021-01-01")) == :repeat
+  expect mandate.amend(Amendment { account: "DE01" }, day("2021-01-01")) == :applied
+  expect mandate.lapse_date() == day("2023-01-15")
+}
+
+test "an amendment can't be dated before the last one, or outside the mandate's life" {
+  var mandate = signed()
+  new_name = Amendment { debtor: "Ann Ray" }
+  expect mandate.amend(new_name, day("2020-01-14")) fails :before_signing
+  expect mandate.amend(new_name, day("2023-01-15")) fails :lapsed
+  _ = mandate.amend(Amendment { creditor_reference: "GYM-2" }, day("2021-01-02"))
+  expect mandate.amend(new_name, day("2021-01-01")) fails :before_amendment
+}
+
+test "a cancelled mandate takes nothing new, but a collection under way can finish" {
+  var mandate = signed()
+  _ = mandate.submit("a", 10, day("2021-03-02"))
+  expect mandate.cancel(day("2020-01-14")) fails :before_signing
+  expect mandate.cancel(day("2021-03-01")) == :applied
+  expect mandate.cancel(day("2021-03-01")) == :repeat
+  expect mandate.cancel(day("2021-03-02")) fails :cancelled
+  expect mandate.submit("b", 10, day("2021-02-01")) fails :cancelled
+  expect mandate.amend(Amendment { account: "DE02" }, day("2021-03-05")) fails :cancelled
+  expect mandate.settle("a", day("2021-03-05")) == :applied
+  expect mandate.mark_lapsed(day("2030-01-01")) fails :not_dormant
+  expect mandate.status == :cancelled(day("2021-03-01"))
+}
+
+test "a cancellation after the lapse date stands when a settlement is reported late" {
+  var mandate = signed()
+  _ = mandate.submit("a", 10, day("2023-01-10"))
+  expect mandate.cancel(day("2023-01-16")) == :applied
+  expect mandate.settle("a", day("2023-01-12")) == :applied
+  expect mandate.submit("b", 10, day("2023-02-01")) fails :cancelled
+}

@@ -29,11 +29,26 @@ pub data Amendment {
   creditor_reference: Detail? = none,
 }
 
+pub type Action =
+  | register(Details)
+  | amend(Amendment)
+  | cancel
+  | submit(collection: Id, amount: Amount)
+  | settle(collection: Id)
+  | mark_returned(collection: Id)
+  | mark_lapsed
+
+// `on` is the day on which it happened, which may be before the day on which it's recorded.
+pub data Change { mandate: Id, on: EventDate, action: Action }
+
 // How a change that wasn't refused turned out. A repeat asks for what's already recorded, as a job
 // does when it's run again after a crash, and so it changes nothing.
 pub type Outcome = applied | repeat
 
 pub table Refusal     | message: Str {
+  in_future           | "the date is in the future"
+  mandate_id_taken    | "that id is already registered, with another date or other details"
+  unknown_mandate     | "there's no such mandate"
   lapsed              | "the mandate has lapsed"
   cancelled           | "the mandate was cancelled"
   before_signing      | "the date is before the mandate was signed"

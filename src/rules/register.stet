@@ -1,0 +1,56 @@
+// All of the mandates. `apply` is the only way to change one, both when a change is first made and
+// when the journal is replayed.
+pub module
+
+import time { Date }
+import ./changes { Change, Details, Id, Outcome, Refusal }
+import ./dormancy { EventDate }
+import ./mandate { Mandate }
+
+pub type Register { pub readonly mandates: Map<Id, Mandate> = Map() }
+  // No mandate is ever removed. One that has ended stays as it ended, and gains no collection.
+  claim every method {
+    every id, before in old @mandates {
+      @mandates.get(id) is some(after) and stays_ended(before, after)
+    }
+  }
+
+spec fn stays_ended(before: Mandate, after: Mandate) -> Bool {
+  if before.status is not :active {
+    after.status == before.status
+      and every id, _ in after.collections { before.collections.has(id) }
+  }
+}
+
+pub fn Register.new() -> Register { Register {} }
+
+pub fn Register.apply(edit self, change: Change, today: Date) -> Outcome fails Refusal {
+  // Only an applied change is journaled, so nothing else may leave a trace.
+  claim if fails or result is :repeat { @mandates == old @mandates }
+
+  claim every other: Id {
+    other == change.mandate or @mandates.get(other) == (old @mandates).get(other)
+  }
+
+  // Nobody can buy a mandate more time, or end it early, with a day that hasn't come.
+  claim if change.on > today { fails }
+
+  on = change.on
+  if on > today { fail Refusal.in_future }
+  edit found = @mandates.get(change.mandate) else {
+    :register(details) = change.action else fail Refusal.unknown_mandate
+    @mandates[change.mandate] = Mandate.new(details, on)
+    return :applied
+  }
+
+  match change.action {
+    :register(details) if found.details == details and found.signed_on == on => :repeat
+    :register(_) => fail Refusal.mandate_id_taken
+    :amend(amendment) => found.amend(amendment, on)
+    :cancel => found.cancel(on)
+    :submit(collection, amount) => found.submit(collection, amount, on)
+    :settle(collection) => found.settle(collection, on)
+    :mark_returned(collection) => found.mark_returned(collection, on)
+    :mark_lapsed => found.mark_lapsed(on)
+  }
+}

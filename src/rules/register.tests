@@ -1,0 +1,30 @@
+import ./examples { ann, day }
+
+fn Register.make(edit self, mandate: Id, on: Str, action: changes.Action) -> Outcome {
+  @apply(Change { mandate, on: day(on), action }, day("2027-03-01"))
+}
+
+test "an id is registered once, and the same registration again is a repeat" {
+  var register = Register.new()
+  expect register.make("M1", "2026-01-01", :register(ann())) == :applied
+  expect register.make("M1", "2026-01-01", :register(ann())) == :repeat
+  expect register.make("M1", "2026-01-02", :register(ann())) fails :mandate_id_taken
+  bob = Details { ..ann(), debtor: "Bob" }
+  expect register.make("M1", "2026-01-01", :register(bob)) fails :mandate_id_taken
+}
+
+test "registering a cancelled mandate again doesn't bring it back" {
+  var register = Register.new()
+  _ = register.make("M1", "2026-01-01", :register(ann()))
+  _ = register.make("M1", "2026-02-01", :cancel)
+  expect register.make("M1", "2026-01-01", :register(ann())) == :repeat
+  expect register.make("M1", "2026-03-01", :submit("a", 10)) fails :cancelled
+}
+
+test "a change needs a mandate, and a date that has come" {
+  var register = Register.new()
+  expect register.make("M1", "2027-03-01", :cancel) fails :unknown_mandate
+  expect register.make("M1", "2027-03-02", :register(ann())) fails :in_future
+  expect register.make("M1", "2027-03-01", :register(ann())) == :applied
+  expect register.make("M1", "2030-03-01", :mark_lapsed) fails :in_future
+}

@@ -6,3 +6,6 @@ limits src/main.stet
 
 // The mandate rules, which use no ports.
 folder src/rules restricted
+
+// The journal, which keeps the changes on disk.
+folder src/journal trusted

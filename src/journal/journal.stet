@@ -1,0 +1,132 @@
+// Keeps the register on disk, as the list of every change that was ever made to it.
+//
+// A batch of changes is one record in a write-ahead log, so a crash keeps all of it or none. There
+// are no checkpoints, because the log is also the history that an auditor reads.
+pub module
+
+import bytes { Bytes }
+import error
+import io
+import time { Date }
+import rules/changes { Change, Outcome, Refusal }
+import rules/register { Register }
+import server/wal
+
+const log_name = "journal"
+
+data Record { recorded_on: Date, changes: List<Change> }
+Record is Bytes { is_saved = true }
+
+claim every record: Record { bytes.try_decode<Record>(bytes.encode(record)) == record }
+
+pub type Failure =
+  | no_register
+  | unavailable(reason: Text)      // Nothing was recorded.
+  | outcome_unknown(reason: Text)  // The batch may be in the journal, or may not.
+
+// Fields are dropped in order. The log has to close first, or the next run could get the lock and
+// find the log still in use.
+type LockedLog { log: wal.BlockingLog, lock: io.Lock }
+
+// Changes that have passed the rules and aren't recorded yet. Other runs wait until it's finished.
+pub unique type Batch {
+  // The register as it will be if the batch is committed.
+  pub readonly draft: Register,
+  record: Record,
+  locked: LockedLog,
+} must finish
+
+// Returns the register, as the journal's changes leave it.
+pub fn read(folder: Path) -> Register fails Failure {
+  _lock = lock_existing(folder, shared: true)
+  var replayed = Register.new()
+  wal.read(folder, log_name, saved => replay(edit replayed, saved)) catch e { fail unavailable(e) }
+  replayed
+}
+
+// Starts a batch. Unless `may_create` is set, a folder with no journal is a failure, so that a
+// nightly job with a mistyped path can't succeed on an empty register.
+pub fn begin(folder: Path, today: Date, may_create: Bool) -> Batch fails Failure {
+  lock = if may_create { lock_or_create(folder) } else { lock_existing(folder, shared: false) }
+  var draft = Register.new()
+  log = wal.open_blocking(folder, log_name, saved => replay(edit draft, saved)) catch e {
+    fail unavailable(e)
+  }
+
+  // A run that crashed may have left a record that isn't durable yet. Until it is, no change can be
+  // acknowledged as a repeat of it.
+  if not log.is_ok() {
+    fail Failure.unavailable("there's no room on the disk to recover it")
+  }
+
+  Batch {
+    draft,
+    record: Record { recorded_on: today, changes: [] },
+    locked: LockedLog { log, lock },
+  }
+}
+
+pub fn Batch.stage(edit self, change: Change) -> Outcome fails Refusal {
+  claim @record.changes
+    == if succeeds and result is :applied {
+      old @record.changes + [change]
+    } else {
+      old @record.changes
+    }
+
+  outcome = @draft.apply(change, @record.recorded_on)
+  if outcome is :applied { @record.changes.push(change) }
+  outcome
+}
+
+// Makes the staged changes durable, and returns the register that they leave.
+pub fn Batch.commit(take self) -> Register fails Failure {
+  claim if succeeds and not (old self).record.changes.is_empty() {
+    wal.BlockingLog.append(record: bytes.encode((old self).record)) returned _
+  }
+
+  Batch { draft, record, locked } = take self
+  var journal = take locked
+  if not record.changes.is_empty() {
+    journal.log.append(bytes.encode(record)) catch e {
+      if e.had_no_effect() { fail unavailable(e) }
+      fail Failure.outcome_unknown(e.operator_message())
+    }
+  }
+
+  draft
+}
+
+pub fn Batch.abandon(take self) { Batch { draft: _, record: _, locked: _ } = take self }
+
+// Returns false unless every change in the record applies, as it did when it was staged.
+fn replay(edit replayed: Register, saved: [u8]) -> Bool {
+  record = bytes.try_decode<Record>(saved) else return false
+  for change in record.changes {
+    outcome = replayed.apply(change, record.recorded_on) catch _ { return false }
+    if outcome is :repeat { return false }
+  }
+
+  true
+}
+
+fn lock_or_create(folder: Path) -> io.Lock fails Failure {
+  {
+    io.make_folders(folder)
+    io.lock("{folder}/")
+  } catch e {
+    fail Failure.unavailable("{e}")
+  }
+}
+
+fn lock_existing(folder: Path, shared: Bool) -> io.Lock fails Failure {
+  {
+    has_log = io.exists("{folder}/{log_name}.0") or io.exists("{folder}/{log_name}.1")
+    if not has_log { fail Failure.no_register }
+    io.lock("{folder}/", shared: shared)
+  } catch io.Error(e) {
+    fail Failure.unavailable("{e}")
+  }
+}
+
+fn unavailable(cause: error.Error) -> Failure { :unavailable(cause.operator_message()) }

@@ -1,0 +1,56 @@
+import system { FakeDisk }
+import rules/changes { Change, Details, Id }
+
+with Fs, Disk, FileInfo, FileControl = FakeDisk.new()
+
+const today = Date { year: 2027, month: 3, day: 1 }
+
+fn registration(mandate: Id) -> Change {
+  details = Details { debtor: "Ann Lee", account: "DE01", creditor_reference: "GYM-1" }
+  Change { mandate, on: today, action: :register(details) }
+}
+
+fn staged(ids: [Id]) -> Batch {
+  var batch = begin("data", today, may_create: true)
+  for id in ids {
+    _ = batch.stage(registration(id)) catch _ { panic("the rules allow it") }
+  }
+
+  batch
+}
+
+fn recorded_ids() -> List<Id> { read("data").mandates.keys() }
+
+fn open_and_close(may_create: Bool) { begin("data", today, may_create).abandon() }
+
+test "a committed batch is replayed, and an abandoned one leaves no trace" {
+  _ = staged(["M1", "M2"]).commit()
+  staged(["M3"]).abandon()
+  committed = staged(["M1", "M4"]).commit()
+  expect recorded_ids() == ["M1", "M2", "M4"]
+  expect committed.mandates.keys() == recorded_ids()
+}
+
+test "a folder with no journal isn't an empty register" {
+  io.make_folders("data")
+  expect read("data") fails :no_register
+  expect open_and_close(may_create: false) fails :no_register
+}
+
+test "a full disk records nothing" {
+  _ = staged(["M1"]).commit()
+  batch = staged(["M2"])
+  Fs.free_bytes = 0
+  expect batch.commit() fails :unavailable(_)
+  expect recorded_ids() == ["M1"]
+}
+
+test "a record that can't be read, or that breaks the rules, stops the replay" {
+  cancellation = Change { mandate: "M9", on: today, action: :cancel }
+  breaks_rules = bytes.encode(Record { recorded_on: today, changes: [cancellation] })
+  var log = wal.open_blocking("data", log_name, _ => true)
+  log.append(each(breaks_rules, copy "not a record".bytes))
+  _ = take log
+  expect read("data") fails :unavailable(_)
+  expect open_and_close(may_create: true) fails :unavailable(_)
+}

@@ -36,6 +36,13 @@ pub unique type Batch {
   locked: LockedLog,
 } must finish
 
+// Makes an empty journal, unless there's one already. Nothing else makes one, so that a job with a
+// mistyped path can't succeed on an empty register.
+pub fn create(folder: Path) fails Failure {
+  _lock = lock_new(folder)
+  _ = wal.open_blocking(folder, log_name, _ => true) catch e { fail unavailable(e) }
+}
+
 // Returns the register, as the journal's changes leave it.
 pub fn read(folder: Path) -> Register fails Failure {
   _lock = lock_existing(folder, shared: true)
@@ -44,10 +51,8 @@ pub fn read(folder: Path) -> Register fails Failure {
   replayed
 }
 
-// Starts a batch. Unless `may_create` is set, a folder with no journal is a failure, so that a
-// nightly job with a mistyped path can't succeed on an empty register.
-pub fn begin(folder: Path, today: Date, may_create: Bool) -> Batch fails Failure {
-  lock = if may_create { lock_or_create(folder) } else { lock_existing(folder, shared: false) }
+pub fn begin(folder: Path, today: Date) -> Batch fails Failure {
+  lock = lock_existing(folder, shared: false)
   var draft = Register.new()
   log = wal.open_blocking(folder, log_name, saved => replay(edit draft, saved)) catch e {
     fail unavailable(e)
@@ -97,7 +102,10 @@ pub fn Batch.commit(take self) -> Register fails Failure {
   draft
 }
 
-pub fn Batch.abandon(take self) { Batch { draft: _, record: _, locked: _ } = take self }
+pub fn Batch.abandon(take self) {
+  Batch { draft: _, record: _, locked } = take self
+  _ = take locked
+}
 
 // Returns false unless every change in the record applies, as it did when it was staged.
 fn replay(edit replayed: Register, saved: [u8]) -> Bool {
@@ -110,7 +118,7 @@ fn replay(edit replayed: Register, saved: [u8]) -> Bool {
   true
 }
 
-fn lock_or_create(folder: Path) -> io.Lock fails Failure {
+fn lock_new(folder: Path) -> io.Lock fails Failure {
   {
     io.make_folders(folder)
     io.lock("{folder}/")

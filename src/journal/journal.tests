@@ -11,7 +11,7 @@ fn registration(mandate: Id) -> Change {
 }
 
 fn staged(ids: [Id]) -> Batch {
-  var batch = begin("data", today, may_create: true)
+  var batch = begin("data", today)
   for id in ids {
     _ = batch.stage(registration(id)) catch _ { panic("the rules allow it") }
   }
@@ -21,9 +21,10 @@ fn staged(ids: [Id]) -> Batch {
 
 fn recorded_ids() -> List<Id> { read("data").mandates.keys() }
 
-fn open_and_close(may_create: Bool) { begin("data", today, may_create).abandon() }
+fn open_and_close() { begin("data", today).abandon() }
 
 test "a committed batch is replayed, and an abandoned one leaves no trace" {
+  create("data")
   _ = staged(["M1", "M2"]).commit()
   staged(["M3"]).abandon()
   committed = staged(["M1", "M4"]).commit()
@@ -34,10 +35,11 @@ test "a committed batch is replayed, and an abandoned one leaves no trace" {
 test "a folder with no journal isn't an empty register" {
   io.make_folders("data")
   expect read("data") fails :no_register
-  expect open_and_close(may_create: false) fails :no_register
+  expect open_and_close() fails :no_register
 }
 
 test "a full disk records nothing" {
+  create("data")
   _ = staged(["M1"]).commit()
   batch = staged(["M2"])
   Fs.free_bytes = 0
@@ -52,5 +54,5 @@ test "a record that can't be read, or that breaks the rules, stops the replay" {
   log.append(each(breaks_rules, copy "not a record".bytes))
   _ = take log
   expect read("data") fails :unavailable(_)
-  expect open_and_close(may_create: true) fails :unavailable(_)
+  expect open_and_close() fails :unavailable(_)
 }

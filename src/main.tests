@@ -77,3 +77,40 @@ test "a change is recorded even if its acknowledgment is lost" {
     expect output(registration("M1", "2026-01-01")).starts_with("already recorded")
   })
 }
+
+test "a settlement moves the lapse date, and its return moves it back" {
+  with_tool(() => {
+    _ = output(registration("M1", "2025-01-31"))
+    expect output("submit M1 C1 12.50 --on 2027-02-01")
+      == "recorded: M1 is active, lapse date 2028-01-31\n"
+    expect output("settle M1 C1 --on 2027-02-03")
+      == "recorded: M1 is active, lapse date 2030-02-03\n"
+    expect output("return M1 C1") == "recorded: M1 is active, lapse date 2028-01-31\n"
+    expect run_command("settle M1 C2") == failed(1, "M1: the mandate has no such collection")
+    expect run_command("settle M2 C1") == failed(1, "M2: there's no such mandate")
+  })
+}
+
+test "a cancelled or dormant mandate takes no collection" {
+  with_tool(() => {
+    _ = output(registration("M1", "2025-01-31"))
+    expect output("amend M1 --account DE02").starts_with("recorded")
+    expect output("cancel M1") == "recorded: M1 is cancelled on 2027-03-01\n"
+    expect run_command("submit M1 C1 5") == failed(1, "M1: the mandate was cancelled")
+
+    _ = output(registration("M2", "2024-03-01"))
+    expect run_command("submit M2 C1 5") == failed(1, "M2: the mandate has lapsed")
+  })
+}
+
+test "an amount is positive and exact, and an amendment names something" {
+  with_tool(() => {
+    _ = output(registration("M1", "2025-01-31"))
+    for amount in ["0", "-1", "1.005", "ten", "99999999999999999999"] {
+      expect run_command("submit M1 C1 {amount}").exit_code == 2
+    }
+
+    expect run_command("amend M1")
+      == failed(2, "give --debtor, --account or --creditor-ref (see --help)")
+  })
+}

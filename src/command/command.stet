@@ -5,18 +5,20 @@ import cli
 import io
 import journal
 import system
-import time { Date }
 import zone
-import rules/changes { Change, Details }
+import rules/changes { Action, Change, Id }
 import rules/dormancy { EventDate }
 import ./failure { Failure }
 import ./options { Command, Options }
 import ./reports
 
+// Where and when a command runs.
+type Session { folder: Path, today: EventDate }
+
 pub fn run() -> u8 {
   given = cli.read<Options>("mandates") catch e { return cli.report(e) }
   folder = given.folder?.path() else "data"
-  print(perform(given.command, folder, local_date())) catch e {
+  print(Session { folder, today: local_date() }.perform(given.command)) catch e {
     return match e {
       Failure(problem) => problem.report()
       journal.Failure(problem) => failure.report_journal_failure(problem)
@@ -35,37 +37,35 @@ fn local_date() -> EventDate {
   EventDate.of(here.to_local(Clock.now()).date) else fail Failure.bad_input("the clock is wrong")
 }
 
-fn perform(command: Command, folder: Path, today: EventDate) -> Text {
+fn Session.perform(self, command: Command) -> Text {
   match command {
     :init => {
-      journal.create(folder)
+      journal.create(@folder)
       "the register is ready\n"
     }
-    :register(mandate, signing) => {
-      details = Details {
-        debtor: signing.debtor,
-        account: signing.account,
-        creditor_reference: signing.creditor_ref,
-      }
-
-      record(Change { mandate, on: signing.signed, action: :register(details) }, folder, today)
-    }
+    :register(mandate, signing) => @record(mandate, :register(signing.details()), signing.signed)
+    :amend(mandate, amending) => @record(mandate, :amend(amending.amendment()), amending.on)
+    :cancel(mandate, dated) => @record(mandate, :cancel, dated.on)
+    :submit(mandate, id, amount, dated) => @record(mandate, :submit(id, amount), dated.on)
+    :settle(mandate, id, dated) => @record(mandate, :settle(id), dated.on)
+    :mark_returned(mandate, id, dated) => @record(mandate, :mark_returned(id), dated.on)
   }
 }
 
-fn record(change: Change, folder: Path, today: Date) -> Text {
-  var batch = journal.begin(folder, today)
+fn Session.record(self, id: Id, action: Action, on: EventDate?) -> Text {
+  change = Change { mandate: id, on: on else @today, action }
+  var batch = journal.begin(@folder, @today)
   outcome = batch.stage(change) catch refusal {
     batch.abandon()
-    fail Failure.refused("{change.mandate}: {refusal.message}")
+    fail Failure.refused("{id}: {refusal.message}")
   }
 
   register = batch.commit()
-  mandate = register.mandates.get(change.mandate) else panic("an accepted change has a mandate")
+  mandate = register.mandates.get(id) else panic("an accepted change has a mandate")
   verdict = match outcome {
     :applied => "recorded"
     :repeat => "already recorded"
   }
 
-  "{verdict}: {change.mandate} is {reports.standing(mandate)}\n"
+  "{verdict}: {id} is {reports.standing(mandate)}\n"
 }

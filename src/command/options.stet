@@ -1,5 +1,5 @@
 import cli
-import rules/changes { Detail, Id }
+import rules/changes { Amendment, Amount, Detail, Details, Id }
 import rules/dormancy { EventDate }
 
 // Keeps a register of direct-debit mandates.
@@ -9,8 +9,13 @@ pub data Options {
 }
 
 pub type Command =
-  | init                            // make an empty register, if there's none
+  | init  // make an empty register, if there's none
   | register(mandate: Id, Signing)  // register a signed mandate
+  | amend(mandate: Id, Amending)  // change a mandate's details
+  | cancel(mandate: Id, Dated)  // cancel a mandate
+  | submit(mandate: Id, collection: Id, amount: Amount, Dated)  // record a new collection
+  | settle(mandate: Id, collection: Id, Dated)  // record that a collection has settled
+  | mark_returned(mandate: Id, collection: Id, Dated)  // record that a collection was returned
 
 pub data Signing {
   debtor: Detail,        // the customer's name
@@ -19,4 +24,26 @@ pub data Signing {
   signed: EventDate,     // the day on which it was signed
 }
 
+pub data Amending {
+  debtor: Detail?,        // the customer's new name
+  account: Detail?,       // the new account
+  creditor_ref: Detail?,  // the creditor's new reference
+  on: EventDate?,         // the day of the amendment (default: today)
+}
+  where debtor is not none or account is not none or creditor_ref is not none,
+    "give --debtor, --account or --creditor-ref"
+
+pub data Dated {
+  on: EventDate?,  // the day on which it happened (default: today)
+}
+
+pub Command is cli.Cli { mark_returned as "return" }
 pub Options is cli.Cli { folder as "--data DIR", command as "COMMAND" }
+
+pub fn Signing.details(self) -> Details {
+  Details { debtor: @debtor, account: @account, creditor_reference: @creditor_ref }
+}
+
+pub fn Amending.amendment(self) -> Amendment {
+  Amendment { debtor: @debtor, account: @account, creditor_reference: @creditor_ref }
+}

@@ -114,3 +114,35 @@ test "an amount is positive and exact, and an amendment names something" {
       == failed(2, "give --debtor, --account or --creditor-ref (see --help)")
   })
 }
+
+test "the history has each of a mandate's changes, and what each amendment replaced" {
+  with_tool(() => {
+    for arguments in [
+      registration("M1", "2024-02-29"),
+      registration("M2", "2025-01-01"),
+      "submit M1 C1 12.5 --on 2026-05-01",
+      "settle M1 C1 --on 2026-05-04",
+      "settle M1 C1 --on 2026-05-04",
+      "amend M1 --account DE02 --creditor-ref 'GYM \"2\"' --debtor 'Ann Lee' --on 2026-05-10",
+      "return M1 C1 --on 2026-06-01",
+      "cancel M1 --on 2026-06-02",
+    ] {
+      _ = output(arguments)
+    }
+
+    expect output("history M1") == """
+      M1 is cancelled on 2026-06-02
+      debtor "Ann Lee", account "DE02", creditor reference "GYM \"\"2\"\"\"
+
+      DATE        RECORDED    AFTERWARDS                     EVENT
+      2024-02-29  2027-03-01  active, lapse date 2027-02-28  signed: debtor "Ann Lee", account "DE01", creditor reference "GYM-1"
+      2026-05-01  2027-03-01  active, lapse date 2027-02-28  collection C1 submitted, for 12.50
+      2026-05-04  2027-03-01  active, lapse date 2029-05-04  collection C1 settled
+      2026-05-10  2027-03-01  active, lapse date 2029-05-04  amended: account from "DE01" to "DE02", creditor reference from "GYM-1" to "GYM \"\"2\"\"\"
+      2026-06-01  2027-03-01  active, lapse date 2027-02-28  collection C1 returned
+      2026-06-02  2027-03-01  cancelled on 2026-06-02        cancelled
+
+      """
+    expect run_command("history M3") == failed(1, "M3: there's no such mandate")
+  })
+}

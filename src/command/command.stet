@@ -6,7 +6,7 @@ import io
 import journal
 import system
 import zone
-import rules/changes { Action, Change, Id }
+import rules/changes { Action, Change, Id, Refusal }
 import rules/dormancy { EventDate }
 import ./failure { Failure }
 import ./options { Command, Options }
@@ -49,7 +49,17 @@ fn Session.perform(self, command: Command) -> Text {
     :submit(mandate, id, amount, dated) => @record(mandate, :submit(id, amount), dated.on)
     :settle(mandate, id, dated) => @record(mandate, :settle(id), dated.on)
     :mark_returned(mandate, id, dated) => @record(mandate, :mark_returned(id), dated.on)
+    :history(mandate) => @history(mandate)
   }
+}
+
+fn Session.history(self, id: Id) -> Text {
+  events = journal.history(@folder, id)
+  if events.is_empty() {
+    fail Failure.refused("{id}: {Refusal.unknown_mandate.message}")
+  }
+
+  reports.history(events)
 }
 
 fn Session.record(self, id: Id, action: Action, on: EventDate?) -> Text {
@@ -67,5 +77,5 @@ fn Session.record(self, id: Id, action: Action, on: EventDate?) -> Text {
     :repeat => "already recorded"
   }
 
-  "{verdict}: {id} is {reports.standing(mandate)}\n"
+  "{verdict}: {id} is {reports.standing(mandate.summary())}\n"
 }

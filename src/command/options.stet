@@ -16,6 +16,7 @@ pub type Command =
   | submit(mandate: Id, collection: Id, amount: Amount, Dated)  // record a new collection
   | settle(mandate: Id, collection: Id, Dated)  // record that a collection has settled
   | mark_returned(mandate: Id, collection: Id, Dated)  // record that a collection was returned
+  | history(mandate: Id)  // print all that has happened to a mandate
 
 pub data Signing {
   debtor: Detail,        // the customer's name

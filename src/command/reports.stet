@@ -1,10 +1,79 @@
 // The text that the command prints.
-import rules/mandate { Mandate }
+import journal { Event }
+import unicode
+import rules/changes { Action, Details }
+import rules/mandate { Summary }
 
-pub fn standing(mandate: Mandate) -> Text {
+pub fn standing(mandate: Summary) -> Text {
   match mandate.status {
-    :active => "active, lapse date {mandate.lapse_date()}"
+    :active => "active, lapse date {mandate.lapse_date}"
     :lapsed => "lapsed"
     :cancelled(on) => "cancelled on {on}"
   }
+}
+
+// Shows the mandate as it stands, and then each of its events, of which the first registered it.
+pub fn history(events: [Event]) -> Text {
+  require not events.is_empty()
+
+  var rows: List<List<Text>> = [["DATE", "RECORDED", "AFTERWARDS", "EVENT"]]
+  var before = events[0].afterwards.details
+  for event in events {
+    after = event.afterwards.details
+    rows.push([
+      "{event.change.on}",
+      "{event.recorded_on}",
+      standing(event.afterwards),
+      describe(event.change.action, before, after),
+    ])
+    before = after
+  }
+
+  latest = events[events.size - 1]
+  """
+    {latest.change.mandate} is {standing(latest.afterwards)}
+    {describe_details(latest.afterwards.details)}
+
+    {unicode.format_table(rows, [])}
+    """
+}
+
+fn describe(action: Action, before: Details, after: Details) -> Text {
+  match action {
+    :register(details) => "signed: {describe_details(details)}"
+    :amend(_) => "amended: {describe_amendment(before, after)}"
+    :cancel => "cancelled"
+    :submit(collection, amount) => "collection {collection} submitted, for {amount}"
+    :settle(collection) => "collection {collection} settled"
+    :mark_returned(collection) => "collection {collection} returned"
+    :mark_lapsed => "marked as lapsed"
+  }
+}
+
+fn describe_details(details: Details) -> Text {
+  Field.all.map(field => "{field.label} {field.quoted(details)}").join(", ")
+}
+
+fn describe_amendment(before: Details, after: Details) -> Text {
+  Field.all
+    .filter(field => field.quoted(before) != field.quoted(after))
+    .map(field => "{field.label} from {field.quoted(before)} to {field.quoted(after)}")
+    .join(", ")
+}
+
+table Field          | label: Str {
+  debtor             | "debtor"
+  account            | "account"
+  creditor_reference | "creditor reference"
+}
+
+// A quote in the value is doubled, so that a name can't pass for another field.
+fn Field.quoted(self, details: Details) -> Text {
+  value = match self {
+    :debtor => details.debtor
+    :account => details.account
+    :creditor_reference => details.creditor_reference
+  }
+
+  "\"{value.replace(`"`, `""`)}\""
 }

@@ -8,7 +8,8 @@ import bytes { Bytes }
 import error
 import io
 import time { Date }
-import rules/changes { Change, Outcome, Refusal }
+import rules/changes { Change, Id, Outcome, Refusal }
+import rules/mandate { Summary }
 import rules/register { Register }
 import server/wal
 
@@ -18,6 +19,8 @@ data Record { recorded_on: Date, changes: List<Change> }
 Record is Bytes { is_saved = true }
 
 claim every record: Record { bytes.try_decode<Record>(bytes.encode(record)) == record }
+
+pub data Event { change: Change, recorded_on: Date, afterwards: Summary }
 
 pub type Failure =
   | no_register
@@ -45,16 +48,39 @@ pub fn create(folder: Path) fails Failure {
 
 // Returns the register, as the journal's changes leave it.
 pub fn read(folder: Path) -> Register fails Failure {
+  read_each(folder, (_, _, _) => {})
+}
+
+// Returns the changes to one mandate, in the order in which they were recorded.
+pub fn history(folder: Path, id: Id) -> List<Event> fails Failure {
+  var events = List<Event>()
+  _ = read_each(folder, (change, recorded_on, replayed) => {
+    if change.mandate != id { return }
+    changed = replayed.mandates.get(id) else panic("an accepted change has a mandate")
+    events.push(Event { change, recorded_on, afterwards: changed.summary() })
+  })
+
+  events
+}
+
+fn read_each(folder: Path, observe: fn(Change, Date, Register)) -> Register fails Failure {
   _lock = lock_existing(folder, shared: true)
   var replayed = Register.new()
-  wal.read(folder, log_name, saved => replay(edit replayed, saved)) catch e { fail unavailable(e) }
+  wal.read(folder, log_name, saved => replay(edit replayed, saved, observe)) catch e {
+    fail unavailable(e)
+  }
+
   replayed
 }
 
 pub fn begin(folder: Path, today: Date) -> Batch fails Failure {
   lock = lock_existing(folder, shared: false)
   var draft = Register.new()
-  log = wal.open_blocking(folder, log_name, saved => replay(edit draft, saved)) catch e {
+  log = wal.open_blocking(
+    folder,
+    log_name,
+    saved => replay(edit draft, saved, (_, _, _) => {}),
+  ) catch e {
     fail unavailable(e)
   }
 
@@ -108,11 +134,13 @@ pub fn Batch.abandon(take self) {
 }
 
 // Returns false unless every change in the record applies, as it did when it was staged.
-fn replay(edit replayed: Register, saved: [u8]) -> Bool {
+// `observe` is given each change, the day on which it was recorded, and the register just after it.
+fn replay(edit replayed: Register, saved: [u8], observe: fn(Change, Date, Register)) -> Bool {
   record = bytes.try_decode<Record>(saved) else return false
   for change in record.changes {
     outcome = replayed.apply(change, record.recorded_on) catch _ { return false }
     if outcome is :repeat { return false }
+    observe(change, record.recorded_on, replayed)
   }
 
   true

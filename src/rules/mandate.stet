@@ -49,6 +49,13 @@ pub fn Mandate.new(details: Details, signed_on: EventDate) -> Mandate {
 
 pub fn Mandate.lapse_date(self) -> Date { dormancy.lapse_date(@dormant_since) }
 
+// A mandate as it stands, without its collections.
+pub data Summary { details: Details, status: Status, lapse_date: Date }
+
+pub fn Mandate.summary(self) -> Summary {
+  Summary { details: @details, status: @status, lapse_date: @lapse_date() }
+}
+
 // Returns whether the mandate is still marked as active, although its lapse date has come.
 pub fn Mandate.is_due_to_lapse(self, on: Date) -> Bool {
   @status is :active and @lapse_date() <= on

@@ -1,5 +1,5 @@
 // These tests run the real main on a simulated machine, where today is 2027-03-01.
-import server/scenarios { CommandResult, run_command, start_command }
+import server/scenarios { CommandResult, move_clock, run_command, start_command }
 
 with scenarios
 
@@ -144,5 +144,47 @@ test "the history has each of a mandate's changes, and what each amendment repla
 
       """
     expect run_command("history M3") == failed(1, "M3: there's no such mandate")
+  })
+}
+
+test "the nightly run marks a mandate on its lapse date, once, and not before" {
+  with_tool(() => {
+    _ = output(registration("past", "2024-02-29"))
+    _ = output(registration("today", "2024-03-01"))
+    _ = output(registration("tomorrow", "2024-03-02"))
+    _ = output(registration("cancelled", "2020-01-01"))
+    _ = output("cancel cancelled")
+    expect output("lapse")
+      == "past lapsed on 2027-02-28\ntoday lapsed on 2027-03-01\n2 mandates marked as lapsed\n"
+    expect output("lapse") == "0 mandates marked as lapsed\n"
+    expect run_command("submit today C1 5 --on 2027-02-01")
+      == failed(1, "today: the mandate has lapsed")
+
+    move_clock(24h)
+    expect output("lapse") == "tomorrow lapsed on 2027-03-02\n1 mandate marked as lapsed\n"
+    expect output("history tomorrow").lines().last()
+      == "2027-03-02  2027-03-02  lapsed                         marked as lapsed"
+  })
+}
+
+test "due lists the active mandates that are near their lapse date, the most urgent first" {
+  with_tool(() => {
+    expect output("due") == "no mandates are near their lapse date\n"
+    _ = output(registration("day-91", "2024-05-31"))
+    _ = output(registration("day-90", "2024-05-30"))
+    _ = output(registration("unmarked", "2024-02-27"))
+    _ = output(registration("cancelled", "2024-04-01"))
+    _ = output("cancel cancelled")
+    expect output("due") == """
+      LAPSE DATE  DAYS LEFT  MANDATE   CREDITOR REFERENCE  DEBTOR
+      2027-02-27         -2  unmarked  GYM-1               Ann Lee
+      2027-05-30         90  day-90    GYM-1               Ann Lee
+
+      """
+    expect output("due --days 91").contains("day-91")
+    expect run_command("due --days 9000000") == failed(2, "--days goes past the year 9999")
+
+    _ = output("lapse")
+    expect output("due --days 89") == "no mandates are near their lapse date\n"
   })
 }

@@ -49,17 +49,10 @@ fn Session.perform(self, command: Command) -> Text {
     :submit(mandate, id, amount, dated) => @record(mandate, :submit(id, amount), dated.on)
     :settle(mandate, id, dated) => @record(mandate, :settle(id), dated.on)
     :mark_returned(mandate, id, dated) => @record(mandate, :mark_returned(id), dated.on)
+    :lapse => @lapse()
+    :due(horizon) => @due(horizon.days)
     :history(mandate) => @history(mandate)
   }
-}
-
-fn Session.history(self, id: Id) -> Text {
-  events = journal.history(@folder, id)
-  if events.is_empty() {
-    fail Failure.refused("{id}: {Refusal.unknown_mandate.message}")
-  }
-
-  reports.history(events)
 }
 
 fn Session.record(self, id: Id, action: Action, on: EventDate?) -> Text {
@@ -78,4 +71,31 @@ fn Session.record(self, id: Id, action: Action, on: EventDate?) -> Text {
   }
 
   "{verdict}: {id} is {reports.standing(mandate.summary())}\n"
+}
+
+fn Session.lapse(self) -> Text {
+  var batch = journal.begin(@folder, @today)
+  dormant = batch.draft.due_by(@today)
+  for id in dormant {
+    _ = batch.stage(Change { mandate: id, on: @today, action: :mark_lapsed }) catch _ {
+      panic("a mandate that's due can be marked")
+    }
+  }
+
+  reports.lapsed(batch.commit(), dormant)
+}
+
+fn Session.due(self, days: Int) -> Text {
+  last_day = @today.plus_days(days) else fail Failure.bad_input("--days goes past the year 9999")
+  register = journal.read(@folder)
+  reports.due(register, register.due_by(last_day), @today)
+}
+
+fn Session.history(self, id: Id) -> Text {
+  events = journal.history(@folder, id)
+  if events.is_empty() {
+    fail Failure.refused("{id}: {Refusal.unknown_mandate.message}")
+  }
+
+  reports.history(events)
 }

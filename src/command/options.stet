@@ -16,6 +16,8 @@ pub type Command =
   | submit(mandate: Id, collection: Id, amount: Amount, Dated)  // record a new collection
   | settle(mandate: Id, collection: Id, Dated)  // record that a collection has settled
   | mark_returned(mandate: Id, collection: Id, Dated)  // record that a collection was returned
+  | lapse  // mark the mandates whose lapse date has come (run it nightly)
+  | due(Horizon)  // list the mandates that are near their lapse date
   | history(mandate: Id)  // print all that has happened to a mandate
 
 pub data Signing {
@@ -36,6 +38,12 @@ pub data Amending {
 
 pub data Dated {
   on: EventDate?,  // the day on which it happened (default: today)
+}
+
+type Days = Int where it >= 0
+
+pub data Horizon {
+  days: Days = 90,  // how far to look ahead
 }
 
 pub Command is cli.Cli { mark_returned as "return" }

@@ -1,8 +1,10 @@
 // The text that the command prints.
 import journal { Event }
+import time { Date }
 import unicode
-import rules/changes { Action, Details }
+import rules/changes { Action, Details, Id }
 import rules/mandate { Summary }
+import rules/register { Register }
 
 pub fn standing(mandate: Summary) -> Text {
   match mandate.status {
@@ -10,6 +12,39 @@ pub fn standing(mandate: Summary) -> Text {
     :lapsed => "lapsed"
     :cancelled(on) => "cancelled on {on}"
   }
+}
+
+pub fn lapsed(register: Register, ids: [Id]) -> Text {
+  var text = ""
+  for id in ids {
+    text.add("{id} lapsed on {register.mandates[id].lapse_date()}\n")
+  }
+
+  text + "{ids.size.with_noun("mandate", "mandates")} marked as lapsed\n"
+}
+
+// Lists these mandates, the most urgent first. One that the nightly run has yet to mark has no days
+// left, or a negative number.
+pub fn due(register: Register, ids: [Id], today: Date) -> Text {
+  if ids.is_empty() { return "no mandates are near their lapse date\n" }
+
+  var rows: List<List<Text>> = [
+    ["LAPSE DATE", "DAYS LEFT", "MANDATE", "CREDITOR REFERENCE", "DEBTOR"],
+  ]
+  for id in ids.sorted_by(id => register.mandates[id].lapse_date()) {
+    found = register.mandates[id]
+    lapse_date = found.lapse_date()
+    days_left = time.days_between(today, lapse_date)
+    rows.push([
+      "{lapse_date}",
+      "{days_left}",
+      id,
+      found.details.creditor_reference,
+      found.details.debtor,
+    ])
+  }
+
+  unicode.format_table(rows, [:left, :right])
 }
 
 // Shows the mandate as it stands, and then each of its events, of which the first registered it.

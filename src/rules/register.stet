@@ -54,3 +54,15 @@ pub fn Register.apply(edit self, change: Change, today: Date) -> Outcome fails R
     :mark_lapsed => found.mark_lapsed(on)
   }
 }
+
+// Returns the active mandates whose lapse date is `date` or earlier, in order of registration.
+pub fn Register.due_by(self, date: Date) -> List<Id> {
+  claim every id: Id {
+    result.has(id)
+      == (@mandates.get(id) is some(found)
+        and found.status is :active
+        and found.lapse_date() <= date)
+  }
+
+  @mandates.keys().filter(id => @mandates[id].is_due_to_lapse(date))
+}

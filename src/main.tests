@@ -1,5 +1,5 @@
 // These tests run the real main on a simulated machine, where today is 2027-03-01.
-import server/scenarios { CommandResult, move_clock, run_command, start_command }
+import server/scenarios { CommandResult, move_clock, run_command, start_command, write_file }
 
 with scenarios
 
@@ -186,5 +186,67 @@ test "due lists the active mandates that are near their lapse date, the most urg
 
     _ = output("lapse")
     expect output("due --days 89") == "no mandates are near their lapse date\n"
+  })
+}
+
+const two_mandates = """
+  mandate,debtor,account,creditor_ref,signed
+  M1,"Lee, Ann",DE01,GYM-1,2025-01-01
+  M2,Zoë Roy,FR02,GYM-2,2024-03-01
+  """
+
+const collections_header = "mandate,collection,event,amount,date\n"
+
+const one_night = collections_header
+  + "M1,C1,submitted,12.50,2027-02-01\nM1,C1,settled,,2027-02-03\n"
+  + "M1,C2,submitted,8,2027-02-10\nM1,C2,settled,,2027-02-12\nM1,C2,returned,,2027-02-20\n"
+
+test "a file is recorded once, however often it's run" {
+  with_tool(() => {
+    write_file("mandates.csv", two_mandates)
+    expect output("import mandates.csv") == "2 recorded, 0 already recorded\n"
+    expect output("import mandates.csv") == "0 recorded, 2 already recorded\n"
+    expect output("batch -", one_night) == "5 recorded, 0 already recorded\n"
+    expect output("batch -", one_night) == "0 recorded, 5 already recorded\n"
+    expect output("batch -", collections_header) == "0 recorded, 0 already recorded\n"
+    expect output("history M1").starts_with("M1 is active, lapse date 2030-02-03\n")
+  })
+}
+
+test "a file with refused rows names each of them, and records nothing" {
+  with_tool(() => {
+    _ = output("import -", two_mandates)
+    bad_rows = "M2,C1,submitted,5,2027-03-01\nM9,C1,settled,,2027-03-01\n"
+    expect run_command("batch -", input: one_night + bad_rows) == CommandResult {
+      exit_code: 1,
+      stderr: "mandates: line 7: M2: the mandate has lapsed\n"
+        + "mandates: line 8: M9: there's no such mandate\n"
+        + "mandates: nothing in the file was recorded\n",
+    }
+
+    expect output("batch -", one_night) == "5 recorded, 0 already recorded\n"
+  })
+}
+
+test "a file that's missing, empty or malformed records nothing" {
+  with_tool(() => {
+    _ = output("import -", two_mandates)
+    expect run_command("batch lost.csv") == failed(2, "\"lost.csv\": no such file or folder")
+    expect run_command("batch -") == failed(2, "the file has no column named mandate")
+    expect run_command("batch -", input: [0xff]) == failed(2, "the file isn't UTF-8")
+    for row in [
+      "M1,C3,submitted,,2027-02-01",
+      "M1,C3,submitted,0,2027-02-01",
+      "M1,C1,returned,5,2027-02-05",
+      "M1,C1,bounced,,2027-02-05",
+      "M1,C3,submitted,5,2027-02",
+      "M1,C3,submitted,5,9999-01-01",
+      "M1,C3,submitted,5",
+    ] {
+      ended = run_command("batch -", input: one_night + row)
+      expect ended.exit_code == 2 and ended.stderr.contains("line 7")
+    }
+
+    expect output("batch -", one_night) == "5 recorded, 0 already recorded\n"
   })
 }

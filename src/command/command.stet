@@ -8,6 +8,7 @@ import system
 import zone
 import rules/changes { Action, Change, Id, Refusal }
 import rules/dormancy { EventDate }
+import ./batch_file { Row }
 import ./failure { Failure }
 import ./options { Command, Options }
 import ./reports
@@ -32,6 +33,11 @@ fn print(output: Str) {
   io.write_stdout(output) catch e { fail Failure.output_lost("{e}") }
 }
 
+fn read_input(file: Path?) -> Text {
+  contents = io.reader_or_stdin(file).read_all() catch e { fail Failure.bad_input("{e}") }
+  contents.into_text() else fail Failure.bad_input("the file isn't UTF-8")
+}
+
 fn local_date() -> EventDate {
   here = zone.local(system.time_zone()) catch e { fail Failure.bad_input("{e}") }
   EventDate.of(here.to_local(Clock.now()).date) else fail Failure.bad_input("the clock is wrong")
@@ -49,6 +55,8 @@ fn Session.perform(self, command: Command) -> Text {
     :submit(mandate, id, amount, dated) => @record(mandate, :submit(id, amount), dated.on)
     :settle(mandate, id, dated) => @record(mandate, :settle(id), dated.on)
     :mark_returned(mandate, id, dated) => @record(mandate, :mark_returned(id), dated.on)
+    :import_mandates(file) => @record_all(batch_file.mandates(read_input(file.path())))
+    :batch(file) => @record_all(batch_file.collections(read_input(file.path())))
     :lapse => @lapse()
     :due(horizon) => @due(horizon.days)
     :history(mandate) => @history(mandate)
@@ -71,6 +79,28 @@ fn Session.record(self, id: Id, action: Action, on: EventDate?) -> Text {
   }
 
   "{verdict}: {id} is {reports.standing(mandate.summary())}\n"
+}
+
+// Goes on past a refusal, so that one run reports every row that needs mending.
+fn Session.record_all(self, rows: [Row]) -> Text {
+  var batch = journal.begin(@folder, @today)
+  var repeats = 0, refusals = List<Text>()
+  for row in rows {
+    outcome = batch.stage(row.change) catch refusal {
+      refusals.push("line {row.line}: {row.change.mandate}: {refusal.message}")
+      continue
+    }
+
+    if outcome is :repeat { repeats += 1 }
+  }
+
+  if not refusals.is_empty() {
+    batch.abandon()
+    fail Failure.rows_refused(refusals)
+  }
+
+  _ = batch.commit()
+  "{rows.size - repeats} recorded, {repeats} already recorded\n"
 }
 
 fn Session.lapse(self) -> Text {

@@ -3,11 +3,15 @@ import io
 import journal
 import system
 
-pub type Failure = refused(Text) | bad_input(Text) | output_lost(Text)
+pub type Failure = refused(Text) | rows_refused(List<Text>) | bad_input(Text) | output_lost(Text)
 
 pub fn Failure.report(self) -> u8 {
   match self {
     :refused(message) => report(1, message)
+    :rows_refused(messages) => {
+      for message in messages { _ = report(1, message) }
+      report(1, "nothing in the file was recorded")
+    }
     :bad_input(message) => report(2, message)
     :output_lost(reason) => report(4, "the work was done, but its output was lost: {reason}")
   }

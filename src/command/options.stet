@@ -16,6 +16,8 @@ pub type Command =
   | submit(mandate: Id, collection: Id, amount: Amount, Dated)  // record a new collection
   | settle(mandate: Id, collection: Id, Dated)  // record that a collection has settled
   | mark_returned(mandate: Id, collection: Id, Dated)  // record that a collection was returned
+  | import_mandates(file: cli.FileOrDash)  // register the mandates in a CSV file, all or none
+  | batch(file: cli.FileOrDash)  // record the collections in a CSV file, all or none
   | lapse  // mark the mandates whose lapse date has come (run it nightly)
   | due(Horizon)  // list the mandates that are near their lapse date
   | history(mandate: Id)  // print all that has happened to a mandate
@@ -46,7 +48,7 @@ pub data Horizon {
   days: Days = 90,  // how far to look ahead
 }
 
-pub Command is cli.Cli { mark_returned as "return" }
+pub Command is cli.Cli { mark_returned as "return", import_mandates as "import" }
 pub Options is cli.Cli { folder as "--data DIR", command as "COMMAND" }
 
 pub fn Signing.details(self) -> Details {

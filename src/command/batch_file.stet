@@ -1,0 +1,91 @@
+// Reads the CSV files that hold many changes at once. Columns are found by their names.
+import csv
+import rules/changes { Action, Amount, Change, Detail, Details, Id }
+import rules/dormancy { EventDate }
+import ./failure { Failure }
+
+// A change, and the line of the file that asks for it.
+pub data Row { line: Int, change: Change }
+
+data MandateRow {
+  mandate: Id,
+  debtor: Detail,
+  account: Detail,
+  creditor_ref: Detail,
+  signed: EventDate,
+}
+
+MandateRow is csv.Csv
+
+type CollectionEvent = submitted | settled | returned
+
+data CollectionRow {
+  mandate: Id,
+  collection: Id,
+  event: CollectionEvent,
+  amount: Amount?,
+  date: EventDate,
+}
+
+CollectionRow is csv.Csv
+
+pub fn mandates(text: Str) -> List<Row> {
+  read_rows<MandateRow>(text, (row, _) => {
+    details = Details {
+      debtor: row.debtor,
+      account: row.account,
+      creditor_reference: row.creditor_ref,
+    }
+
+    Change { mandate: row.mandate, on: row.signed, action: :register(details) }
+  })
+}
+
+pub fn collections(text: Str) -> List<Row> {
+  read_rows<CollectionRow>(text, (row, line) => {
+    action = row.action() else fail Failure.bad_input(
+      "line {line}: a submitted collection needs an amount, and no other has one"
+    )
+
+    Change { mandate: row.mandate, on: row.date, action }
+  })
+}
+
+// An amount on a settlement or a return is refused, since it might be meant as a part of the whole.
+fn CollectionRow.action(self) -> Action? {
+  match (@event, @amount) {
+    (:submitted, some(amount)) => :submit(@collection, amount)
+    (:settled, none) => :settle(@collection)
+    (:returned, none) => :mark_returned(@collection)
+    (:submitted, none) | (:settled | :returned, some(_)) => none
+  }
+}
+
+fn read_rows<T: csv.Csv + Owned>(
+  text: Str,
+  to_change: fn(T, Int) -> Change fails Failure,
+) -> List<Row> {
+  var rows = List<Row>()
+  {
+    var reader = csv.named_reader(text, ',')
+
+    // An empty file is what a failed download leaves, so it mustn't pass for a quiet night.
+    for name in csv.column_names<T>() {
+      if not reader.names.has(name) {
+        fail Failure.bad_input("the file has no column named {name}")
+      }
+    }
+
+    while reader.next() {
+      rows.push(Row { line: reader.line, change: to_change(reader.decode<T>(), reader.line) })
+    }
+  } catch e {
+    match e {
+      csv.ParseError(problem) => fail Failure.bad_input("{problem}")
+      csv.RecordError(problem) => fail Failure.bad_input("{problem}")
+      Failure(problem) => fail problem
+    }
+  }
+
+  rows
+}

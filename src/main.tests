@@ -1,5 +1,8 @@
 // These tests run the real main on a simulated machine, where today is 2027-03-01.
-import server/scenarios { CommandResult, move_clock, run_command, start_command, write_file }
+import server/scenarios {
+  CommandResult, check_all_or_nothing, check_concurrent, move_clock, power_loss, read_file_bytes,
+  run_command, start_command, write_file,
+}
 
 with scenarios
 
@@ -248,5 +251,85 @@ test "a file that's missing, empty or malformed records nothing" {
     }
 
     expect output("batch -", one_night) == "5 recorded, 0 already recorded\n"
+  })
+}
+
+// Runs a scene on a register in which M1 is active, and M2 is due to lapse.
+fn with_two_mandates(scene: fn()) {
+  with_tool(() => {
+    write_file("night.csv", one_night)
+    _ = output("import -", two_mandates)
+    scene()
+  })
+}
+
+const histories: List<Text> = ["history M1", "history M2"]
+
+table Work | arguments: Str {
+  amend    | "amend M1 --account DE02"
+  cancel   | "cancel M1"
+  batch    | "batch night.csv"
+  lapse    | "lapse"
+}
+
+test "whatever fails, a command's changes are all kept or all lost" {
+  set_time_limit(120s)
+  work = each(Work.all)
+  with_two_mandates(() => check_all_or_nothing(work.arguments, reads: histories))
+}
+
+test "two commands at once act as if one ran after the other" {
+  set_time_limit(120s)
+  commands: List<Text> = ["history M1", "init"] + Work.all.map(work => "{work.arguments}")
+  first = each(commands)
+  second = each(commands)
+  with_two_mandates(() => check_concurrent(first, second, reads: histories))
+}
+
+test "whatever fails, init can be run again" {
+  scenarios.run(main, autostart: false, () => {
+    simulate(() => { _ = run_command("init") })
+    expect run_command("init").exit_code == 0
+    expect run_command("import -", input: two_mandates).stdout == "2 recorded, 0 already recorded\n"
+  })
+}
+
+// None of these collections depends on another, so the rules would let a gap through.
+test "after a crash the register is a prefix of the changes, with every acknowledged one" {
+  set_time_limit(120s)
+  ids = ["C1", "C2", "C3"]
+  with_two_mandates(() => {
+    var acknowledged = 0
+    simulate(() => {
+      for id in ids {
+        // Like a real job, this tries a change once more before it gives up.
+        submit = "submit M1 {id} 5"
+        if run_command(submit).exit_code != 0 and run_command(submit).exit_code != 0 { break }
+        acknowledged += 1
+      }
+    })
+
+    power_loss()
+    history = run_command("history M1")
+    expect history.exit_code == 0
+    kept = history.stdout.words().filter(word => ids.has(word))
+    expect acknowledged <= kept.size <= acknowledged + 1
+    expect kept == ids[..kept.size]
+    expect run_command("cancel M1").exit_code == 0
+  })
+}
+
+test "damage in the middle of the journal is reported, and not skipped" {
+  with_two_mandates(() => {
+    _ = output("batch night.csv")
+    _ = output("cancel M1")
+    var journal = read_file_bytes("data/journal.0") else panic("the log starts in this file")
+    at = journal.find_bytes("GYM-2") else panic("the first record has this reference")
+    journal[at] = 'X'
+    write_file("data/journal.0", journal)
+    for arguments in ["history M1", "due", "submit M1 C9 5", "lapse", "init"] {
+      ended = run_command(arguments)
+      expect (ended.exit_code, ended.stdout) == (3, "")
+    }
   })
 }

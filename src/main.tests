@@ -231,6 +231,17 @@ test "a file with refused rows names each of them, and records nothing" {
   })
 }
 
+test "a settlement in time saves a mandate, wherever it is in the file" {
+  with_tool(() => {
+    _ = output("import -", two_mandates)
+    newest_first = collections_header
+      + "M2,late,settled,,2027-03-01\nM2,timely,settled,,2027-02-28\n"
+      + "M2,late,submitted,5,2027-02-26\nM2,timely,submitted,5,2027-02-25\n"
+    expect output("batch -", newest_first) == "4 recorded, 0 already recorded\n"
+    expect output("history M2").starts_with("M2 is active, lapse date 2030-03-01\n")
+  })
+}
+
 test "a file that's missing, empty or malformed records nothing" {
   with_tool(() => {
     _ = output("import -", two_mandates)

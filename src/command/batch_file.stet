@@ -41,14 +41,19 @@ pub fn mandates(text: Str) -> List<Row> {
   })
 }
 
+// Returns the rows in order of date. Otherwise a settlement that came too late could end a mandate
+// before a later row showed that another had come in time.
 pub fn collections(text: Str) -> List<Row> {
-  read_rows<CollectionRow>(text, (row, line) => {
+  var rows = read_rows<CollectionRow>(text, (row, line) => {
     action = row.action() else fail Failure.bad_input(
       "line {line}: a submitted collection needs an amount, and no other has one"
     )
 
     Change { mandate: row.mandate, on: row.date, action }
   })
+
+  rows.sort_by(row => row.change.on)
+  rows
 }
 
 // An amount on a settlement or a return is refused, since it might be meant as a part of the whole.

@@ -4,6 +4,7 @@ stet 55 sha384:26ddffcae810c9e652173bd82c143449b901fbec22662ef3d37be99e9c436ea6b
 limits src/main.stet
   may edit $--data, data
   may read args, /etc/localtime, /usr/share/zoneinfo
+  only src/journal/ may use files except files.read
 
 // The mandate rules, which use no ports.
 folder src/rules restricted

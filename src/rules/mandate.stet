@@ -33,6 +33,15 @@ pub type Mandate {
     }
   }
 
+  // No collection is forgotten, and nor is its settlement or its return.
+  claim every method {
+    every id, before in old @collections {
+      @collections.get(id) is some(after)
+        and (before.settled_on is none or after.settled_on == before.settled_on)
+        and (before.returned_on is none or after.returned_on == before.returned_on)
+    }
+  }
+
 spec fn is_latest_activity(date: Date, signed_on: Date, collections: Map<Id, Collection>) -> Bool {
   signed_on <= date
     and (every _, collection in collections {
@@ -47,7 +56,12 @@ pub fn Mandate.new(details: Details, signed_on: EventDate) -> Mandate {
   Mandate { details, signed_on, dormant_since: signed_on }
 }
 
-pub fn Mandate.lapse_date(self) -> Date { dormancy.lapse_date(@dormant_since) }
+pub fn Mandate.lapse_date(self) -> Date {
+  claim result.year == @dormant_since.year + 3 and result.month == @dormant_since.month
+  claim result.day == min(@dormant_since.day, time.month_length(result.year, result.month))
+
+  dormancy.lapse_date(@dormant_since)
+}
 
 // A mandate as it stands, without its collections.
 pub data Summary { details: Details, status: Status, lapse_date: Date }

@@ -22,6 +22,32 @@ spec fn stays_ended(before: Mandate, after: Mandate) -> Bool {
   }
 }
 
+// What was accepted is there to see, for the changes that the dormancy clock or a collection
+// depends on.
+spec fn shows(after: Mandate, change: Change) -> Bool {
+  match change.action {
+    :register(_) => after.signed_on == change.on
+    :amend(_) => true
+    :cancel => after.status is :cancelled(_)
+    :submit(id, amount) => after.collections.get(id) is some(found) and found.amount == amount
+    :settle(id) => after.collections.get(id) is some(found) and found.settled_on == change.on
+    :mark_returned(id) =>
+      after.collections.get(id) is some(found) and found.returned_on == change.on
+    :mark_lapsed => after.status is :lapsed
+  }
+}
+
+// Only a settlement gives a mandate more time. It doesn't lapse before its lapse date, and it gains
+// no collection from that date on, whether or not it has been marked.
+spec fn keeps_to_the_clock(before: Mandate, after: Mandate, change: Change) -> Bool {
+  (change.action is :settle(_) or after.dormant_since <= before.dormant_since)
+    and if change.on < before.lapse_date() {
+      before.status is :lapsed or after.status is not :lapsed
+    } else {
+      every id, _ in after.collections { before.collections.has(id) }
+    }
+}
+
 pub fn Register.new() -> Register { Register {} }
 
 pub fn Register.apply(edit self, change: Change, today: Date) -> Outcome fails Refusal {
@@ -34,6 +60,15 @@ pub fn Register.apply(edit self, change: Change, today: Date) -> Outcome fails R
 
   // Nobody can buy a mandate more time, or end it early, with a day that hasn't come.
   claim if change.on > today { fails }
+
+  claim if succeeds {
+    @mandates.get(change.mandate) is some(after) and shows(after, change)
+  }
+
+  claim if (old @mandates).get(change.mandate) is some(before)
+      and @mandates.get(change.mandate) is some(after) {
+    keeps_to_the_clock(before, after, change)
+  }
 
   on = change.on
   if on > today { fail Refusal.in_future }

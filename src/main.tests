@@ -158,13 +158,13 @@ test "the nightly run marks a mandate on its lapse date, once, and not before" {
     _ = output(registration("cancelled", "2020-01-01"))
     _ = output("cancel cancelled")
     expect output("lapse")
-      == "past lapsed on 2027-02-28\ntoday lapsed on 2027-03-01\n2 mandates marked as lapsed\n"
-    expect output("lapse") == "0 mandates marked as lapsed\n"
+      == "past lapsed on 2027-02-28\ntoday lapsed on 2027-03-01\n2 marked as lapsed\n"
+    expect output("lapse") == "0 marked as lapsed\n"
     expect run_command("submit today C1 5 --on 2027-02-01")
       == failed(1, "today: the mandate has lapsed")
 
     move_clock(24h)
-    expect output("lapse") == "tomorrow lapsed on 2027-03-02\n1 mandate marked as lapsed\n"
+    expect output("lapse") == "tomorrow lapsed on 2027-03-02\n1 marked as lapsed\n"
     expect output("history tomorrow").lines().last()
       == "2027-03-02  2027-03-02  lapsed                         marked as lapsed"
   })

@@ -20,7 +20,7 @@ pub fn lapsed(register: Register, ids: [Id]) -> Text {
     text.add("{id} lapsed on {register.mandates[id].lapse_date()}\n")
   }
 
-  text + "{ids.size.with_noun("mandate", "mandates")} marked as lapsed\n"
+  text + "{ids.size} marked as lapsed\n"
 }
 
 // Lists these mandates, the most urgent first. One that the nightly run has yet to mark has no days

@@ -1,0 +1,37 @@
+#!/bin/sh
+# Runs each command on 10,000 mandates, of which 9,000 have ten years of monthly collections.
+set -e
+export TZ=UTC
+year=$(date +%Y)
+first=$((year - 10))
+
+expect_last_line() {
+  expected=$1
+  shift
+  "$PROGRAM" "$@" > out
+  [ "$(tail -n 1 out)" = "$expected" ] || { echo "$*: got $(tail -n 1 out)"; exit 1; }
+}
+
+awk -v first=$first 'BEGIN {
+  print "mandate,debtor,account,creditor_ref,signed"
+  for (i = 0; i < 10000; i++) printf "M%d,Customer %d,DE%020d,GYM-1,%d-01-01\n", i, i, i, first
+}' > mandates.csv
+
+awk -v first=$first 'BEGIN {
+  print "mandate,collection,event,amount,date"
+  for (y = first; y < first + 10; y++) for (m = 1; m <= 12; m++) for (i = 0; i < 9000; i++) {
+    printf "M%d,C%d-%d,submitted,12.50,%d-%02d-02\n", i, y, m, y, m
+    printf "M%d,C%d-%d,settled,,%d-%02d-05\n", i, y, m, y, m
+  }
+}' > collections.csv
+
+expect_last_line 'the register is ready' init
+expect_last_line '10000 recorded, 0 already recorded' import mandates.csv
+expect_last_line '2160000 recorded, 0 already recorded' batch collections.csv
+expect_last_line '1000 marked as lapsed' lapse
+expect_last_line "recorded: M7 is active, lapse date $((year + 2))-11-05" return M7 C$((year - 1))-12
+
+"$PROGRAM" due --days 1100 > out
+[ "$(wc -l < out)" -eq 9001 ]
+"$PROGRAM" history M7 > out
+[ "$(grep -c ' collection ' out)" -eq 241 ]

@@ -26,3 +26,30 @@
 5. The nightly run marks every mandate whose lapse date has come, and none before its time.
 6. A change that's refused changes nothing, and running a job again records nothing twice.
 7. An auditor sees every change to a mandate, in the order in which it was recorded.
+
+## Other rules
+- Today is the date in the machine's time zone, or in TZ. No change may be dated after it, or before
+  the mandate was signed.
+- An id is one word of printable ASCII, and its case matters. A mandate's id is never used again. A
+  collection's id only has to be unique within its mandate.
+- A name, an account or a creditor reference is any one line of text. Accounts aren't checked as IBANs.
+- An amount is more than zero, has at most two decimal places, and has no currency.
+- A collection is submitted before it's settled or returned, and those can't be dated before that.
+  It settles or is returned in full, so those rows of a file have no amount. A return is final.
+- A settlement that's dated on or after the lapse date marks the mandate as lapsed at once.
+- A return can put the lapse date in the past. The mandate then takes no collection that's dated from
+  that day on, and the next nightly run marks it.
+- An amendment is refused if the mandate has ended, or if it's dated before the latest amendment or
+  from the lapse date on. One that changes nothing counts as already recorded.
+- An active mandate can be cancelled even after its lapse date, or with a date before its latest
+  collection. A lapsed one can't be.
+- A change counts as already recorded only if its date is the same, apart from an amendment. So give
+  `--on` to repeat a command on a later day. A repeat isn't refused because the mandate has ended,
+  again apart from an amendment.
+- A registration counts as already recorded only while the mandate still has those details.
+- `batch` takes a file's rows in order of date, and those of one day in the file's order. A file with
+  only its header is accepted, and an empty one isn't.
+- To load an old mandate, register it and record its past collections before the next nightly run.
+  They need no gap of 36 months from signing on, or the mandate counts as lapsed.
+- `due` looks 90 days ahead unless `--days` says otherwise, and includes mandates that are past their
+  lapse date and not yet marked.

@@ -33,14 +33,16 @@ pub type Mandate {
     }
   }
 
-  // No collection is forgotten, and nor is its settlement or its return.
-  claim every method {
-    every id, before in old @collections {
-      @collections.get(id) is some(after)
-        and (before.settled_on is none or after.settled_on == before.settled_on)
-        and (before.returned_on is none or after.returned_on == before.returned_on)
-    }
+  claim every method { keeps_collections(old @collections, @collections) }
+
+// No collection is forgotten, and nor is its settlement or its return.
+pub spec fn keeps_collections(earlier: Map<Id, Collection>, later: Map<Id, Collection>) -> Bool {
+  every id, before in earlier {
+    later.get(id) is some(after)
+      and (before.settled_on is none or after.settled_on == before.settled_on)
+      and (before.returned_on is none or after.returned_on == before.returned_on)
   }
+}
 
 spec fn is_latest_activity(date: Date, signed_on: Date, collections: Map<Id, Collection>) -> Bool {
   signed_on <= date

@@ -15,6 +15,15 @@ pub type Register { pub readonly mandates: Map<Id, Mandate> = Map() }
     }
   }
 
+  // No mandate is replaced by one with a different past.
+  claim every method {
+    every id, before in old @mandates {
+      @mandates.get(id) is some(after)
+        and after.signed_on == before.signed_on
+        and mandate.keeps_collections(before.collections, after.collections)
+    }
+  }
+
 spec fn stays_ended(before: Mandate, after: Mandate) -> Bool {
   if before.status is not :active {
     after.status == before.status

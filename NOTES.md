@@ -15,6 +15,11 @@
 4. **May a collection be recorded after the fact?** We say yes, and judge it by its own date, as long
    as the mandate hasn't been marked as lapsed or cancelled. That's how an old mandate's past
    collections are loaded, and how a job that runs after midnight records the day before.
+5. **What if an amendment is given again for the same day, after another has replaced it?** Account
+   DE02, then DE03, then DE02 could be a job that's run again, or a real change back, and the two
+   look alike. We refuse it. Recording it would break rule 6, and "already recorded" would leave
+   staff believing that the account is DE02. To really go back, give a later date, or also name
+   another detail as it stands, such as `--debtor`.
 
 ## Rules that must always hold
 1. A change that I was told is recorded survives any crash or power loss. After one, the register
@@ -40,7 +45,9 @@
 - A return can put the lapse date in the past. The mandate then takes no collection that's dated from
   that day on, and the next nightly run marks it.
 - An amendment is refused if the mandate has ended, or if it's dated before the latest amendment or
-  from the lapse date on. One that changes nothing counts as already recorded.
+  from the lapse date on. One that changes nothing counts as already recorded, and isn't in the
+  history. The journal remembers it, so that it can't undo a later one when its job is run again.
+- A journal in which an earlier version recorded an amendment twice is still read as it was written.
 - An active mandate can be cancelled even after its lapse date, or with a date before its latest
   collection. A lapsed one can't be.
 - A change counts as already recorded only if its date is the same, apart from an amendment. So give

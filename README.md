@@ -39,6 +39,7 @@ Have a scheduler run this each night, in this order, so that the day's settlemen
     mandates batch tonight.csv && mandates lapse
 
 After a crash, run the same command or file again. What's already recorded isn't recorded twice.
+An amendment that a later one has replaced is refused, so that it can't bring back old details.
 Runs that overlap take turns. The journal's files can be read only by the user who ran `init`.
 
 | Exit code | Meaning |

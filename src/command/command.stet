@@ -75,7 +75,7 @@ fn Session.record(self, id: Id, action: Action, on: EventDate?) -> Text {
   mandate = register.mandates.get(id) else panic("an accepted change has a mandate")
   verdict = match outcome {
     :applied => "recorded"
-    :repeat => "already recorded"
+    :redundant | :repeat => "already recorded"
   }
 
   "{verdict}: {id} is {reports.standing(mandate.summary())}\n"
@@ -91,7 +91,7 @@ fn Session.record_all(self, rows: [Row]) -> Text {
       continue
     }
 
-    if outcome is :repeat { repeats += 1 }
+    if outcome is not :applied { repeats += 1 }
   }
 
   if not refusals.is_empty() {

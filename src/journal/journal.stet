@@ -99,14 +99,14 @@ pub fn begin(folder: Path, today: Date) -> Batch fails Failure {
 
 pub fn Batch.stage(edit self, change: Change) -> Outcome fails Refusal {
   claim @record.changes
-    == if succeeds and result is :applied {
+    == if succeeds and result is not :repeat {
       old @record.changes + [change]
     } else {
       old @record.changes
     }
 
-  outcome = @draft.apply(change, @record.recorded_on)
-  if outcome is :applied { @record.changes.push(change) }
+  outcome = @draft.apply_new(change, @record.recorded_on)
+  if outcome is not :repeat { @record.changes.push(change) }
   outcome
 }
 
@@ -139,8 +139,11 @@ fn replay(edit replayed: Register, saved: [u8], observe: fn(Change, Date, Regist
   record = bytes.try_decode<Record>(saved) else return false
   for change in record.changes {
     outcome = replayed.apply(change, record.recorded_on) catch _ { return false }
-    if outcome is :repeat { return false }
-    observe(change, record.recorded_on, replayed)
+    match outcome {
+      :applied => observe(change, record.recorded_on, replayed)
+      :redundant => {}
+      :repeat => return false
+    }
   }
 
   true

@@ -1,5 +1,5 @@
 import system { FakeDisk }
-import rules/changes { Change, Details, Id }
+import rules/changes { Amendment, Change, Details, Id }
 
 with Fs, Disk, FileInfo, FileControl = FakeDisk.new()
 
@@ -45,6 +45,24 @@ test "a full disk records nothing" {
   Fs.free_bytes = 0
   expect batch.commit() fails :unavailable(_)
   expect recorded_ids() == ["M1"]
+}
+
+test "a journal in which an earlier version recorded an amendment twice still replays" {
+  changes: List<Change> = [registration("M1")] + ["DE02", "DE03", "DE02"].map(account => Change {
+    mandate: "M1",
+    on: today,
+    action: :amend(Amendment { account }),
+  })
+
+  var log = wal.open_blocking("data", log_name, _ => true)
+  for change in changes {
+    log.append(bytes.encode(Record { recorded_on: today, changes: [change] }))
+  }
+
+  _ = take log
+
+  expect history("data", "M1").map(event => event.change) == changes
+  expect staged([]).commit().mandates["M1"].details.account == "DE02"
 }
 
 test "a record that can't be read, or that breaks the rules, stops the replay" {

@@ -41,9 +41,14 @@ pub type Action =
 // `on` is the day on which it happened, which may be before the day on which it's recorded.
 pub data Change { mandate: Id, on: EventDate, action: Action }
 
-// How a change that wasn't refused turned out. A repeat asks for what's already recorded, as a job
-// does when it's run again after a crash, and so it changes nothing.
-pub type Outcome = applied | repeat
+// How a change that wasn't refused turned out.
+pub type Outcome =
+  | applied
+  // An amendment that asks for the details that the mandate has. It's journaled all the same, or it
+  // could undo a later amendment when its job is run again.
+  | redundant
+  // It's already recorded, as when a job is run again after a crash, and so it changes nothing.
+  | repeat
 
 pub table Refusal     | message: Str {
   in_future           | "the date is in the future"
@@ -53,6 +58,7 @@ pub table Refusal     | message: Str {
   cancelled           | "the mandate was cancelled"
   before_signing      | "the date is before the mandate was signed"
   before_amendment    | "the date is before the mandate's latest amendment"
+  amendment_replaced  | "that amendment was already given for that day, and a later one replaced it"
   collection_id_taken | "that collection was already submitted, with another date or amount"
   unknown_collection  | "the mandate has no such collection"
   before_submission   | "the date is before the collection was submitted"

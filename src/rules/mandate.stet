@@ -15,10 +15,13 @@ pub data Collection {
   returned_on: EventDate? = none,
 }
 
+pub data DatedAmendment { on: EventDate, amendment: Amendment }
+
 pub type Mandate {
   pub readonly details: Details,
   pub readonly signed_on: EventDate,
-  amended_on: EventDate? = none,
+  amended_on: EventDate? = none,          // The latest amendment that changed the details.
+  amendments: List<DatedAmendment> = [],  // All that were accepted, even the redundant ones.
   pub readonly status: Status = :active,
   pub readonly collections: Map<Id, Collection> = Map(),
   pub readonly dormant_since: EventDate,
@@ -92,23 +95,37 @@ fn Mandate.check_in_force(self, on: EventDate) {
   if on < @signed_on { fail Refusal.before_signing }
 }
 
-pub fn Mandate.amend(edit self, amendment: Amendment, on: EventDate) -> Outcome fails Refusal {
-  claim @dormant_since == old @dormant_since
-
-  @check_in_force(on)
-  amended = Details {
+fn Mandate.amended_details(self, amendment: Amendment) -> Details {
+  Details {
     debtor: amendment.debtor else @details.debtor,
     account: amendment.account else @details.account,
     creditor_reference: amendment.creditor_reference else @details.creditor_reference,
   }
+}
 
-  if amended == @details { return :repeat }
+// Returns whether this amendment was accepted before, and a later one has overwritten some of it.
+pub fn Mandate.has_replaced(self, amendment: Amendment, on: EventDate) -> Bool {
+  @amendments.has(DatedAmendment { on, amendment }) and @amended_details(amendment) != @details
+}
+
+pub fn Mandate.amend(edit self, amendment: Amendment, on: EventDate) -> Outcome fails Refusal {
+  claim @dormant_since == old @dormant_since
+
+  @check_in_force(on)
+  dated = DatedAmendment { on, amendment }
+  amended = @amended_details(amendment)
+  if amended == @details {
+    if @amendments.has(dated) { return :repeat }
+    @amendments.push(dated)
+    return :redundant
+  }
 
   // Otherwise an old letter that's entered late would replace a newer account.
   if @amended_on is some(latest) and on < latest { fail Refusal.before_amendment }
 
   @details = amended
   @amended_on = on
+  @amendments.push(dated)
   :applied
 }
 

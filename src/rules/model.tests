@@ -8,7 +8,7 @@ import ./register { Register }
 
 const today = Date { year: 2030, month: 2, day: 28 }
 
-type Model { accepted: List<Change> = [], is_lapsed: Bool = false }
+type Model { accepted: List<Change> = [], redundant: List<Change> = [], is_lapsed: Bool = false }
 
 fn Model.date_of(self, action: Action) -> Date? {
   @accepted.first_where(change => change.action == action)?.on
@@ -50,12 +50,18 @@ fn Model.judge(self, change: Change) -> Outcome? {
 
   signed_on = @accepted[0].on
   is_in_force = @is_active() and signed_on <= on and on < @lapse_date()
-  is_known = @accepted.has(change)
+  is_known = @accepted.has(change) or @redundant.has(change)
+  if change.action is :amend(amendment) and is_in_force and amendment.account == @account() {
+    return if is_known { :repeat } else { :redundant }
+  }
+
   (is_repeat, is_allowed) = match change.action {
     :register(_) => (is_known and @account() == ann().account, false)
-    :amend(amendment) => (
-      is_in_force and amendment.account == @account(),
-      is_in_force and not @accepted.any(other => other.action is :amend(_) and other.on > on),
+    :amend(_) => (
+      false,
+      is_in_force
+        and not is_known
+        and not @accepted.any(other => other.action is :amend(_) and other.on > on),
     )
     :cancel => (is_known, @is_active() and signed_on <= on)
     :submit(id, _) => (is_known, is_in_force and @submission(id) is none)
@@ -108,6 +114,7 @@ test "the register agrees with a plain model" (seed: u64) {
     outcome = try_apply(edit real, change)
     expect outcome == model.judge(change)
     if outcome == :applied { model.accept(change) }
+    if outcome == :redundant { model.redundant.push(change) }
 
     found = real.mandates.get(change.mandate) else {
       expect model.accepted.is_empty()
@@ -124,5 +131,5 @@ test "the register agrees with a plain model" (seed: u64) {
 }
 
 fn try_apply(edit real: Register, change: Change) -> Outcome? {
-  real.apply(change, today) catch _ { none }
+  real.apply_new(change, today) catch _ { none }
 }

@@ -60,7 +60,7 @@ spec fn keeps_to_the_clock(before: Mandate, after: Mandate, change: Change) -> B
 pub fn Register.new() -> Register { Register {} }
 
 pub fn Register.apply(edit self, change: Change, today: Date) -> Outcome fails Refusal {
-  // Only an applied change is journaled, so nothing else may leave a trace.
+  // A refusal or a repeat isn't journaled, so it may leave no trace.
   claim if fails or result is :repeat { @mandates == old @mandates }
 
   claim every other: Id {
@@ -97,6 +97,18 @@ pub fn Register.apply(edit self, change: Change, today: Date) -> Outcome fails R
     :mark_returned(collection) => found.mark_returned(collection, on)
     :mark_lapsed => found.mark_lapsed(on)
   }
+}
+
+// Applies a change that isn't in the journal yet. An amendment that was replaced is refused here
+// and not in `apply`, because earlier versions recorded those, and their journals have to replay.
+pub fn Register.apply_new(edit self, change: Change, today: Date) -> Outcome fails Refusal {
+  if change.action is :amend(amendment)
+      and @mandates.get(change.mandate) is some(found)
+      and found.has_replaced(amendment, change.on) {
+    fail Refusal.amendment_replaced
+  }
+
+  @apply(change, today)
 }
 
 // Returns the active mandates whose lapse date is `date` or earlier, in order of registration.

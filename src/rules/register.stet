@@ -5,13 +5,14 @@ pub module
 import time { Date }
 import ./changes { Change, Details, Id, Outcome, Refusal }
 import ./dormancy { EventDate }
+import ./effects
 import ./mandate { Mandate }
 
 pub type Register { pub readonly mandates: Map<Id, Mandate> = Map() }
   // No mandate is ever removed. One that has ended stays as it ended, and gains no collection.
   claim every method {
     every id, before in old @mandates {
-      @mandates.get(id) is some(after) and stays_ended(before, after)
+      @mandates.get(id) is some(after) and effects.stays_ended(before, after)
     }
   }
 
@@ -23,39 +24,6 @@ pub type Register { pub readonly mandates: Map<Id, Mandate> = Map() }
         and mandate.keeps_collections(before.collections, after.collections)
     }
   }
-
-spec fn stays_ended(before: Mandate, after: Mandate) -> Bool {
-  if before.status is not :active {
-    after.status == before.status
-      and every id, _ in after.collections { before.collections.has(id) }
-  }
-}
-
-// What was accepted is there to see, for the changes that the dormancy clock or a collection
-// depends on.
-spec fn shows(after: Mandate, change: Change) -> Bool {
-  match change.action {
-    :register(_) => after.signed_on == change.on
-    :amend(_) => true
-    :cancel => after.status is :cancelled(_)
-    :submit(id, amount) => after.collections.get(id) is some(found) and found.amount == amount
-    :settle(id) => after.collections.get(id) is some(found) and found.settled_on == change.on
-    :mark_returned(id) =>
-      after.collections.get(id) is some(found) and found.returned_on == change.on
-    :mark_lapsed => after.status is :lapsed
-  }
-}
-
-// Only a settlement gives a mandate more time. It doesn't lapse before its lapse date, and it gains
-// no collection from that date on, whether or not it has been marked.
-spec fn keeps_to_the_clock(before: Mandate, after: Mandate, change: Change) -> Bool {
-  (change.action is :settle(_) or after.dormant_since <= before.dormant_since)
-    and if change.on < before.lapse_date() {
-      before.status is :lapsed or after.status is not :lapsed
-    } else {
-      every id, _ in after.collections { before.collections.has(id) }
-    }
-}
 
 pub fn Register.new() -> Register { Register {} }
 
@@ -71,12 +39,21 @@ pub fn Register.apply(edit self, change: Change, today: Date) -> Outcome fails R
   claim if change.on > today { fails }
 
   claim if succeeds {
-    @mandates.get(change.mandate) is some(after) and shows(after, change)
+    @mandates.get(change.mandate) is some(after) and effects.shows(after, change)
   }
 
   claim if (old @mandates).get(change.mandate) is some(before)
       and @mandates.get(change.mandate) is some(after) {
-    keeps_to_the_clock(before, after, change)
+    effects.keeps_to_the_clock(before, after, change)
+      and effects.keeps_other_details(before.details, after.details, change.action)
+      and effects.ends_only_for_cause(before, after, change.action)
+      and effects.keeps_other_events(before, after, change.action)
+  }
+
+  // A new mandate comes only from a registration, and starts out active and with no collections.
+  claim if not (old @mandates).has(change.mandate)
+      and @mandates.get(change.mandate) is some(after) {
+    change.action is :register(_) and after.status is :active and after.collections.is_empty()
   }
 
   on = change.on

@@ -1,7 +1,46 @@
-// What a change may do to a mandate, in the terms that the register's claims use. None of this
-// runs.
+// When a change is accepted and what it may do, in the terms that the register's claims use.
+import time { Date }
 import ./changes { Action, Amendment, Change, Details, Id }
 import ./mandate { Collection, Mandate }
+
+// `before` is the mandate that the change names, if there is one.
+pub spec fn is_acceptable(before: Mandate?, change: Change, today: Date) -> Bool {
+  change.on <= today and match before {
+    none => change.action is :register(_)
+    some(found) => is_allowed(found, change) or is_harmless_repeat(found, change)
+  }
+}
+
+spec fn is_allowed(before: Mandate, change: Change) -> Bool {
+  on = change.on
+  match change.action {
+    :register(_) => false
+    :amend(_) => is_in_force(before, on) and (before.amended_on else on) <= on
+    :cancel => before.status is :active and before.signed_on <= on
+    :submit(id, _) => is_in_force(before, on) and not before.collections.has(id)
+    :settle(id) =>
+      before.collections.get(id) is some(found) and is_open(found, on) and found.settled_on is none
+    :mark_returned(id) => before.collections.get(id) is some(found) and is_open(found, on)
+    :mark_lapsed => before.status is :active and before.lapse_date() <= on
+  }
+}
+
+// The mandate already is as the change asks.
+spec fn is_harmless_repeat(before: Mandate, change: Change) -> Bool {
+  shows(before, change) and match change.action {
+    :amend(_) => is_in_force(before, change.on)
+    :mark_lapsed => false
+    else => true
+  }
+}
+
+spec fn is_in_force(found: Mandate, on: Date) -> Bool {
+  found.status is :active and found.signed_on <= on and on < found.lapse_date()
+}
+
+spec fn is_open(collection: Collection, on: Date) -> Bool {
+  collection.submitted_on <= on and collection.returned_on is none
+}
 
 pub spec fn stays_ended(before: Mandate, after: Mandate) -> Bool {
   if before.status is not :active {
@@ -40,6 +79,15 @@ pub spec fn keeps_other_details(before: Details, after: Details, action: Action)
     and (amendment.account is not none or after.account == before.account)
     and (amendment.creditor_reference is not none
       or after.creditor_reference == before.creditor_reference)
+}
+
+// The date that later amendments are judged by is that of the latest change to the details.
+pub spec fn dates_the_amendment(before: Mandate, after: Mandate, on: Date) -> Bool {
+  if after.details == before.details {
+    after.amended_on == before.amended_on
+  } else {
+    after.amended_on is some(latest) and latest == on
+  }
 }
 
 // Only a cancellation cancels a mandate, and only a mark or a settlement makes it lapse.

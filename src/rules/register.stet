@@ -28,6 +28,8 @@ pub type Register { pub readonly mandates: Map<Id, Mandate> = Map() }
 pub fn Register.new() -> Register { Register {} }
 
 pub fn Register.apply(edit self, change: Change, today: Date) -> Outcome fails Refusal {
+  claim succeeds == effects.is_acceptable((old @mandates).get(change.mandate), change, today)
+
   // A refusal or a repeat isn't journaled, so it may leave no trace.
   claim if fails or result is :repeat { @mandates == old @mandates }
 
@@ -46,14 +48,18 @@ pub fn Register.apply(edit self, change: Change, today: Date) -> Outcome fails R
       and @mandates.get(change.mandate) is some(after) {
     effects.keeps_to_the_clock(before, after, change)
       and effects.keeps_other_details(before.details, after.details, change.action)
+      and effects.dates_the_amendment(before, after, change.on)
       and effects.ends_only_for_cause(before, after, change.action)
       and effects.keeps_other_events(before, after, change.action)
   }
 
-  // A new mandate comes only from a registration, and starts out active and with no collections.
+  // A new mandate comes only from a registration, and starts out active and with no past.
   claim if not (old @mandates).has(change.mandate)
       and @mandates.get(change.mandate) is some(after) {
-    change.action is :register(_) and after.status is :active and after.collections.is_empty()
+    change.action is :register(_)
+      and after.status is :active
+      and after.amended_on is none
+      and after.collections.is_empty()
   }
 
   on = change.on
@@ -79,6 +85,10 @@ pub fn Register.apply(edit self, change: Change, today: Date) -> Outcome fails R
 // Applies a change that isn't in the journal yet. An amendment that was replaced is refused here
 // and not in `apply`, because earlier versions recorded those, and their journals have to replay.
 pub fn Register.apply_new(edit self, change: Change, today: Date) -> Outcome fails Refusal {
+  claim if change.action is not :amend(_) {
+    succeeds == effects.is_acceptable((old @mandates).get(change.mandate), change, today)
+  }
+
   if change.action is :amend(amendment)
       and @mandates.get(change.mandate) is some(found)
       and found.has_replaced(amendment, change.on) {

@@ -1,7 +1,7 @@
 // When a change is accepted and what it may do, in the terms that the register's claims use.
 import time { Date }
 import ./changes { Action, Amendment, Change, Details, Id }
-import ./mandate { Collection, Mandate }
+import ./mandate { Collection, DatedAmendment, Mandate }
 
 // `before` is the mandate that the change names, if there is one.
 pub spec fn is_acceptable(before: Mandate?, change: Change, today: Date) -> Bool {
@@ -65,7 +65,31 @@ pub spec fn shows(after: Mandate, change: Change) -> Bool {
   }
 }
 
-pub spec fn agrees(details: Details, amendment: Amendment) -> Bool {
+// The change has left its mark. Unlike `shows`, this still holds once the details have moved on.
+pub spec fn remembers(found: Mandate?, change: Change) -> Bool {
+  found is some(known) and match change.action {
+    :register(_) => known.signed_on == change.on
+    :amend(amendment) => known.amendments.has(DatedAmendment { on: change.on, amendment })
+    else => shows(known, change)
+  }
+}
+
+// The change is an amendment that was accepted before, and the details no longer agree with it.
+pub spec fn is_replaced(found: Mandate?, change: Change) -> Bool {
+  change.action is :amend(amendment)
+    and remembers(found, change)
+    and found is some(known)
+    and not agrees(known.details, amendment)
+}
+
+// No amendment is forgotten, and none is made up.
+pub spec fn lists_the_amendment(before: Mandate, after: Mandate, change: Change) -> Bool {
+  after.amendments == before.amendments
+    or (change.action is :amend(amendment)
+      and after.amendments == before.amendments + [DatedAmendment { on: change.on, amendment }])
+}
+
+spec fn agrees(details: Details, amendment: Amendment) -> Bool {
   (amendment.debtor is none or amendment.debtor == details.debtor)
     and (amendment.account is none or amendment.account == details.account)
     and (amendment.creditor_reference is none

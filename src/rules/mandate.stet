@@ -20,8 +20,10 @@ pub data DatedAmendment { on: EventDate, amendment: Amendment }
 pub type Mandate {
   pub readonly details: Details,
   pub readonly signed_on: EventDate,
-  pub readonly amended_on: EventDate? = none,  // The latest amendment that changed the details.
-  amendments: List<DatedAmendment> = [],       // All that were accepted, even the redundant ones.
+  // The latest amendment that changed the details.
+  pub readonly amended_on: EventDate? = none,
+  // All that were accepted, even the redundant ones.
+  pub readonly amendments: List<DatedAmendment> = [],
   pub readonly status: Status = :active,
   pub readonly collections: Map<Id, Collection> = Map(),
   pub readonly dormant_since: EventDate,

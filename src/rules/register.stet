@@ -25,13 +25,31 @@ pub type Register { pub readonly mandates: Map<Id, Mandate> = Map() }
     }
   }
 
+  // A change that was accepted is remembered for good, so `apply_new` never records it again.
+  claim every method {
+    every past: Change {
+      if effects.remembers((old @mandates).get(past.mandate), past) {
+        effects.remembers(@mandates.get(past.mandate), past)
+      }
+    }
+  }
+
 pub fn Register.new() -> Register { Register {} }
 
 pub fn Register.apply(edit self, change: Change, today: Date) -> Outcome fails Refusal {
-  claim succeeds == effects.is_acceptable((old @mandates).get(change.mandate), change, today)
+  spec earlier = (old @mandates).get(change.mandate)
+  claim succeeds == effects.is_acceptable(earlier, change, today)
+  claim if succeeds and not effects.is_replaced(earlier, change) {
+    (result is :repeat) == effects.remembers(earlier, change)
+  }
+
+  // The history leaves out a redundant change, so that has to be an amendment that does nothing.
+  claim if succeeds and result is :redundant {
+    change.action is :amend(_) and earlier is some(before) and effects.shows(before, change)
+  }
 
   // A refusal or a repeat isn't journaled, so it may leave no trace.
-  claim if fails or result is :repeat { @mandates == old @mandates }
+  claim if fails or result is :repeat { identical(self, old self) }
 
   claim every other: Id {
     other == change.mandate or @mandates.get(other) == (old @mandates).get(other)
@@ -41,24 +59,26 @@ pub fn Register.apply(edit self, change: Change, today: Date) -> Outcome fails R
   claim if change.on > today { fails }
 
   claim if succeeds {
-    @mandates.get(change.mandate) is some(after) and effects.shows(after, change)
+    @mandates.get(change.mandate) is some(after)
+      and effects.shows(after, change)
+      and effects.remembers(after, change)
   }
 
-  claim if (old @mandates).get(change.mandate) is some(before)
-      and @mandates.get(change.mandate) is some(after) {
+  claim if earlier is some(before) and @mandates.get(change.mandate) is some(after) {
     effects.keeps_to_the_clock(before, after, change)
       and effects.keeps_other_details(before.details, after.details, change.action)
       and effects.dates_the_amendment(before, after, change.on)
+      and effects.lists_the_amendment(before, after, change)
       and effects.ends_only_for_cause(before, after, change.action)
       and effects.keeps_other_events(before, after, change.action)
   }
 
   // A new mandate comes only from a registration, and starts out active and with no past.
-  claim if not (old @mandates).has(change.mandate)
-      and @mandates.get(change.mandate) is some(after) {
+  claim if earlier is none and @mandates.get(change.mandate) is some(after) {
     change.action is :register(_)
       and after.status is :active
       and after.amended_on is none
+      and after.amendments.is_empty()
       and after.collections.is_empty()
   }
 
@@ -85,9 +105,14 @@ pub fn Register.apply(edit self, change: Change, today: Date) -> Outcome fails R
 // Applies a change that isn't in the journal yet. An amendment that was replaced is refused here
 // and not in `apply`, because earlier versions recorded those, and their journals have to replay.
 pub fn Register.apply_new(edit self, change: Change, today: Date) -> Outcome fails Refusal {
-  claim if change.action is not :amend(_) {
-    succeeds == effects.is_acceptable((old @mandates).get(change.mandate), change, today)
-  }
+  spec earlier = (old @mandates).get(change.mandate)
+  claim succeeds
+    == (effects.is_acceptable(earlier, change, today) and not effects.is_replaced(earlier, change))
+
+  // Whatever has happened since a change was accepted, giving it again does nothing.
+  claim if succeeds { effects.remembers(@mandates.get(change.mandate), change) }
+  claim if succeeds { (result is :repeat) == effects.remembers(earlier, change) }
+  claim if fails or result is :repeat { identical(self, old self) }
 
   if change.action is :amend(amendment)
       and @mandates.get(change.mandate) is some(found)

@@ -9,6 +9,7 @@ import error
 import io
 import time { Date }
 import rules/changes { Change, Id, Outcome, Refusal }
+import rules/effects
 import rules/mandate { Summary }
 import rules/register { Register }
 import server/wal
@@ -19,6 +20,13 @@ data Record { recorded_on: Date, changes: List<Change> }
 Record is Bytes { is_saved = true }
 
 claim every record: Record { bytes.try_decode<Record>(bytes.encode(record)) == record }
+
+// The register that these changes lead to, or none if one of them is refused or is a repeat.
+spec fn after_all(start: Register, changes: [Change], today: Date) -> Register? {
+  last = changes.last() else return start
+  before = try after_all(start, changes[..changes.size - 1], today)
+  before.with_change(last, today)
+}
 
 pub data Event { change: Change, recorded_on: Date, afterwards: Summary }
 
@@ -37,7 +45,14 @@ pub unique type Batch {
   pub readonly draft: Register,
   record: Record,
   locked: LockedLog,
+  // The register as the journal had it when the batch began.
+  start: ProofOnly<Register>,
 } must finish
+  // The draft has nothing that the record wouldn't bring back.
+  claim identical(after_all(@start, @record.changes, @record.recorded_on), some(@draft))
+  claim every method {
+    identical(@start, old @start) and @record.recorded_on == old @record.recorded_on
+  }
 
 // Makes an empty journal, unless there's one already. Nothing else makes one, so that a job with a
 // mistyped path can't succeed on an empty register.
@@ -74,6 +89,10 @@ fn read_each(folder: Path, observe: fn(Change, Date, Register)) -> Register fail
 }
 
 pub fn begin(folder: Path, today: Date) -> Batch fails Failure {
+  claim if succeeds {
+    result.record.changes.is_empty() and result.record.recorded_on == today
+  }
+
   lock = lock_existing(folder, shared: false)
   var draft = Register.new()
   log = wal.open_blocking(
@@ -91,6 +110,7 @@ pub fn begin(folder: Path, today: Date) -> Batch fails Failure {
   }
 
   Batch {
+    start: proof_only(draft),
     draft,
     record: Record { recorded_on: today, changes: [] },
     locked: LockedLog { log, lock },
@@ -98,6 +118,11 @@ pub fn begin(folder: Path, today: Date) -> Batch fails Failure {
 }
 
 pub fn Batch.stage(edit self, change: Change) -> Outcome fails Refusal {
+  // A batch accepts what the register does, and knows a repeat as it does.
+  spec earlier = (old @draft).mandates.get(change.mandate)
+  claim succeeds == effects.is_acceptable_as_new(earlier, change, @record.recorded_on)
+  claim if succeeds { (result is :repeat) == effects.remembers(earlier, change) }
+
   claim @record.changes
     == if succeeds and result is not :repeat {
       old @record.changes + [change]
@@ -116,7 +141,9 @@ pub fn Batch.commit(take self) -> Register fails Failure {
     wal.BlockingLog.append(record: bytes.encode((old self).record)) returned _
   }
 
-  Batch { draft, record, locked } = take self
+  claim if succeeds { identical(result, (old self).draft) }
+
+  Batch { draft, record, locked, start: _ } = take self
   var journal = take locked
   if not record.changes.is_empty() {
     journal.log.append(bytes.encode(record)) catch e {
@@ -129,15 +156,27 @@ pub fn Batch.commit(take self) -> Register fails Failure {
 }
 
 pub fn Batch.abandon(take self) {
-  Batch { draft: _, record: _, locked } = take self
+  Batch { draft: _, record: _, locked, start: _ } = take self
   _ = take locked
 }
 
 // Returns false unless every change in the record applies, as it did when it was staged.
 // `observe` is given each change, the day on which it was recorded, and the register just after it.
 fn replay(edit replayed: Register, saved: [u8], observe: fn(Change, Date, Register)) -> Bool {
+  claim if bytes.try_decode<Record>(saved) is some(record)
+      and after_all(old replayed, record.changes, record.recorded_on) is some(expected) {
+    result and identical(replayed, expected)
+  } else {
+    not result
+  }
+
   record = bytes.try_decode<Record>(saved) else return false
-  for change in record.changes {
+  for at, change in record.changes {
+    invariant identical(
+      after_all(old replayed, record.changes[..at], record.recorded_on),
+      some(replayed),
+    )
+
     outcome = replayed.apply(change, record.recorded_on) catch _ { return false }
     match outcome {
       :applied => observe(change, record.recorded_on, replayed)
@@ -147,6 +186,14 @@ fn replay(edit replayed: Register, saved: [u8], observe: fn(Change, Date, Regist
   }
 
   true
+}
+
+// Replaying the bytes that `commit` appends, on the register that the batch began with, succeeds
+// and gives its draft. Only tests call this, and its claim joins those of Batch and `replay`.
+fn replays_to_draft(batch: Batch, edit replayed: Register) -> Bool {
+  claim if identical(old replayed, batch.start) { result and identical(replayed, batch.draft) }
+
+  replay(edit replayed, bytes.encode(batch.record), (_, _, _) => {})
 }
 
 fn lock_new(folder: Path) -> io.Lock fails Failure {

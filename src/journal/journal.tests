@@ -32,6 +32,16 @@ test "a committed batch is replayed, and an abandoned one leaves no trace" {
   expect committed.mandates.keys() == recorded_ids()
 }
 
+test "a batch begins from the register that the journal replays to" {
+  create("data")
+  _ = staged(["M1"]).commit()
+  var replayed = read("data")
+  batch = staged(["M1", "M2"])
+  is_replayed = replays_to_draft(batch, edit replayed)
+  committed = batch.commit()
+  expect is_replayed and replayed == committed and read("data") == committed
+}
+
 test "a folder with no journal isn't an empty register" {
   io.make_folders("data")
   expect read("data") fails :no_register
@@ -68,8 +78,10 @@ test "a journal in which an earlier version recorded an amendment twice still re
 test "a record that can't be read, or that breaks the rules, stops the replay" {
   cancellation = Change { mandate: "M9", on: today, action: :cancel }
   breaks_rules = bytes.encode(Record { recorded_on: today, changes: [cancellation] })
+  twice = List.filled(2, registration("M1"))
+  repeats = bytes.encode(Record { recorded_on: today, changes: twice })
   var log = wal.open_blocking("data", log_name, _ => true)
-  log.append(each(breaks_rules, copy "not a record".bytes))
+  log.append(each(breaks_rules, repeats, copy "not a record".bytes))
   _ = take log
   expect read("data") fails :unavailable(_)
   expect open_and_close() fails :unavailable(_)

@@ -1,4 +1,6 @@
 // When a change is accepted and what it may do, in the terms that the register's claims use.
+pub module
+
 import time { Date }
 import ./changes { Action, Amendment, Change, Details, Id }
 import ./mandate { Collection, DatedAmendment, Mandate }
@@ -9,6 +11,10 @@ pub spec fn is_acceptable(before: Mandate?, change: Change, today: Date) -> Bool
     none => change.action is :register(_)
     some(found) => is_allowed(found, change) or is_harmless_repeat(found, change)
   }
+}
+
+pub spec fn is_acceptable_as_new(before: Mandate?, change: Change, today: Date) -> Bool {
+  is_acceptable(before, change, today) and not is_replaced(before, change)
 }
 
 spec fn is_allowed(before: Mandate, change: Change) -> Bool {

@@ -102,17 +102,29 @@ pub fn Register.apply(edit self, change: Change, today: Date) -> Outcome fails R
   }
 }
 
+// Returns what `apply` would make of this register, or none for a refusal or a repeat. It's for
+// claims, which can't call a method that edits.
+pub fn Register.with_change(self, change: Change, today: Date) -> Register? {
+  var changed = self
+  outcome = changed.apply(change, today) catch _ { return none }
+  if outcome is :repeat { none } else { changed }
+}
+
 // Applies a change that isn't in the journal yet. An amendment that was replaced is refused here
 // and not in `apply`, because earlier versions recorded those, and their journals have to replay.
 pub fn Register.apply_new(edit self, change: Change, today: Date) -> Outcome fails Refusal {
   spec earlier = (old @mandates).get(change.mandate)
-  claim succeeds
-    == (effects.is_acceptable(earlier, change, today) and not effects.is_replaced(earlier, change))
+  claim succeeds == effects.is_acceptable_as_new(earlier, change, today)
 
   // Whatever has happened since a change was accepted, giving it again does nothing.
   claim if succeeds { effects.remembers(@mandates.get(change.mandate), change) }
   claim if succeeds { (result is :repeat) == effects.remembers(earlier, change) }
   claim if fails or result is :repeat { identical(self, old self) }
+
+  // So all that `apply` claims of a change's effects holds here too.
+  claim if succeeds and result is not :repeat {
+    identical((old self).with_change(change, today), some(self))
+  }
 
   if change.action is :amend(amendment)
       and @mandates.get(change.mandate) is some(found)

@@ -104,15 +104,48 @@ fn Session.record_all(self, rows: [Row]) -> Text {
 }
 
 fn Session.lapse(self) -> Text {
+  claim if succeeds { journal.Batch.commit returned _ }
+  claim before journal.Batch.commit(batch) {
+    every _, found in batch.draft.mandates {
+      if found.status is :active { @today < found.lapse_date() }
+    }
+  }
+
   var batch = journal.begin(@folder, @today)
-  dormant = batch.draft.due_by(@today)
-  for id in dormant {
-    _ = batch.stage(Change { mandate: id, on: @today, action: :mark_lapsed }) catch _ {
+  dormant = stage_lapses(edit batch, @today)
+  reports.lapsed(batch.commit(), dormant)
+}
+
+// Marks each mandate whose lapse date has come, and returns their ids.
+fn stage_lapses(edit batch: journal.Batch, today: EventDate) -> List<Id> {
+  proved require batch.today() == today
+  claim journal.Batch.stage never failed
+  claim result == (old batch).draft.due_by(today)
+  claim every id: Id {
+    if result.has(id) {
+      batch.draft.mandates.get(id) is some(found) and found.status is :lapsed
+    } else {
+      identical(batch.draft.mandates.get(id), (old batch).draft.mandates.get(id))
+    }
+  }
+
+  dormant = batch.draft.due_by(today)
+  for at, id in dormant {
+    invariant batch.today() == today
+    invariant every other: Id {
+      if dormant[..at].has(other) {
+        batch.draft.mandates.get(other) is some(found) and found.status is :lapsed
+      } else {
+        identical(batch.draft.mandates.get(other), (old batch).draft.mandates.get(other))
+      }
+    }
+
+    _ = batch.stage(Change { mandate: id, on: today, action: :mark_lapsed }) catch _ {
       panic("a mandate that's due can be marked")
     }
   }
 
-  reports.lapsed(batch.commit(), dormant)
+  dormant
 }
 
 fn Session.due(self, days: Int) -> Text {

@@ -117,11 +117,23 @@ pub fn begin(folder: Path, today: Date) -> Batch fails Failure {
   }
 }
 
+// The day on which the batch's changes are recorded.
+pub fn Batch.today(self) -> Date { @record.recorded_on }
+
 pub fn Batch.stage(edit self, change: Change) -> Outcome fails Refusal {
   // A batch accepts what the register does, and knows a repeat as it does.
   spec earlier = (old @draft).mandates.get(change.mandate)
   claim succeeds == effects.is_acceptable_as_new(earlier, change, @record.recorded_on)
   claim if succeeds { (result is :repeat) == effects.remembers(earlier, change) }
+
+  claim if succeeds {
+    @draft.mandates.get(change.mandate) is some(after) and effects.shows(after, change)
+  }
+
+  claim every other: Id {
+    other == change.mandate
+      or identical(@draft.mandates.get(other), (old @draft).mandates.get(other))
+  }
 
   claim @record.changes
     == if succeeds and result is not :repeat {

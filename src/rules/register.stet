@@ -52,7 +52,7 @@ pub fn Register.apply(edit self, change: Change, today: Date) -> Outcome fails R
   claim if fails or result is :repeat { identical(self, old self) }
 
   claim every other: Id {
-    other == change.mandate or @mandates.get(other) == (old @mandates).get(other)
+    other == change.mandate or identical(@mandates.get(other), (old @mandates).get(other))
   }
 
   // Nobody can buy a mandate more time, or end it early, with a day that hasn't come.
@@ -143,6 +143,8 @@ pub fn Register.due_by(self, date: Date) -> List<Id> {
         and found.status is :active
         and found.lapse_date() <= date)
   }
+
+  claim every i in 0..result.size { not result[..i].has(result[i]) }
 
   @mandates.keys().filter(id => @mandates[id].is_due_to_lapse(date))
 }

@@ -8,6 +8,7 @@ import system
 import zone
 import rules/changes { Action, Change, Id, Refusal }
 import rules/dormancy { EventDate }
+import rules/effects
 import ./batch_file { Row }
 import ./failure { Failure }
 import ./options { Command, Options }
@@ -64,6 +65,12 @@ fn Session.perform(self, command: Command) -> Text {
 }
 
 fn Session.record(self, id: Id, action: Action, on: EventDate?) -> Text {
+  claim if succeeds { journal.Batch.commit returned _ }
+  claim before journal.Batch.commit(batch) {
+    batch.draft.mandates.get(id) is some(found)
+      and effects.shows(found, Change { mandate: id, on: on else @today, action })
+  }
+
   change = Change { mandate: id, on: on else @today, action }
   var batch = journal.begin(@folder, @today)
   outcome = batch.stage(change) catch refusal {
@@ -83,9 +90,15 @@ fn Session.record(self, id: Id, action: Action, on: EventDate?) -> Text {
 
 // Goes on past a refusal, so that one run reports every row that needs mending.
 fn Session.record_all(self, rows: [Row]) -> Text {
+  // A file is one batch, which is committed only if it has every row.
+  claim if succeeds { journal.Batch.commit returned _ }
+  claim before journal.Batch.commit(batch) { has_all(batch, rows) }
+
   var batch = journal.begin(@folder, @today)
   var repeats = 0, refusals = List<Text>()
-  for row in rows {
+  for at, row in rows {
+    invariant if refusals.is_empty() { has_all(batch, rows[..at]) }
+
     outcome = batch.stage(row.change) catch refusal {
       refusals.push("line {row.line}: {row.change.mandate}: {refusal.message}")
       continue
@@ -101,6 +114,12 @@ fn Session.record_all(self, rows: [Row]) -> Text {
 
   _ = batch.commit()
   "{rows.size - repeats} recorded, {repeats} already recorded\n"
+}
+
+spec fn has_all(batch: journal.Batch, rows: [Row]) -> Bool {
+  every row in rows {
+    effects.remembers(batch.draft.mandates.get(row.change.mandate), row.change)
+  }
 }
 
 fn Session.lapse(self) -> Text {

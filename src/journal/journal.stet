@@ -127,7 +127,15 @@ pub fn Batch.stage(edit self, change: Change) -> Outcome fails Refusal {
   claim if succeeds { (result is :repeat) == effects.remembers(earlier, change) }
 
   claim if succeeds {
-    @draft.mandates.get(change.mandate) is some(after) and effects.shows(after, change)
+    @draft.mandates.get(change.mandate) is some(after)
+      and effects.shows(after, change)
+      and effects.remembers(after, change)
+  }
+
+  claim every past: Change {
+    if effects.remembers((old @draft).mandates.get(past.mandate), past) {
+      effects.remembers(@draft.mandates.get(past.mandate), past)
+    }
   }
 
   claim every other: Id {

@@ -1,7 +1,8 @@
 // These tests run the real main on a simulated machine, where today is 2027-03-01.
+import random
 import server/scenarios {
-  CommandResult, check_all_or_nothing, check_concurrent, move_clock, power_loss, read_file_bytes,
-  run_command, start_command, write_file,
+  CommandResult, check_all_or_nothing, check_concurrent, main_host, move_clock, power_loss,
+  read_file_bytes, run_command, start_command, write_file,
 }
 
 with scenarios
@@ -191,6 +192,78 @@ test "the history has each of a mandate's changes, and what each amendment repla
   })
 }
 
+// A command, and how the history's line for it begins and ends if it's recorded.
+data Step { mandate: Text, arguments: Text, on: Text, event: Text }
+
+fn any_step(edit rng: random.Rng) -> Step {
+  mandate = "M{rng.below(2)}"
+  on = "2026-06-0{1 + rng.below(2)}"
+  id = "C{rng.below(2)}"
+  value = "V{rng.below(2)}"
+  (verb, rest, event) = match rng.below(20) {
+    0 => ("cancel", "", "cancelled")
+    1..=3 => ("amend", "--debtor {value}", " to \"{value}\"")
+    4..=8 => ("amend", "--account {value}", " to \"{value}\"")
+    9..=13 => ("submit", "{id} 5", "collection {id} submitted, for 5.00")
+    14..=17 => ("settle", "{id}", "collection {id} settled")
+    else => ("return", "{id}", "collection {id} returned")
+  }
+
+  Step { mandate, arguments: "{verb} {mandate} {rest} --on {on}", on, event }
+}
+
+test "the history has just what was acknowledged, in order, even if the job is run again" (
+  seed: u64,
+) {
+  set_time_limit(120s)
+  var rng = random.new(seed), accepted = List<Step>(), recorded = List<Step>()
+  with_tool(() => {
+    for id in ["M0", "M1"] {
+      _ = output(registration(id, "2026-01-01").replace("DE01", "V0"))
+    }
+
+    move_clock(24h)
+    for _ in 0..20 {
+      step = any_step(edit rng)
+      ended = run_command(step.arguments)
+      expect ended.exit_code is 0 | 1
+      if ended.exit_code == 0 { accepted.push(step) }
+      if ended.stdout.starts_with("recorded") { recorded.push(step) }
+    }
+
+    for step in accepted {
+      again = run_command(step.arguments)
+      expect again.stdout.starts_with("already recorded")
+        or (again.exit_code == 1 and step.arguments.starts_with("amend"))
+    }
+
+    for id in ["M0", "M1"] {
+      history = output("history {id}")
+      all_lines = history.lines()
+      (signing, lines) = (all_lines[4], all_lines[5..])
+      expect signing.starts_with("2026-01-01  2027-03-01")
+      steps = recorded.filter(step => step.mandate == id)
+      expect lines.size == steps.size
+      for at, step in steps {
+        expect lines[at].starts_with("{step.on}  2027-03-02") and lines[at].ends_with(step.event)
+      }
+    }
+  })
+}
+
+test "each option of amend replaces its own detail" {
+  (option, details) = each(
+    ("--debtor", `debtor "new", account "DE01", creditor reference "GYM-1"`),
+    ("--account", `debtor "Ann Lee", account "new", creditor reference "GYM-1"`),
+    ("--creditor-ref", `debtor "Ann Lee", account "DE01", creditor reference "new"`),
+  )
+  with_tool(() => {
+    _ = output(registration("M1", "2026-01-01"))
+    _ = output("amend M1 {option} new")
+    expect output("history M1").lines()[1] == details
+  })
+}
+
 test "the nightly run marks a mandate on its lapse date, once, and not before" {
   with_tool(() => {
     _ = output(registration("past", "2024-02-29"))
@@ -254,6 +327,24 @@ test "a file is recorded once, however often it's run" {
     expect output("batch -", one_night) == "0 recorded, 5 already recorded\n"
     expect output("batch -", collections_header) == "0 recorded, 0 already recorded\n"
     expect output("history M1").starts_with("M1 is active, lapse date 2030-02-03\n")
+  })
+}
+
+test "each column of a file ends up in its own field, whatever their order" {
+  with_tool(() => {
+    _ = output(
+      "import -",
+      "signed,creditor_ref,account,debtor,mandate\n2025-01-01,GYM-1,DE01,Zoë,M1",
+    )
+    _ = output("batch -", one_night)
+    expect output("history M1").lines()[4..].join("\n") == """
+      2025-01-01  2027-03-01  active, lapse date 2028-01-01  signed: debtor "Zoë", account "DE01", creditor reference "GYM-1"
+      2027-02-01  2027-03-01  active, lapse date 2028-01-01  collection C1 submitted, for 12.50
+      2027-02-03  2027-03-01  active, lapse date 2030-02-03  collection C1 settled
+      2027-02-10  2027-03-01  active, lapse date 2030-02-03  collection C2 submitted, for 8.00
+      2027-02-12  2027-03-01  active, lapse date 2030-02-12  collection C2 settled
+      2027-02-20  2027-03-01  active, lapse date 2030-02-03  collection C2 returned
+      """
   })
 }
 
@@ -369,6 +460,35 @@ test "after a crash the register is a prefix of the changes, with every acknowle
     expect kept == ids[..kept.size]
     expect run_command("cancel M1").exit_code == 0
   })
+}
+
+test "when the disk stops syncing, the message says truly whether the change may be recorded" {
+  var verdicts = Set<Text>()
+  for good_syncs in 0..8 {
+    with_two_mandates(() => {
+      main_host().edit_disk(disk => { disk.syncs_before_failure = good_syncs })
+      ended = run_command("submit M1 C1 5")
+      main_host().edit_disk(disk => { disk.syncs_before_failure = none })
+      power_loss()
+      is_kept = output("history M1").contains("C1")
+      if ended.exit_code == 0 {
+        verdicts.add("recorded")
+        expect is_kept
+      } else if ended.stderr.contains("so nothing was done") {
+        verdicts.add("not recorded")
+        expect ended.exit_code == 3 and not is_kept
+      } else {
+        verdicts.add("unknown")
+        expect ended.exit_code == 3
+          and ended.stderr.contains("may not be recorded, so run it again")
+      }
+
+      _ = output("submit M1 C1 5")
+      expect output("history M1").count("C1") == 1
+    })
+  }
+
+  expect verdicts == Set.of<Text>(["recorded", "not recorded", "unknown"])
 }
 
 test "damage in the middle of the journal is reported, and not skipped" {

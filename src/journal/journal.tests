@@ -57,6 +57,23 @@ test "a full disk records nothing" {
   expect recorded_ids() == ["M1"]
 }
 
+test "a record that isn't durable can't be taken for recorded while there's no room to recover it" {
+  create("data")
+  _ = staged(["M1"]).commit()
+  batch = staged(["M2"])
+  Fs.syncs_before_failure = 0
+  expect batch.commit() fails :outcome_unknown(_)
+  Fs.syncs_before_failure = none
+
+  Fs.free_bytes = 0
+  expect open_and_close() fails :unavailable("there's no room on the disk to recover it")
+
+  Fs.free_bytes = 1_000_000_000
+  _ = staged(["M2"]).commit()
+  Disk.restart(each(0..10))
+  expect recorded_ids() == ["M1", "M2"]
+}
+
 test "a journal in which an earlier version recorded an amendment twice still replays" {
   changes: List<Change> = [registration("M1")] + ["DE02", "DE03", "DE02"].map(account => Change {
     mandate: "M1",

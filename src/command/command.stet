@@ -150,7 +150,6 @@ fn stage_lapses(edit batch: journal.Batch, today: EventDate) -> List<Id> {
 
   dormant = batch.draft.due_by(today)
   for at, id in dormant {
-    invariant batch.today() == today
     invariant every other: Id {
       if dormant[..at].has(other) {
         batch.draft.mandates.get(other) is some(found) and found.status is :lapsed

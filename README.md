@@ -65,17 +65,42 @@ These hold for the register, whatever changes it's given:
   return of a collection that never settled doesn't move the date at all.
 - A lapsed or cancelled mandate stays so, and gains no collection. Nor does a mandate gain one that's
   dated on or after its lapse date, even if it hasn't been marked yet.
-- No mandate is marked as lapsed before its lapse date, and no change is dated in the future.
+- No mandate is marked as lapsed before its lapse date, and no change is dated in the future. Only a
+  cancellation cancels a mandate.
+- A registration keeps the details given. An amendment sets those that it names and no others, and
+  no other change touches them.
+- A collection's amount and dates are never overwritten. A submission, a settlement or a return
+  touches only the collection that it names, and no change touches another mandate.
+- A change is accepted exactly when the rules allow it, so a valid one is never refused. The
+  conditions are written out in src/rules/effects.stet.
+- A change that's refused or repeated changes nothing. Once a change has been accepted, the same one
+  with the same date is a repeat or is refused, whatever has happened in between.
 - The search behind `due` and `lapse` finds exactly the active mandates that lapse by a given day.
-- A change that's refused or repeated changes nothing, and no change touches another mandate.
 
-A batch's commit succeeds only after the log has accepted its changes as one record, and a record
-decodes to what was encoded.
+These hold for the journal and the commands:
+- A batch's commit succeeds only after the log has accepted its changes as one record. Nothing else
+  appends to the log.
+- Replaying that record, on the register that the batch began with, succeeds and gives the very
+  register that the batch showed. A record that can't be decoded or applied is never passed as good.
+- A command that records a change or a file succeeds only after a commit, which leaves that change, or
+  every row that was read from the file, in the register.
+- `lapse` marks every active mandate whose lapse date has come, touches no other, and succeeds only
+  after a commit.
+
+The proofs start from a change that has been parsed and a date that's taken as today. They stop at
+the log library, and don't say that it keeps its records, or hands them back in order.
+
+## What's checked at run time
+- Ids, names, amounts and dates are checked whenever they're read from a command line, a file or the
+  journal.
+- Each run puts the journal's changes through the rules again, and stops with exit code 3 if one fails.
 
 ## What's only tested
 - Recovery: after a kill, a power loss or a failing disk, the register is a prefix of the changes, with
   every acknowledged one. That's tested by simulating a fault at each file operation, and by real kills.
-- Runs that overlap, and reporting a damaged journal.
-- That `lapse` marks all that the search finds, and that amendments set the right details.
-- Which changes are refused or count as repeats, beyond the above, against a plain model.
-- Reading the command line, the CSV files and today's date, and all that's printed, including the history.
+- That a run begins from all of the journal's records, and that an earlier version's journal replays.
+- Runs that overlap, reporting a damaged journal, and whether a disk failure's message is right about
+  what may have been recorded.
+- That the history has every change that was acknowledged, once and in order.
+- Which reason a refusal gives.
+- Reading the command line, the CSV files and today's date, and all that's printed.

@@ -150,6 +150,16 @@ test "an amendment that changes nothing counts as already recorded, and isn't in
   })
 }
 
+// The customer moved to DE02 on June 1 and back to DE01 on June 10, and the letters were swapped.
+test "an old letter that's entered late can't undo a newer one that changed nothing" {
+  with_tool(() => {
+    _ = output(registration("M1", "2026-01-01"))
+    _ = output("amend M1 --account DE01 --on 2026-06-10")
+    expect run_command("amend M1 --account DE02 --on 2026-06-01").exit_code == 1
+    expect output("history M1").lines()[1].contains(`account "DE01"`)
+  })
+}
+
 test "a mandate can go back to an account, by an amendment that differs in its date or its details" {
   difference = each("--on 2026-06-02", "--on 2026-06-01 --debtor 'Ann Lee'")
   with_tool(() => {

@@ -111,6 +111,18 @@ pub spec fn keeps_other_details(before: Details, after: Details, action: Action)
       or after.creditor_reference == before.creditor_reference)
 }
 
+// A change that's dated `on` leaves alone each detail that was given with a later date.
+pub spec fn keeps_newer_details(before: Mandate, after: Details, on: Date) -> Bool {
+  every given in before.amendments {
+    if given.on > on {
+      (given.amendment.debtor is none or after.debtor == before.details.debtor)
+        and (given.amendment.account is none or after.account == before.details.account)
+        and (given.amendment.creditor_reference is none
+          or after.creditor_reference == before.details.creditor_reference)
+    }
+  }
+}
+
 // The date that later amendments are judged by is that of the latest change to the details.
 pub spec fn dates_the_amendment(before: Mandate, after: Mandate, on: Date) -> Bool {
   if after.details == before.details {

@@ -121,7 +121,12 @@ pub fn Register.apply_new(edit self, change: Change, today: Date) -> Outcome fai
   claim if succeeds { (result is :repeat) == effects.remembers(earlier, change) }
   claim if fails or result is :repeat { identical(self, old self) }
 
-  // So all that `apply` claims of a change's effects holds here too.
+  // In whatever order a customer's letters are entered, an older one never overrides a newer one.
+  claim if earlier is some(before) and @mandates.get(change.mandate) is some(after) {
+    effects.keeps_newer_details(before, after.details, change.on)
+  }
+
+  // All that `apply` claims of a change's effects holds here too.
   claim if succeeds and result is not :repeat {
     identical((old self).with_change(change, today), some(self))
   }

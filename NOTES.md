@@ -46,8 +46,10 @@
   that day on, and the next nightly run marks it.
 - An amendment is refused if the mandate has ended, or if it's dated before the latest amendment or
   from the lapse date on. One that changes nothing counts as already recorded, and isn't in the
-  history. The journal remembers it, so that it can't undo a later one when its job is run again.
-- A journal in which an earlier version recorded an amendment twice is still read as it was written.
+  history. The journal remembers it, so that it can't undo a later one when its job is run again,
+  and so that one with an earlier date is refused if it would change a detail that this one named.
+- A journal in which an earlier version recorded an amendment twice, or let an older one override a
+  newer one, is still read as it was written.
 - An active mandate can be cancelled even after its lapse date, or with a date before its latest
   collection. A lapsed one can't be.
 - A change counts as already recorded only if its date is the same, apart from an amendment. So give

@@ -68,7 +68,7 @@ These hold for the register, whatever changes it's given:
 - No mandate is marked as lapsed before its lapse date, and no change is dated in the future. Only a
   cancellation cancels a mandate.
 - A registration keeps the details given. An amendment sets those that it names and no others, and
-  no other change touches them.
+  no other change touches them. It never changes a detail that was given with a later date.
 - A collection's amount and dates are never overwritten. A submission, a settlement or a return
   touches only the collection that it names, and no change touches another mandate.
 - A change is accepted exactly when the rules allow it, so a valid one is never refused. The

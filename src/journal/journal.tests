@@ -92,6 +92,21 @@ test "a journal in which an earlier version recorded an amendment twice still re
   expect staged([]).commit().mandates["M1"].details.account == "DE02"
 }
 
+test "a journal in which an earlier version recorded an outdated amendment still replays" {
+  next_day = Date { ..today, day: 2 }
+  changes: List<Change> = [
+    registration("M1"),
+    Change { mandate: "M1", on: next_day, action: :amend(Amendment { account: "DE01" }) },
+    Change { mandate: "M1", on: today, action: :amend(Amendment { account: "DE02" }) },
+  ]
+
+  var log = wal.open_blocking("data", log_name, _ => true)
+  log.append(bytes.encode(Record { recorded_on: next_day, changes }))
+  _ = take log
+
+  expect read("data").mandates["M1"].details.account == "DE02"
+}
+
 test "a record that can't be read, or that breaks the rules, stops the replay" {
   cancellation = Change { mandate: "M9", on: today, action: :cancel }
   breaks_rules = bytes.encode(Record { recorded_on: today, changes: [cancellation] })

@@ -59,6 +59,7 @@ pub table Refusal     | message: Str {
   before_signing      | "the date is before the mandate was signed"
   before_amendment    | "the date is before the mandate's latest amendment"
   amendment_replaced  | "that amendment was already given for that day, and a later one replaced it"
+  amendment_outdated  | "an amendment with a later date already gives a detail that this would change"
   collection_id_taken | "that collection was already submitted, with another date or amount"
   unknown_collection  | "the mandate has no such collection"
   before_submission   | "the date is before the collection was submitted"

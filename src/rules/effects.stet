@@ -14,7 +14,9 @@ pub spec fn is_acceptable(before: Mandate?, change: Change, today: Date) -> Bool
 }
 
 pub spec fn is_acceptable_as_new(before: Mandate?, change: Change, today: Date) -> Bool {
-  is_acceptable(before, change, today) and not is_replaced(before, change)
+  is_acceptable(before, change, today)
+    and not is_replaced(before, change)
+    and not is_outdated(before, change)
 }
 
 spec fn is_allowed(before: Mandate, change: Change) -> Bool {
@@ -86,6 +88,19 @@ pub spec fn is_replaced(found: Mandate?, change: Change) -> Bool {
     and remembers(found, change)
     and found is some(known)
     and not agrees(known.details, amendment)
+}
+
+// The change is an amendment that can't be carried out without overriding a newer one.
+spec fn is_outdated(found: Mandate?, change: Change) -> Bool {
+  :amend(amendment) = change.action else return false
+  known = found else return false
+  asked = Details {
+    debtor: amendment.debtor else known.details.debtor,
+    account: amendment.account else known.details.account,
+    creditor_reference: amendment.creditor_reference else known.details.creditor_reference,
+  }
+
+  not keeps_newer_details(known, asked, change.on)
 }
 
 // No amendment is forgotten, and none is made up.

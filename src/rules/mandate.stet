@@ -112,6 +112,20 @@ pub fn Mandate.has_replaced(self, amendment: Amendment, on: EventDate) -> Bool {
   @amendments.has(DatedAmendment { on, amendment }) and @amended_details(amendment) != @details
 }
 
+// Returns whether this amendment would change a detail that was given with a later date, even by an
+// amendment that changed nothing.
+pub fn Mandate.has_outdated(self, amendment: Amendment, on: EventDate) -> Bool {
+  amended = @amended_details(amendment)
+  @amendments.any(given => given.on > on and names_a_difference(given.amendment, @details, amended))
+}
+
+fn names_a_difference(amendment: Amendment, before: Details, after: Details) -> Bool {
+  (amendment.debtor is not none and after.debtor != before.debtor)
+    or (amendment.account is not none and after.account != before.account)
+    or (amendment.creditor_reference is not none
+      and after.creditor_reference != before.creditor_reference)
+}
+
 pub fn Mandate.amend(edit self, amendment: Amendment, on: EventDate) -> Outcome fails Refusal {
   claim @dormant_since == old @dormant_since
 
@@ -124,7 +138,7 @@ pub fn Mandate.amend(edit self, amendment: Amendment, on: EventDate) -> Outcome 
     return :redundant
   }
 
-  // Otherwise an old letter that's entered late would replace a newer account.
+  // The details change in order of date, so the history shows what they were on any day.
   if @amended_on is some(latest) and on < latest { fail Refusal.before_amendment }
 
   @details = amended

@@ -61,7 +61,8 @@ fn Model.judge(self, change: Change) -> Outcome? {
       false,
       is_in_force
         and not is_known
-        and not @accepted.any(other => other.action is :amend(_) and other.on > on),
+        and not @accepted.any(other => other.action is :amend(_) and other.on > on)
+        and not @redundant.any(other => other.on > on),
     )
     :cancel => (is_known, @is_active() and signed_on <= on)
     :submit(id, _) => (is_known, is_in_force and @submission(id) is none)

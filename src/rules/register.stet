@@ -110,8 +110,9 @@ pub fn Register.with_change(self, change: Change, today: Date) -> Register? {
   if outcome is :repeat { none } else { changed }
 }
 
-// Applies a change that isn't in the journal yet. An amendment that was replaced is refused here
-// and not in `apply`, because earlier versions recorded those, and their journals have to replay.
+// Applies a change that isn't in the journal yet. An amendment that's replaced or outdated is
+// refused here and not in `apply`, because earlier versions recorded those, and their journals have
+// to replay.
 pub fn Register.apply_new(edit self, change: Change, today: Date) -> Outcome fails Refusal {
   spec earlier = (old @mandates).get(change.mandate)
   claim succeeds == effects.is_acceptable_as_new(earlier, change, today)
@@ -131,10 +132,9 @@ pub fn Register.apply_new(edit self, change: Change, today: Date) -> Outcome fai
     identical((old self).with_change(change, today), some(self))
   }
 
-  if change.action is :amend(amendment)
-      and @mandates.get(change.mandate) is some(found)
-      and found.has_replaced(amendment, change.on) {
-    fail Refusal.amendment_replaced
+  if change.action is :amend(amendment) and @mandates.get(change.mandate) is some(found) {
+    if found.has_replaced(amendment, change.on) { fail Refusal.amendment_replaced }
+    if found.has_outdated(amendment, change.on) { fail Refusal.amendment_outdated }
   }
 
   @apply(change, today)

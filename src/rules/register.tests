@@ -1,3 +1,4 @@
+import ./changes { Amendment }
 import ./examples { ann, day }
 
 fn Register.make(edit self, mandate: Id, on: Str, action: changes.Action) -> Outcome {
@@ -27,4 +28,16 @@ test "a change needs a mandate, and a date that has come" {
   expect register.make("M1", "2027-03-02", :register(ann())) fails :in_future
   expect register.make("M1", "2027-03-01", :register(ann())) == :applied
   expect register.make("M1", "2030-03-01", :mark_lapsed) fails :in_future
+}
+
+test "an amendment that changed nothing holds off only older ones that contradict it" {
+  var register = Register.new()
+  _ = register.make("M1", "2026-01-01", :register(ann()))
+  expect register.make("M1", "2026-06-10", :amend(Amendment { account: "DE01" })) == :redundant
+
+  move = Amendment { account: "DE02" }
+  expect register.make("M1", "2026-06-09", :amend(move)) fails :amendment_outdated
+  new_name = Amendment { debtor: "Ann Ray", account: "DE01" }
+  expect register.make("M1", "2026-06-09", :amend(new_name)) == :applied
+  expect register.make("M1", "2026-06-10", :amend(move)) == :applied
 }

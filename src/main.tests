@@ -472,6 +472,15 @@ test "after a crash the register is a prefix of the changes, with every acknowle
   })
 }
 
+test "a cancellation that the history shows after a kill survives a power loss" {
+  with_two_mandates(() => {
+    simulate(replay: "crash(Disk.sync, 2)", () => { _ = run_command("cancel M1") })
+    expect output("history M1").starts_with("M1 is cancelled")
+    power_loss()
+    expect output("history M1").starts_with("M1 is cancelled")
+  })
+}
+
 test "when the disk stops syncing, the message says truly whether the change may be recorded" {
   var verdicts = Set<Text>()
   for good_syncs in 0..8 {

@@ -472,6 +472,23 @@ test "after a crash the register is a prefix of the changes, with every acknowle
   })
 }
 
+test "after a crash, a power loss takes back nothing that a report has shown" {
+  set_time_limit(120s)
+  report = each("history M2", "due")
+  with_two_mandates(() => {
+    // The second command may have to recover from the first, and can be cut short as well.
+    simulate(() => {
+      _ = run_command("amend M2 --debtor Zoe --on 2027-02-01")
+      _ = run_command("lapse")
+    })
+
+    shown = run_command(report)
+    expect shown.exit_code == 0
+    power_loss()
+    expect run_command(report).stdout == shown.stdout
+  })
+}
+
 test "a cancellation that the history shows after a kill survives a power loss" {
   with_two_mandates(() => {
     simulate(replay: "crash(Disk.sync, 2)", () => { _ = run_command("cancel M1") })

@@ -22,8 +22,9 @@
    another detail as it stands, such as `--debtor`.
 
 ## Rules that must always hold
-1. A change that I was told is recorded survives any crash or power loss. After one, the register
-   is what the changes up to some point made it, with no gap and no half of a batch.
+1. A change that I was told is recorded, or that a report has shown me, survives any crash or power
+   loss. After one, the register is what the changes up to some point made it, with no gap and no
+   half of a batch.
 2. A mandate's lapse date is 36 calendar months after its latest settled collection, or after
    signing if it has none, with the day clamped to the end of the month.
 3. A returned collection never keeps a mandate alive.

@@ -98,6 +98,7 @@ the log library, and don't say that it keeps its records, or hands them back in 
 ## What's only tested
 - Recovery: after a kill, a power loss or a failing disk, the register is a prefix of the changes, with
   every acknowledged one. That's tested by simulating a fault at each file operation, and by real kills.
+- That a power loss takes back nothing that `history` or `due` has shown, even just after a crash.
 - That a run begins from all of the journal's records, and that an earlier version's journal replays.
 - Runs that overlap, reporting a damaged journal, and whether a disk failure's message is right about
   what may have been recorded.

@@ -80,12 +80,21 @@ pub fn history(folder: Path, id: Id) -> List<Event> fails Failure {
 
 fn read_each(folder: Path, observe: fn(Change, Date, Register)) -> Register fails Failure {
   _lock = lock_existing(folder, shared: true)
+  sync_log(folder)
   var replayed = Register.new()
   wal.read(folder, log_name, saved => replay(edit replayed, saved, observe)) catch e {
     fail unavailable(e)
   }
 
   replayed
+}
+
+// A run that was killed may have left a record that isn't durable. Whoever is shown it will take it
+// as recorded. Unlike opening the log, this needs no room on the disk and no permission to write.
+fn sync_log(folder: Path) fails Failure {
+  for number in 0..2 {
+    io.sync("{folder}/{log_name}.{number}") catch e { fail Failure.unavailable("{e}") }
+  }
 }
 
 pub fn begin(folder: Path, today: Date) -> Batch fails Failure {

@@ -1,3 +1,4 @@
+import file_details
 import system { FakeDisk }
 import rules/changes { Amendment, Change, Details, Id }
 
@@ -46,6 +47,20 @@ test "a folder with no journal isn't an empty register" {
   io.make_folders("data")
   expect read("data") fails :no_register
   expect open_and_close() fails :no_register
+}
+
+test "a journal that's read-only, as a backup may be, can still be read" {
+  create("data")
+  _ = staged(["M1"]).commit()
+  for name in io.list_names("data") { file_details.chmod("data/{name}", 0o400) }
+  file_details.chmod("data", 0o500)
+  expect recorded_ids() == ["M1"]
+}
+
+test "nothing is shown from a journal that can't be synced" {
+  create("data")
+  Fs.syncs_before_failure = 0
+  expect read("data") fails :unavailable(_)
 }
 
 test "a full disk records nothing" {

@@ -82,6 +82,7 @@ test "a record that isn't durable can't be taken for recorded while there's no r
 
   Fs.free_bytes = 0
   expect open_and_close() fails :unavailable("there's no room on the disk to recover it")
+  expect create("data") fails :unavailable("there's no room on the disk to recover it")
 
   Fs.free_bytes = 1_000_000_000
   _ = staged(["M2"]).commit()
@@ -132,4 +133,5 @@ test "a record that can't be read, or that breaks the rules, stops the replay" {
   _ = take log
   expect read("data") fails :unavailable(_)
   expect open_and_close() fails :unavailable(_)
+  expect create("data") fails :unavailable(_)
 }

@@ -7,4 +7,8 @@ import server/wal
 claim never uses wal.BlockingLog.append except [journal.Batch.commit]
 claim never uses wal.BlockingLog.checkpoint_if_due
 
+// The log is opened only where its records are put through the rules.
+claim never uses wal.open_blocking except [journal.open_log]
+claim never uses wal.read except [journal.read_each]
+
 fn main() -> u8 { command.run() }

@@ -104,10 +104,21 @@ pub fn begin(folder: Path, today: Date) -> Batch fails Failure {
 
   lock = lock_existing(folder, shared: false)
   var draft = Register.new()
+  log = open_log(folder, edit draft)
+  Batch {
+    start: proof_only(draft),
+    draft,
+    record: Record { recorded_on: today, changes: [] },
+    locked: LockedLog { log, lock },
+  }
+}
+
+// Opens the log to write to it, making it if there's none, and replays it into `replayed`.
+fn open_log(folder: Path, edit replayed: Register) -> wal.BlockingLog fails Failure {
   log = wal.open_blocking(
     folder,
     log_name,
-    saved => replay(edit draft, saved, (_, _, _) => {}),
+    saved => replay(edit replayed, saved, (_, _, _) => {}),
   ) catch e {
     fail unavailable(e)
   }
@@ -118,12 +129,7 @@ pub fn begin(folder: Path, today: Date) -> Batch fails Failure {
     fail Failure.unavailable("there's no room on the disk to recover it")
   }
 
-  Batch {
-    start: proof_only(draft),
-    draft,
-    record: Record { recorded_on: today, changes: [] },
-    locked: LockedLog { log, lock },
-  }
+  log
 }
 
 // The day on which the batch's changes are recorded.

@@ -58,7 +58,8 @@ pub unique type Batch {
 // mistyped path can't succeed on an empty register.
 pub fn create(folder: Path) fails Failure {
   _lock = lock_new(folder)
-  _ = wal.open_blocking(folder, log_name, _ => true) catch e { fail unavailable(e) }
+  var replayed = Register.new()
+  _ = open_log(folder, edit replayed)
 }
 
 // Returns the register, as the journal's changes leave it.

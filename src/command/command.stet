@@ -94,10 +94,14 @@ fn Session.record_all(self, rows: [Row]) -> Text {
   claim if succeeds { journal.Batch.commit returned _ }
   claim before journal.Batch.commit(batch) { has_all(batch, rows) }
 
+  // `has_all` knows a registration only by its date, so it would let a clash of details through.
+  claim before journal.Batch.commit(_) { journal.Batch.stage never failed }
+
   var batch = journal.begin(@folder, @today)
   var repeats = 0, refusals = List<Text>()
   for at, row in rows {
     invariant if refusals.is_empty() { has_all(batch, rows[..at]) }
+    invariant if refusals.is_empty() { journal.Batch.stage never failed }
 
     outcome = batch.stage(row.change) catch refusal {
       refusals.push("line {row.line}: {row.change.mandate}: {refusal.message}")
@@ -129,6 +133,8 @@ fn Session.lapse(self) -> Text {
       if found.status is :active { @today < found.lapse_date() }
     }
   }
+
+  claim before journal.Batch.stage(_, change) { change.action is :mark_lapsed }
 
   var batch = journal.begin(@folder, @today)
   dormant = stage_lapses(edit batch, @today)

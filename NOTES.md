@@ -20,6 +20,28 @@
    look alike. We refuse it. Recording it would break rule 6, and "already recorded" would leave
    staff believing that the account is DE02. To really go back, give a later date, or also name
    another detail as it stands, such as `--debtor`.
+6. **What if a return opens a gap of 36 months in the past?** Say C1 settles just before the lapse
+   date, C2 settles after that date, and then C1 is returned. We keep the mandate active, since the
+   spec counts from the latest settlement, although C2 was only allowed because of C1. Had the return
+   been recorded before C2's settlement, the mandate would have lapsed. It could lapse in both cases.
+7. **Should the nightly job list a mandate that a late settlement has ended?** A settlement on or
+   after the lapse date marks the mandate at once. `settle` says so, but `batch` prints only its
+   counts, and `lapse` and `due` then leave the mandate out. `batch` could list it.
+8. **Should a settlement be accepted after its collection's return?** We refuse it, even if it's
+   dated before the return. If staff record a return before the bank's file reports the settlement,
+   that whole file is refused, and `batch … && lapse` marks nothing until the row is removed. A file
+   is also refused if it dates a return before its settlement, though `return` accepts that date.
+   Such a settlement could be kept in the history, without moving the lapse date.
+9. **Should a registration be a repeat once its details have been amended?** We compare it with
+   today's details, as in question 5. So an `import` file that's run again after an amendment is
+   refused as a whole, while one with the amended details counts as already recorded.
+10. **Can a CSV file be trusted to be whole?** We assume so. One that's cut between rows is accepted,
+    and so is one that's cut inside its last cell, if that's an amount or a detail: 12.50 can become
+    12, and an amount can't be corrected. Asking for a final line break would catch the second, and
+    refuse the files that have none. Only a row count or a checksum would catch both.
+11. **Does a journal that's cut short have to be refused?** The spec asks only about crashes. A copy
+    that stopped partway opens as an older register, and `lapse` then ends mandates whose settlements
+    were lost. Catching that takes a second file with the journal's length, saved on every change.
 
 ## Rules that must always hold
 1. A change that I was told is recorded, or that a report has shown me, survives any crash or power
@@ -27,7 +49,7 @@
    half of a batch.
 2. A mandate's lapse date is 36 calendar months after its latest settled collection, or after
    signing if it has none, with the day clamped to the end of the month.
-3. A returned collection never keeps a mandate alive.
+3. A returned collection never counts toward the lapse date (but see question 6).
 4. A lapsed or cancelled mandate never accepts a new collection, and never becomes active again.
 5. The nightly run marks every mandate whose lapse date has come, and none before its time.
 6. A change that's refused changes nothing, and running a job again records nothing twice.

@@ -1,7 +1,7 @@
 # Mandate Register Journal
 
 `mandates` keeps a register of direct-debit mandates in a crash-safe journal. A mandate lapses after
-36 months without a settled collection, and a returned collection never keeps one alive.
+36 months without a settled collection, and one that's returned doesn't count.
 
 ## Using it
 Build it with `stet build`, and put tmp/main on your PATH as `mandates`. The register is in the
@@ -40,6 +40,7 @@ Have a scheduler run this each night, in this order, so that the day's settlemen
 
 After a crash, run the same command or file again. What's already recorded isn't recorded twice.
 An amendment that a later one has replaced is refused, so that it can't bring back old details.
+So is a registration whose details have been amended since.
 Runs that overlap take turns. The journal's files can be read only by the user who ran `init`.
 
 | Exit code | Meaning |
@@ -51,8 +52,11 @@ Runs that overlap take turns. The journal's files can be read only by the user w
 | 4 | Done, but the output was lost |
 
 Every run replays the whole journal. With 10,000 mandates and ten years of monthly collections, that
-takes under a second and about 700 MB of memory. Keep backups of the folder: damage to the journal is
-reported, but damage to its very end can look like a write that a crash cut short.
+takes under a second and about 700 MB of memory.
+
+Keep backups of the folder, and check that each copy is whole. Damage to the journal is reported,
+unless it looks like a write that a crash cut short. So a journal that has lost its end, however
+much of it, opens as an older register, and `history` and `due` give no warning.
 
 The code has three layers: src/rules (no input or output), src/journal and src/command. NOTES.md has
 the open questions and the smaller rules.

@@ -541,3 +541,46 @@ test "damage in the middle of the journal is reported, and not skipped" {
     }
   })
 }
+
+fn register_files() -> Map<Text, List<u8>> { main_host().edit_disk(disk => copy disk.files) }
+
+fn expect_every_command_to_refuse_the_journal() {
+  before = register_files()
+  for (arguments, input) in [
+    ("history M1", ""),
+    ("due", ""),
+    ("lapse", ""),
+    ("init", ""),
+    (registration("M9", "2026-01-01"), ""),
+    ("amend M1 --account DE02", ""),
+    ("cancel M1", ""),
+    ("submit M1 C9 5", ""),
+    ("settle M1 C1", ""),
+    ("return M1 C1", ""),
+    ("import -", two_mandates),
+    ("batch -", collections_header),
+  ] {
+    ended = run_command(arguments, input: input)
+    expect (ended.exit_code, ended.stdout) == (3, "")
+    expect ended.stderr.contains("the journal is incomplete or damaged")
+    expect register_files() == before
+  }
+}
+
+test "a journal that's cut short is refused, and no live mandate is ended" {
+  with_tool(() => {
+    _ = output(registration("M1", "2020-01-31"))
+    _ = output("submit M1 C1 5 --on 2022-12-01")
+    _ = output("settle M1 C1 --on 2022-12-03")
+    _ = output("submit M1 C2 5 --on 2025-06-01")
+    _ = output("settle M1 C2 --on 2025-06-03")
+
+    journal = read_file_bytes("data/journal.0") else panic("the log starts in this file")
+    at = journal.find_bytes("C2") else panic("the second collection is in it")
+    write_file("data/journal.0", journal[..at])
+    expect_every_command_to_refuse_the_journal()
+
+    write_file("data/journal.0", journal)
+    expect output("lapse") == "0 marked as lapsed\n"
+  })
+}

@@ -584,3 +584,20 @@ test "a journal that's cut short is refused, and no live mandate is ended" {
     expect output("lapse") == "0 marked as lapsed\n"
   })
 }
+
+// A crash can fall between any two writes, and the change may then be acknowledged as a repeat.
+test "whatever failed on the way, a change that was acknowledged can't be cut off unnoticed" {
+  set_time_limit(120s)
+  with_two_mandates(() => {
+    submit = "submit M1 the-last-one 5"
+    if simulate(() => run_command(submit)).exit_code != 0 { _ = output(submit) }
+    power_loss()
+    expect output("history M1").contains("the-last-one")
+
+    for path, contents in register_files() {
+      if contents.find_bytes("the-last-one") is some(at) { write_file(path, contents[..at]) }
+    }
+
+    expect_every_command_to_refuse_the_journal()
+  })
+}

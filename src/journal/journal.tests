@@ -1,3 +1,4 @@
+import codec
 import file_details
 import system { FakeDisk }
 import rules/changes { Amendment, Change, Details, Id }
@@ -134,4 +135,84 @@ test "a record that can't be read, or that breaks the rules, stops the replay" {
   expect read("data") fails :unavailable(_)
   expect open_and_close() fails :unavailable(_)
   expect create("data") fails :unavailable(_)
+}
+
+// What a version that kept only the log wrote for M1: its registration, and a settled collection.
+const earlier_log = "0a323138343231333439362031200a0a333037323937373135332031352082fd7a63ec1959"
+  + "51a103e44e9bea26f6197447c1a85c83bc21f54413ee414341414142424d310a0a3238353532323335303820"
+  + "36392082fd7a63ec195951a103e44e9bea26f6197f4bc2cef542433119f401424d310a0a3337333431373030"
+  + "3233203131362082fd7a63ec195951a103e44e9bea26f619814bc136e1424331424d310a0a34313838373639"
+  + "303837203d3136310a"
+
+fn restore_earlier_version() {
+  Fs.files["data/journal.0"] = codec.from_hex(earlier_log) else panic("the test gives hex")
+  Fs.files["data/journal.1"] = concat(["\n", "-".repeat(62), "\n"])
+}
+
+test "a register that an earlier version wrote still opens" {
+  restore_earlier_version()
+  expect history("data", "M1").size == 3
+  create("data")
+  expect staged([]).commit().mandates["M1"].lapse_date() == Date { year: 2025, month: 12, day: 3 }
+}
+
+type Past = plain | earlier_version | recovered
+
+// Makes a register in which M1, M2 and M3 have been acknowledged.
+fn acknowledge_three(past: Past) {
+  if past is :earlier_version {
+    restore_earlier_version()
+  } else {
+    create("data")
+    _ = staged(["M1"]).commit()
+  }
+
+  _ = staged(["M2"]).commit()
+
+  // This leaves M3 in the log, to be acknowledged as a repeat. Recovery moves to the other file.
+  if past is :recovered {
+    batch = staged(["M3"])
+    Fs.syncs_before_failure = 0
+    expect batch.commit() fails :outcome_unknown(_)
+    Fs.syncs_before_failure = none
+  }
+
+  _ = staged(["M3"]).commit()
+}
+
+// Returns each thing that may be left of a file, where none means that it's missing. A cut in the
+// zeros that pad the log is tried only once.
+fn remains_of(contents: [u8]) -> List<List<u8>?> {
+  last = contents.find_last_where(byte => byte != 0) else 0
+  var remains: List<List<u8>?> = [none]
+  for size in 0..min(last + 3, contents.size) { remains.push(copy contents[..size]) }
+  remains
+}
+
+// Returns the ids that reading the register finds, and then those that opening it to write finds.
+fn ids_unless_refused() -> (List<Id>?, List<Id>?) {
+  (
+    some(recorded_ids()) catch _ { none },
+    some(staged([]).commit().mandates.keys()) catch _ { none },
+  )
+}
+
+test "whichever file is cut or missing, the register is whole, or is refused and left as it is" {
+  set_time_limit(120s)
+  acknowledge_three(each(Past.all))
+  whole = copy Fs.files
+  all_ids: List<Id>? = ["M1", "M2", "M3"]
+  for path, contents in whole {
+    for remains in remains_of(contents) {
+      var damaged = whole
+      if remains is some(left) { damaged[path] = left } else { _ = damaged.swap_remove(path) }
+      Fs.files = damaged
+
+      found = ids_unless_refused()
+      if found == (all_ids, all_ids) { continue }
+      expect found == (none, none)
+      expect create("data") fails _
+      expect Fs.files == damaged
+    }
+  }
 }

@@ -39,9 +39,6 @@
     and so is one that's cut inside its last cell, if that's an amount or a detail: 12.50 can become
     12, and an amount can't be corrected. Asking for a final line break would catch the second, and
     refuse the files that have none. Only a row count or a checksum would catch both.
-11. **Does a journal that's cut short have to be refused?** The spec asks only about crashes. A copy
-    that stopped partway opens as an older register, and `lapse` then ends mandates whose settlements
-    were lost. Catching that takes a second file with the journal's length, saved on every change.
 
 ## Rules that must always hold
 1. A change that I was told is recorded, or that a report has shown me, survives any crash or power
@@ -54,6 +51,9 @@
 5. The nightly run marks every mandate whose lapse date has come, and none before its time.
 6. A change that's refused changes nothing, and running a job again records nothing twice.
 7. An auditor sees every change to a mandate, in the order in which it was recorded.
+8. A register with one damaged file never passes for an older one. It opens with every acknowledged
+   change, or every command refuses it and leaves its files as they are. A crash alone never stops it
+   from opening.
 
 ## Other rules
 - Today is the date in the machine's time zone, or in TZ. No change may be dated after it, or before
@@ -73,6 +73,9 @@
   and so that one with an earlier date is refused if it would change a detail that this one named.
 - A journal in which an earlier version recorded an amendment twice, or let an older one override a
   newer one, is still read as it was written.
+- A register from an earlier version gets its count from the first command that could change it,
+  even one that records nothing. `history` and `due` write nothing, so a change that they show after
+  a crash is counted only by the next such command.
 - An active mandate can be cancelled even after its lapse date, or with a date before its latest
   collection. A lapsed one can't be.
 - A change counts as already recorded only if its date is the same, apart from an amendment. So give

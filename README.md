@@ -54,12 +54,26 @@ Runs that overlap take turns. The journal's files can be read only by the user w
 Every run replays the whole journal. With 10,000 mandates and ten years of monthly collections, that
 takes under a second and about 700 MB of memory.
 
-Keep backups of the folder, and check that each copy is whole. Damage to the journal is reported,
-unless it looks like a write that a crash cut short. So a journal that has lost its end, however
-much of it, opens as an older register, and `history` and `due` give no warning.
-
 The code has three layers: src/rules (no input or output), src/journal and src/command. NOTES.md has
 the open questions and the smaller rules.
+
+## Backups and damage
+The changes are in journal.0 and journal.1, and journal.count says how many records they have to
+hold. If any one file is cut short, emptied or missing, the register either opens with every
+acknowledged change, or every command exits with 3, says that the journal is incomplete or damaged,
+and leaves the files alone. A crash or a power loss never causes that. A register from an earlier
+version is protected from its next recorded change on.
+
+**A complete older copy of the whole folder can't be told from a current one.** After you restore a
+backup, record what has happened since before `lapse` runs, or it may end mandates that are live.
+
+To take a safe copy, hold the folder's lock so that no command writes meanwhile, and copy all of it
+to a new folder. Give the copy its real name only once it's complete and opens:
+
+    flock --shared data cp -a data backup.partial && sync &&
+      mandates --data backup.partial due > /dev/null && mv backup.partial "backup-$(date +%F)"
+
+Restore the whole folder too, and never mix the files of two copies.
 
 ## What's proved
 These hold for the register, whatever changes it's given:

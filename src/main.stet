@@ -9,6 +9,6 @@ claim never uses wal.BlockingLog.checkpoint_if_due
 
 // The log is opened only where its records are put through the rules.
 claim never uses wal.open_blocking except [journal.open_log]
-claim never uses wal.read except [journal.read_each]
+claim never uses wal.read except [journal.read_log]
 
 fn main() -> u8 { command.run() }

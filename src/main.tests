@@ -442,6 +442,8 @@ test "two commands at once act as if one ran after the other" {
 test "whatever fails, init can be run again" {
   scenarios.run(main, autostart: false, () => {
     simulate(() => { _ = run_command("init") })
+    expect run_command("due") == CommandResult { stdout: "no mandates are near their lapse date\n" }
+      or register_files().is_empty()
     expect run_command("init").exit_code == 0
     expect run_command("import -", input: two_mandates).stdout == "2 recorded, 0 already recorded\n"
   })
@@ -590,7 +592,10 @@ test "whatever failed on the way, a change that was acknowledged can't be cut of
   set_time_limit(120s)
   with_two_mandates(() => {
     submit = "submit M1 the-last-one 5"
-    if simulate(() => run_command(submit)).exit_code != 0 { _ = output(submit) }
+    if simulate(() => run_command(submit)).exit_code != 0 {
+      expect run_command(submit).exit_code == 0
+    }
+
     power_loss()
     expect output("history M1").contains("the-last-one")
 

@@ -20,6 +20,8 @@ pub fn Failure.report(self) -> u8 {
 pub fn report_journal_failure(failure: journal.Failure) -> u8 {
   match failure {
     :no_register => report(2, "there's no register in that folder, so check --data or run init")
+    :damaged(reason) =>
+      report(3, "the journal is incomplete or damaged, so nothing was done: {reason}")
     :unavailable(reason) => report(3, "the journal can't be used, so nothing was done: {reason}")
     :outcome_unknown(reason) => report(3, "this may not be recorded, so run it again: {reason}")
   }

@@ -2,6 +2,9 @@
 //
 // A batch of changes is one record in a write-ahead log, so a crash keeps all of it or none. There
 // are no checkpoints, because the log is also the history that an auditor reads.
+//
+// The records are counted in a second file, after they're durable and before they're acknowledged.
+// So a crash can leave the log ahead of its count, but only damage can leave it behind.
 pub module
 
 import bytes { Bytes }
@@ -13,6 +16,7 @@ import rules/effects
 import rules/mandate { Summary }
 import rules/register { Register }
 import server/wal
+import ./count
 
 const log_name = "journal"
 
@@ -32,12 +36,16 @@ pub data Event { change: Change, recorded_on: Date, afterwards: Summary }
 
 pub type Failure =
   | no_register
+  | damaged(reason: Text)          // No file was changed.
   | unavailable(reason: Text)      // Nothing was recorded.
   | outcome_unknown(reason: Text)  // The batch may be in the journal, or may not.
 
 // Fields are dropped in order. The log has to close first, or the next run could get the lock and
 // find the log still in use.
-type LockedLog { log: wal.BlockingLog, lock: io.Lock }
+type LockedLog { log: wal.BlockingLog, lock: io.Lock, folder: Path, records: Size }
+
+// What the log's records lead to, how many there are, and whether the count has all of them.
+type Contents { register: Register, records: Size, is_all_counted: Bool }
 
 // Changes that have passed the rules and aren't recorded yet. Other runs wait until it's finished.
 pub unique type Batch {
@@ -58,8 +66,7 @@ pub unique type Batch {
 // mistyped path can't succeed on an empty register.
 pub fn create(folder: Path) fails Failure {
   _lock = lock_new(folder)
-  var replayed = Register.new()
-  _ = open_log(folder, edit replayed)
+  _ = open_log(folder)
 }
 
 // Returns the register, as the journal's changes leave it.
@@ -82,19 +89,55 @@ pub fn history(folder: Path, id: Id) -> List<Event> fails Failure {
 fn read_each(folder: Path, observe: fn(Change, Date, Register)) -> Register fails Failure {
   _lock = lock_existing(folder, shared: true)
   sync_log(folder)
-  var replayed = Register.new()
-  wal.read(folder, log_name, saved => replay(edit replayed, saved, observe)) catch e {
-    fail unavailable(e)
+  read_log(folder, observe).register
+}
+
+// Replays the log and checks that it's whole, without changing any file.
+fn read_log(folder: Path, observe: fn(Change, Date, Register)) -> Contents fails Failure {
+  counted = count.read(folder) catch e { fail Failure.unavailable("{e}") }
+  var replayed = Register.new(), records: Size = 0
+  wal.read(folder, log_name, saved => {
+    records += 1
+    replay(edit replayed, saved, observe)
+  }) catch e {
+    match e.cause {
+      :damaged => fail Failure.damaged("a record can't be read or replayed")
+      :missing => if not is_blank(folder) { fail Failure.damaged("one of its files is missing") }
+      else => fail unavailable(e)
+    }
   }
 
-  replayed
+  check_whole(records, counted)
+  Contents { register: replayed, records, is_all_counted: counted == :records(records) }
 }
+
+fn check_whole(records: Size, counted: count.Saved) fails Failure {
+  match counted {
+    :records(expected) if records < expected =>
+      fail Failure.damaged("it has only {records} of its {expected} records")
+    :damaged => fail Failure.damaged("{count.file_name} can't be read")
+    // Earlier versions kept no count.
+    :records(_) | :missing => {}
+  }
+}
+
+// Returns whether nothing has been written to the log, as when `create` was cut short.
+fn is_blank(folder: Path) -> Bool fails Failure {
+  for number in 0..2 {
+    found = io.stat(log_file(folder, number)) catch e { fail Failure.unavailable("{e}") }
+    if found is some(file) and file.size > 0 { return false }
+  }
+
+  true
+}
+
+fn log_file(folder: Path, number: Int) -> Path { "{folder}/{log_name}.{number}" }
 
 // A run that was killed may have left a record that isn't durable. Whoever is shown it will take it
 // as recorded. Unlike opening the log, this needs no room on the disk and no permission to write.
 fn sync_log(folder: Path) fails Failure {
   for number in 0..2 {
-    io.sync("{folder}/{log_name}.{number}") catch e { fail Failure.unavailable("{e}") }
+    io.sync(log_file(folder, number)) catch e { fail Failure.unavailable("{e}") }
   }
 }
 
@@ -104,24 +147,29 @@ pub fn begin(folder: Path, today: Date) -> Batch fails Failure {
   }
 
   lock = lock_existing(folder, shared: false)
-  var draft = Register.new()
-  log = open_log(folder, edit draft)
+  (log, Contents { register: draft, records, .. }) = open_log(folder)
   Batch {
     start: proof_only(draft),
     draft,
     record: Record { recorded_on: today, changes: [] },
-    locked: LockedLog { log, lock },
+    locked: LockedLog { log, lock, folder, records },
   }
 }
 
-// Opens the log to write to it, making it if there's none, and replays it into `replayed`.
-fn open_log(folder: Path, edit replayed: Register) -> wal.BlockingLog fails Failure {
-  log = wal.open_blocking(
-    folder,
-    log_name,
-    saved => replay(edit replayed, saved, (_, _, _) => {}),
-  ) catch e {
+// Opens the log to write to it, making it if there's none.
+fn open_log(folder: Path) -> (wal.BlockingLog, Contents) fails Failure {
+  // Opening the log would cut off a partial record, so damage has to be found first.
+  contents = read_log(folder, (_, _, _) => {})
+  var records: Size = 0
+  log = wal.open_blocking(folder, log_name, _ => {
+    records += 1
+    true
+  }) catch e {
     fail unavailable(e)
+  }
+
+  if records != contents.records {
+    fail Failure.unavailable("it changed while it was being read")
   }
 
   // A run that crashed may have left a record that isn't durable yet. Until it is, no change can be
@@ -130,7 +178,18 @@ fn open_log(folder: Path, edit replayed: Register) -> wal.BlockingLog fails Fail
     fail Failure.unavailable("there's no room on the disk to recover it")
   }
 
-  log
+  // The same goes for a record that isn't counted yet, or whose count isn't durable.
+  {
+    if contents.is_all_counted {
+      io.sync(folder)
+    } else {
+      count.save(folder, records, log_file(folder, 0))
+    }
+  } catch e {
+    fail Failure.unavailable("{e}")
+  }
+
+  (log, contents)
 }
 
 // The day on which the batch's changes are recorded.
@@ -185,6 +244,10 @@ pub fn Batch.commit(take self) -> Register fails Failure {
     journal.log.append(bytes.encode(record)) catch e {
       if e.had_no_effect() { fail unavailable(e) }
       fail Failure.outcome_unknown(e.operator_message())
+    }
+
+    count.save(journal.folder, journal.records + 1, log_file(journal.folder, 0)) catch e {
+      fail Failure.outcome_unknown("{e}")
     }
   }
 
@@ -243,8 +306,10 @@ fn lock_new(folder: Path) -> io.Lock fails Failure {
 
 fn lock_existing(folder: Path, shared: Bool) -> io.Lock fails Failure {
   {
-    has_log = io.exists("{folder}/{log_name}.0") or io.exists("{folder}/{log_name}.1")
-    if not has_log { fail Failure.no_register }
+    has_journal = io.exists(log_file(folder, 0))
+      or io.exists(log_file(folder, 1))
+      or io.exists("{folder}/{count.file_name}")
+    if not has_journal { fail Failure.no_register }
     io.lock("{folder}/", shared: shared)
   } catch io.Error(e) {
     fail Failure.unavailable("{e}")

@@ -132,9 +132,9 @@ test "a record that can't be read, or that breaks the rules, stops the replay" {
   var log = wal.open_blocking("data", log_name, _ => true)
   log.append(each(breaks_rules, repeats, copy "not a record".bytes))
   _ = take log
-  expect read("data") fails :unavailable(_)
-  expect open_and_close() fails :unavailable(_)
-  expect create("data") fails :unavailable(_)
+  expect read("data") fails :damaged(_)
+  expect open_and_close() fails :damaged(_)
+  expect create("data") fails :damaged(_)
 }
 
 // What a version that kept only the log wrote for M1: its registration, and a settled collection.
@@ -192,8 +192,8 @@ fn remains_of(contents: [u8]) -> List<List<u8>?> {
 // Returns the ids that reading the register finds, and then those that opening it to write finds.
 fn ids_unless_refused() -> (List<Id>?, List<Id>?) {
   (
-    some(recorded_ids()) catch _ { none },
-    some(staged([]).commit().mandates.keys()) catch _ { none },
+    some(recorded_ids()) catch :damaged(_) { none },
+    some(staged([]).commit().mandates.keys()) catch :damaged(_) { none },
   )
 }
 
@@ -211,8 +211,16 @@ test "whichever file is cut or missing, the register is whole, or is refused and
       found = ids_unless_refused()
       if found == (all_ids, all_ids) { continue }
       expect found == (none, none)
-      expect create("data") fails _
+      expect create("data") fails :damaged(_)
       expect Fs.files == damaged
     }
   }
+}
+
+test "the count gets the log's permissions, whoever makes it" {
+  restore_earlier_version()
+  mode = each(0o600, 0o660)
+  file_details.chmod("data/journal.0", mode)
+  _ = staged(["M2"]).commit()
+  expect file_details.metadata("data/journal.count", true)?.mode == mode
 }

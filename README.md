@@ -62,7 +62,7 @@ The changes are in journal.0 and journal.1, and journal.count says how many reco
 hold. If any one file is cut short, emptied or missing, the register either opens with every
 acknowledged change, or every command exits with 3, says that the journal is incomplete or damaged,
 and leaves the files alone. A crash or a power loss never causes that. A register from an earlier
-version is protected from its next recorded change on.
+version is protected from its next recorded change on, and that version can't open it any more.
 
 **A complete older copy of the whole folder can't be told from a current one.** After you restore a
 backup, record what has happened since before `lapse` runs, or it may end mandates that are live.
@@ -73,7 +73,10 @@ to a new folder. Give the copy its real name only once it's complete and opens:
     flock --shared data cp -a data backup.partial && sync &&
       mandates --data backup.partial due > /dev/null && mv backup.partial "backup-$(date +%F)"
 
-Restore the whole folder too, and never mix the files of two copies.
+Restore the whole folder too, and never mix the files of two copies. A copy that has no journal.count
+is refused, unless its log was also cut before the first change that this version recorded. If only
+the count is lost, and you're sure that the log is whole, `echo 0 > data/journal.count` accepts the
+log as it stands.
 
 ## What's proved
 These hold for the register, whatever changes it's given:

@@ -4,6 +4,7 @@ import server/scenarios {
   CommandResult, check_all_or_nothing, check_concurrent, main_host, move_clock, power_loss,
   read_file_bytes, run_command, start_command, write_file,
 }
+import ./journal/examples
 
 with scenarios
 
@@ -604,5 +605,13 @@ test "whatever failed on the way, a change that was acknowledged can't be cut of
     }
 
     expect_every_command_to_refuse_the_journal()
+  })
+}
+
+test "whatever fails, an earlier version's register takes its first new change, or none of it" {
+  set_time_limit(120s)
+  scenarios.run(main, autostart: false, () => {
+    for (path, contents) in examples.earlier_version_files() { write_file(path, contents) }
+    check_all_or_nothing("cancel M1", reads: ["history M1"])
   })
 }

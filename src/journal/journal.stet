@@ -20,7 +20,13 @@ import ./count
 
 const log_name = "journal"
 
-data Record { recorded_on: Date, changes: List<Change> }
+data Record {
+  recorded_on: Date,
+  changes: List<Change>,
+  // The folder had a count when this was appended. Earlier versions kept none.
+  needs_count: Bool = false,
+}
+
 Record is Bytes { is_saved = true }
 
 claim every record: Record { bytes.try_decode<Record>(bytes.encode(record)) == record }
@@ -95,9 +101,10 @@ fn read_each(folder: Path, observe: fn(Change, Date, Register)) -> Register fail
 // Replays the log and checks that it's whole, without changing any file.
 fn read_log(folder: Path, observe: fn(Change, Date, Register)) -> Contents fails Failure {
   counted = count.read(folder) catch e { fail Failure.unavailable("{e}") }
-  var replayed = Register.new(), records: Size = 0
+  var replayed = Register.new(), records: Size = 0, has_lost_count = false
   wal.read(folder, log_name, saved => {
     records += 1
+    if counted is :missing and needs_count(saved) { has_lost_count = true }
     replay(edit replayed, saved, observe)
   }) catch e {
     match e.cause {
@@ -106,6 +113,9 @@ fn read_log(folder: Path, observe: fn(Change, Date, Register)) -> Contents fails
       else => fail unavailable(e)
     }
   }
+
+  // A copy that stopped partway may lack the count as well as the end of the log.
+  if has_lost_count { fail Failure.damaged("{count.file_name} is missing") }
 
   check_whole(records, counted)
   Contents { register: replayed, records, is_all_counted: counted == :records(records) }
@@ -116,9 +126,12 @@ fn check_whole(records: Size, counted: count.Saved) fails Failure {
     :records(expected) if records < expected =>
       fail Failure.damaged("it has only {records} of its {expected} records")
     :damaged => fail Failure.damaged("{count.file_name} can't be read")
-    // Earlier versions kept no count.
     :records(_) | :missing => {}
   }
+}
+
+fn needs_count(saved: [u8]) -> Bool {
+  bytes.try_decode<Record>(saved) is some(record) and record.needs_count
 }
 
 // Returns whether nothing has been written to the log, as when `create` was cut short.
@@ -151,7 +164,7 @@ pub fn begin(folder: Path, today: Date) -> Batch fails Failure {
   Batch {
     start: proof_only(draft),
     draft,
-    record: Record { recorded_on: today, changes: [] },
+    record: Record { recorded_on: today, changes: [], needs_count: true },
     locked: LockedLog { log, lock, folder, records },
   }
 }

@@ -1,7 +1,7 @@
-import codec
 import file_details
 import system { FakeDisk }
 import rules/changes { Amendment, Change, Details, Id }
+import ./examples
 
 with Fs, Disk, FileInfo, FileControl = FakeDisk.new()
 
@@ -137,16 +137,8 @@ test "a record that can't be read, or that breaks the rules, stops the replay" {
   expect create("data") fails :damaged(_)
 }
 
-// What a version that kept only the log wrote for M1: its registration, and a settled collection.
-const earlier_log = "0a323138343231333439362031200a0a333037323937373135332031352082fd7a63ec1959"
-  + "51a103e44e9bea26f6197447c1a85c83bc21f54413ee414341414142424d310a0a3238353532323335303820"
-  + "36392082fd7a63ec195951a103e44e9bea26f6197f4bc2cef542433119f401424d310a0a3337333431373030"
-  + "3233203131362082fd7a63ec195951a103e44e9bea26f619814bc136e1424331424d310a0a34313838373639"
-  + "303837203d3136310a"
-
 fn restore_earlier_version() {
-  Fs.files["data/journal.0"] = codec.from_hex(earlier_log) else panic("the test gives hex")
-  Fs.files["data/journal.1"] = concat(["\n", "-".repeat(62), "\n"])
+  for (path, contents) in examples.earlier_version_files() { Fs.files[path] = contents }
 }
 
 test "a register that an earlier version wrote still opens" {
@@ -213,6 +205,28 @@ test "whichever file is cut or missing, the register is whole, or is refused and
       expect found == (none, none)
       expect create("data") fails :damaged(_)
       expect Fs.files == damaged
+    }
+  }
+}
+
+test "a copy that stopped before it reached the count is refused, if it has a change in it" {
+  set_time_limit(120s)
+  acknowledge_three(each(:plain, :recovered))
+  whole = copy Fs.files
+  has_other_file = each(false, true)
+  for (path, other) in [
+    ("data/journal.0", "data/journal.1"),
+    ("data/journal.1", "data/journal.0"),
+  ] {
+    for remains in remains_of(whole[path]) {
+      left = remains else continue
+      var partial = Map.of_pairs<Text, List<u8>>([(path, left)])
+      if has_other_file { partial[other] = whole[other] }
+      Fs.files = partial
+
+      (shown, opened) = ids_unless_refused()
+      expect shown == opened
+      if shown is some(ids) { expect ids.is_empty() } else { expect Fs.files == partial }
     }
   }
 }

@@ -385,6 +385,37 @@ test "a settlement in time saves a mandate, wherever it is in the file" {
   })
 }
 
+test "a settlement that's reported after its return is recorded, and doesn't stop the file" {
+  with_tool(() => {
+    _ = output(registration("M1", "2025-01-31"))
+    returned = "M1,C1,submitted,10.00,2026-04-01\nM1,C1,returned,,2026-04-08\n"
+    expect output("batch -", collections_header + returned) == "2 recorded, 0 already recorded\n"
+    settled = "M1,C1,settled,,2026-04-03\nM1,C2,submitted,10.00,2026-04-09\n"
+    expect output("batch -", collections_header + settled) == "2 recorded, 0 already recorded\n"
+
+    expect output("history M1").lines()[7]
+      == "2026-04-03  2027-03-01  active, lapse date 2028-01-31  collection C1 settled"
+    expect output("settle M1 C1 --on 2026-04-03")
+      == "already recorded: M1 is active, lapse date 2028-01-31\n"
+    expect run_command("settle M1 C1 --on 2026-04-04")
+      == failed(1, "M1: the collection was already settled, on another date")
+  })
+}
+
+test "a returned collection settles on any day from its submission to today, and to no effect" {
+  on = each("2023-01-25", "2023-01-30", "2023-01-31", "2027-03-01")
+  with_tool(() => {
+    _ = output(registration("M4", "2020-01-31"))
+    _ = output("submit M4 C1 9 --on 2023-01-25")
+    _ = output("return M4 C1 --on 2023-01-30")
+    expect run_command("settle M4 C1 --on 2023-01-24")
+      == failed(1, "M4: the date is before the collection was submitted")
+    expect run_command("settle M4 C1 --on 2027-03-02") == failed(1, "M4: the date is in the future")
+    expect output("settle M4 C1 --on {on}") == "recorded: M4 is active, lapse date 2023-01-31\n"
+    expect output("lapse") == "M4 lapsed on 2023-01-31\n1 marked as lapsed\n"
+  })
+}
+
 test "a file that's missing, empty or malformed records nothing" {
   with_tool(() => {
     _ = output("import -", two_mandates)

@@ -3,7 +3,7 @@ pub module
 
 import time { Date }
 import ./changes { Action, Amendment, Change, Details, Id }
-import ./mandate { Collection, DatedAmendment, Mandate }
+import ./mandate { DatedAmendment, Mandate }
 
 // `before` is the mandate that the change names, if there is one.
 pub spec fn is_acceptable(before: Mandate?, change: Change, today: Date) -> Bool {
@@ -26,9 +26,13 @@ spec fn is_allowed(before: Mandate, change: Change) -> Bool {
     :amend(_) => is_in_force(before, on) and (before.amended_on else on) <= on
     :cancel => before.status is :active and before.signed_on <= on
     :submit(id, _) => is_in_force(before, on) and not before.collections.has(id)
-    :settle(id) =>
-      before.collections.get(id) is some(found) and is_open(found, on) and found.settled_on is none
-    :mark_returned(id) => before.collections.get(id) is some(found) and is_open(found, on)
+    // Neither of these depends on the other, so they can be reported in either order.
+    :settle(id) => before.collections.get(id) is some(found)
+      and found.submitted_on <= on
+      and found.settled_on is none
+    :mark_returned(id) => before.collections.get(id) is some(found)
+      and found.submitted_on <= on
+      and found.returned_on is none
     :mark_lapsed => before.status is :active and before.lapse_date() <= on
   }
 }
@@ -44,10 +48,6 @@ spec fn is_harmless_repeat(before: Mandate, change: Change) -> Bool {
 
 spec fn is_in_force(found: Mandate, on: Date) -> Bool {
   found.status is :active and found.signed_on <= on and on < found.lapse_date()
-}
-
-spec fn is_open(collection: Collection, on: Date) -> Bool {
-  collection.submitted_on <= on and collection.returned_on is none
 }
 
 pub spec fn stays_ended(before: Mandate, after: Mandate) -> Bool {
@@ -165,6 +165,13 @@ pub spec fn keeps_other_events(before: Mandate, after: Mandate, action: Action) 
     } else {
       action == :submit(id, now.amount) and now.settled_on is none and now.returned_on is none
     }
+  }
+}
+
+// A settlement of a collection that has been returned neither saves a mandate nor ends it.
+pub spec fn ignores_returned_money(before: Mandate, after: Mandate, action: Action) -> Bool {
+  if action is :settle(id) and before.collections.get(id)?.returned_on is not none {
+    after.dormant_since == before.dormant_since and after.status == before.status
   }
 }
 

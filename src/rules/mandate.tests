@@ -31,6 +31,23 @@ test "a returned collection leaves the lapse date alone, and can't settle afterw
   expect mandate.lapse_date() == day("2023-01-15")
 }
 
+test "a settlement and a return are accepted in either order, and never give more time" {
+  dates = ["2022-03-01", "2022-03-04", "2023-01-14", "2023-01-15", "2026-01-01"]
+  (settled_on, returned_on) = (day(each(dates)), day(each(dates)))
+  var settled_first = signed()
+  _ = settled_first.submit("a", 10, day("2022-03-01"))
+  var returned_first = copy settled_first
+
+  expect settled_first.settle("a", settled_on) == :applied
+  expect settled_first.mark_returned("a", returned_on) == :applied
+  expect returned_first.mark_returned("a", returned_on) == :applied
+  expect returned_first.settle("a", settled_on) == :applied
+
+  expect settled_first.collections == returned_first.collections
+  expect settled_first.lapse_date() == day("2023-01-15")
+  expect returned_first.summary() == signed().summary()
+}
+
 test "a return takes back only the time that its own settlement gave" {
   var mandate = signed()
   mandate.collect("a", "2021-06-01")

@@ -66,22 +66,28 @@ fn Model.judge(self, change: Change) -> Outcome? {
     )
     :cancel => (is_known, @is_active() and signed_on <= on)
     :submit(id, _) => (is_known, is_in_force and @submission(id) is none)
-    :settle(id) => (is_known, @is_open(id, on) and @date_of(:settle(id)) is none)
-    :mark_returned(id) => (is_known, @is_open(id, on))
+    :settle(id) => (is_known, @is_first_report(change, id))
+    :mark_returned(id) => (is_known, @is_first_report(change, id))
     :mark_lapsed => (false, @is_active() and on >= @lapse_date())
   }
 
   if is_repeat { :repeat } else if is_allowed { :applied } else { none }
 }
 
-fn Model.is_open(self, id: Id, on: Date) -> Bool {
-  @submission(id) is some(submitted) and submitted.on <= on and @date_of(:mark_returned(id)) is none
+fn Model.is_first_report(self, change: Change, id: Id) -> Bool {
+  @submission(id) is some(submitted)
+    and submitted.on <= change.on
+    and @date_of(change.action) is none
 }
 
 fn Model.accept(edit self, change: Change) {
-  if change.action is :settle(_) | :mark_lapsed and @is_active() and change.on >= @lapse_date() {
-    @is_lapsed = true
+  can_end = match change.action {
+    :settle(id) => @date_of(:mark_returned(id)) is none
+    :mark_lapsed => true
+    else => false
   }
+
+  if can_end and @is_active() and change.on >= @lapse_date() { @is_lapsed = true }
 
   @accepted.push(change)
 }

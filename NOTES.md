@@ -27,11 +27,6 @@
 7. **Should the nightly job list a mandate that a late settlement has ended?** A settlement on or
    after the lapse date marks the mandate at once. `settle` says so, but `batch` prints only its
    counts, and `lapse` and `due` then leave the mandate out. `batch` could list it.
-8. **Should a settlement be accepted after its collection's return?** We refuse it, even if it's
-   dated before the return. If staff record a return before the bank's file reports the settlement,
-   that whole file is refused, and `batch … && lapse` marks nothing until the row is removed. A file
-   is also refused if it dates a return before its settlement, though `return` accepts that date.
-   Such a settlement could be kept in the history, without moving the lapse date.
 9. **Should a registration be a repeat once its details have been amended?** We compare it with
    today's details, as in question 5. So an `import` file that's run again after an amendment is
    refused as a whole, while one with the amended details counts as already recorded.
@@ -46,7 +41,8 @@
    half of a batch.
 2. A mandate's lapse date is 36 calendar months after its latest settled collection, or after
    signing if it has none, with the day clamped to the end of the month.
-3. A returned collection never counts toward the lapse date (but see question 6).
+3. A returned collection never counts toward the lapse date, in whichever order its settlement and
+   return are reported (but see question 6).
 4. A lapsed or cancelled mandate never accepts a new collection, and never becomes active again.
 5. The nightly run marks every mandate whose lapse date has come, and none before its time.
 6. A change that's refused changes nothing, and running a job again records nothing twice.
@@ -64,7 +60,10 @@
 - An amount is more than zero, has at most two decimal places, and has no currency.
 - A collection is submitted before it's settled or returned, and those can't be dated before that.
   It settles or is returned in full, so those rows of a file have no amount. A return is final.
-- A settlement that's dated on or after the lapse date marks the mandate as lapsed at once.
+- A settlement that's dated on or after the lapse date marks the mandate as lapsed at once, unless
+  its collection has been returned.
+- A returned collection can still be settled, once, with a date before, on or after the return. That's
+  in the history, and changes neither the lapse date nor the status.
 - A return can put the lapse date in the past. The mandate then takes no collection that's dated from
   that day on, and the next nightly run marks it.
 - An amendment is refused if the mandate has ended, or if it's dated before the latest amendment or

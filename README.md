@@ -84,6 +84,8 @@ These hold for the register, whatever changes it's given:
   returned, or after signing if there's none, with the day clamped to the end of the month.
 - Nothing but a settlement makes that date later. A return that's accepted is kept for good, and the
   return of a collection that never settled doesn't move the date at all.
+- A collection's settlement and return are accepted in either order. A settlement that's recorded after
+  the return changes neither the lapse date nor the status.
 - A lapsed or cancelled mandate stays so, and gains no collection. Nor does a mandate gain one that's
   dated on or after its lapse date, even if it hasn't been marked yet.
 - No mandate is marked as lapsed before its lapse date, and no change is dated in the future. Only a

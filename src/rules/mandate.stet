@@ -7,7 +7,7 @@ import ./dormancy { EventDate }
 
 pub type Status = active | lapsed | cancelled(on: EventDate)
 
-// A collection has both later dates if the bank returned it after it had settled.
+// A collection can have both later dates, which may be reported in either order.
 pub data Collection {
   amount: Amount,
   submitted_on: EventDate,
@@ -183,19 +183,21 @@ pub fn Mandate.submit(edit self, id: Id, amount: Amount, on: EventDate) -> Outco
 pub fn Mandate.settle(edit self, id: Id, on: EventDate) -> Outcome fails Refusal {
   // A settlement that comes too late doesn't save the mandate.
   claim if succeeds and result is :applied and on >= (old self).lapse_date() {
-    @status is not :active
+    @status is not :active or (old @collections).get(id)?.returned_on is not none
   }
 
   is_too_late = @is_due_to_lapse(on)
   edit collection = @collections.get(id) else fail Refusal.unknown_collection
   if collection.settled_on == on { return :repeat }
-  if collection.returned_on is not none { fail Refusal.already_returned }
   if collection.settled_on is not none { fail Refusal.already_settled }
   if on < collection.submitted_on { fail Refusal.before_submission }
 
   collection.settled_on = on
-  if on > @dormant_since { @dormant_since = on }
-  if is_too_late { @status = :lapsed }
+  if collection.returned_on is none {
+    if on > @dormant_since { @dormant_since = on }
+    if is_too_late { @status = :lapsed }
+  }
+
   :applied
 }
 

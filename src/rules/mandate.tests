@@ -23,11 +23,11 @@ test "the latest settlement counts, whichever is reported last" {
   expect mandate.lapse_date() == day("2025-06-01")
 }
 
-test "a returned collection leaves the lapse date alone, and can't settle afterwards" {
+test "a returned collection leaves the lapse date alone, even if it settles afterwards" {
   var mandate = signed()
   _ = mandate.submit("a", 10, day("2022-03-01"))
   expect mandate.mark_returned("a", day("2022-03-03")) == :applied
-  expect mandate.settle("a", day("2022-03-04")) fails :already_returned
+  expect mandate.settle("a", day("2022-03-04")) == :applied
   expect mandate.lapse_date() == day("2023-01-15")
 }
 

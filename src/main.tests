@@ -416,6 +416,31 @@ test "a returned collection settles on any day from its submission to today, and
   })
 }
 
+test "a file names each mandate that it ends, but not if it's refused or run again" {
+  night = collections_header + """
+    M2,C1,submitted,5.00,2023-01-30
+    M2,C2,submitted,5.00,2023-01-30
+    M2,C1,settled,,2023-03-05
+    M2,C2,settled,,2023-03-06
+    M3,C1,submitted,7.00,2023-02-27
+    M3,C1,settled,,2023-02-28
+    M4,C1,submitted,9.00,2023-01-25
+    M4,C1,returned,,2023-01-30
+    M4,C1,settled,,2023-02-02
+    """
+  with_tool(() => {
+    for (id, signed) in [("M2", "2020-01-31"), ("M3", "2020-02-29"), ("M4", "2020-01-31")] {
+      _ = output(registration(id, signed))
+    }
+
+    refused = run_command("batch -", input: night + "\nM9,C1,settled,,2023-04-01")
+    expect (refused.exit_code, refused.stdout) == (1, "")
+    expect output("batch -", night)
+      == "M3 lapsed on 2023-02-28\nM2 lapsed on 2023-01-31\n9 recorded, 0 already recorded\n"
+    expect output("batch -", night) == "0 recorded, 9 already recorded\n"
+  })
+}
+
 test "a file that's missing, empty or malformed records nothing" {
   with_tool(() => {
     _ = output("import -", two_mandates)

@@ -441,6 +441,66 @@ test "a file names each mandate that it ends, but not if it's refused or run aga
   })
 }
 
+// Returns some of the settlements and returns of a mandate's three collections, which were
+// submitted on 2021-01-01. The dates are near its first lapse date, and near one that a settlement
+// can give it.
+fn any_reports(edit rng: random.Rng, mandate: Str) -> List<Text> {
+  dates = ["2021-06-01", "2023-01-30", "2023-01-31", "2023-02-01", "2024-06-01", "2026-01-30"]
+  var rows = List<Text>()
+  for collection in ["C1", "C2", "C3"] {
+    for event in ["settled", "returned"] {
+      if rng.below(2) == 0 {
+        rows.push("{mandate},{collection},{event},,{dates[rng.below(dates.size)]}\n")
+      }
+    }
+  }
+
+  rows
+}
+
+// Returns the row that the history says ended the mandate, and its lapse date just before that.
+fn ending_in_history(mandate: Str) -> (Text, Text)? {
+  history = output("history {mandate}")
+  events = history.lines()[4..].map(line => line.words().list())
+  at = try events.find_where(words => words[2] == "lapsed")
+  [on, _, _, "collection", collection, event] = events[at] else return none
+  ("{mandate},{collection},{event},,{on}\n", events[at - 1][5])
+}
+
+test "batch lists just the mandates that the history says it ended, in the order of its rows" (
+  seed: u64,
+) {
+  set_time_limit(120s)
+  ids = ["M1", "M2", "M3", "M4"]
+  var rng = random.new(seed), submissions: Text = collections_header, rows = List<Text>()
+  for id in ids {
+    for collection in 1..=3 {
+      submissions.add("{id},C{collection},submitted,5,2021-01-01\n")
+    }
+
+    rows.append(any_reports(edit rng, id))
+  }
+
+  rng.shuffle(edit rows)
+  with_tool(() => {
+    for id in ids { _ = output(registration(id, "2020-01-31")) }
+    _ = output("batch -", submissions)
+    if rng.below(2) == 0 { _ = output("cancel M4") }
+    if rng.below(8) == 0 { _ = output("lapse") }
+
+    printed = output("batch -", collections_header + rows.join(""))
+    var expected = ""
+    endings = ids.filter_map(id => ending_in_history(id))
+    for row in rows.sorted_by(row => row.last_bytes(11)) {
+      for (ending_row, lapse_date) in endings {
+        if ending_row == row { expected.add("{row[..2]} lapsed on {lapse_date}\n") }
+      }
+    }
+
+    expect printed == expected + "{rows.size} recorded, 0 already recorded\n"
+  })
+}
+
 test "a file that's missing, empty or malformed records nothing" {
   with_tool(() => {
     _ = output("import -", two_mandates)

@@ -24,9 +24,6 @@
    date, C2 settles after that date, and then C1 is returned. We keep the mandate active, since the
    spec counts from the latest settlement, although C2 was only allowed because of C1. Had the return
    been recorded before C2's settlement, the mandate would have lapsed. It could lapse in both cases.
-7. **Should the nightly job list a mandate that a late settlement has ended?** A settlement on or
-   after the lapse date marks the mandate at once. `settle` says so, but `batch` prints only its
-   counts, and `lapse` and `due` then leave the mandate out. `batch` could list it.
 9. **Should a registration be a repeat once its details have been amended?** We compare it with
    today's details, as in question 5. So an `import` file that's run again after an amendment is
    refused as a whole, while one with the amended details counts as already recorded.
@@ -50,6 +47,7 @@
 8. A register with one damaged file never passes for an older one. It opens with every acknowledged
    change, or every command refuses it and leaves its files as they are. A crash alone never stops it
    from opening.
+9. `batch` lists exactly the mandates that it ended.
 
 ## Other rules
 - Today is the date in the machine's time zone, or in TZ. No change may be dated after it, or before

@@ -5,8 +5,9 @@ import cli
 import io
 import journal
 import system
+import time { Date }
 import zone
-import rules/changes { Action, Change, Id, Refusal }
+import rules/changes { Action, Change, Id, Outcome, Refusal }
 import rules/dormancy { EventDate }
 import rules/effects
 import ./batch_file { Row }
@@ -98,12 +99,12 @@ fn Session.record_all(self, rows: [Row]) -> Text {
   claim before journal.Batch.commit(_) { journal.Batch.stage never failed }
 
   var batch = journal.begin(@folder, @today)
-  var repeats = 0, refusals = List<Text>()
+  var repeats = 0, refusals = List<Text>(), ended = Map<Id, Date>()
   for at, row in rows {
     invariant if refusals.is_empty() { has_all(batch, rows[..at]) }
     invariant if refusals.is_empty() { journal.Batch.stage never failed }
 
-    outcome = batch.stage(row.change) catch refusal {
+    outcome = stage_noting_lapse(edit batch, row.change, edit ended) catch refusal {
       refusals.push("line {row.line}: {row.change.mandate}: {refusal.message}")
       continue
     }
@@ -117,7 +118,30 @@ fn Session.record_all(self, rows: [Row]) -> Text {
   }
 
   _ = batch.commit()
-  "{rows.size - repeats} recorded, {repeats} already recorded\n"
+  reports.file_recorded(ended, rows.size - repeats, repeats)
+}
+
+// If the change makes its mandate lapse, this adds it to `ended`, with the lapse date that it had.
+// That has to be read first, since a late settlement moves it.
+fn stage_noting_lapse(
+  edit batch: journal.Batch,
+  change: Change,
+  edit ended: Map<Id, Date>,
+) -> Outcome fails Refusal {
+  id = change.mandate
+  missed: Date? = if batch.draft.mandates.get(id) is some(found)
+      and found.is_due_to_lapse(change.on) {
+    found.lapse_date()
+  } else {
+    none
+  }
+
+  outcome = batch.stage(change)
+  if missed is some(lapse_date) and batch.draft.mandates[id].status is :lapsed {
+    ended[id] = lapse_date
+  }
+
+  outcome
 }
 
 spec fn has_all(batch: journal.Batch, rows: [Row]) -> Bool {

@@ -16,12 +16,19 @@ pub fn standing(mandate: Summary) -> Text {
 
 pub fn lapsed(register: Register, ids: [Id]) -> Text {
   var text = ""
-  for id in ids {
-    text.add("{id} lapsed on {register.mandates[id].lapse_date()}\n")
-  }
+  for id in ids { text.add(lapse_line(id, register.mandates[id].lapse_date())) }
 
   text + "{ids.size} marked as lapsed\n"
 }
+
+pub fn file_recorded(ended: Map<Id, Date>, recorded: Int, repeats: Int) -> Text {
+  var text = ""
+  for id, lapse_date in ended { text.add(lapse_line(id, lapse_date)) }
+
+  text + "{recorded} recorded, {repeats} already recorded\n"
+}
+
+fn lapse_line(id: Id, lapse_date: Date) -> Text { "{id} lapsed on {lapse_date}\n" }
 
 // Lists these mandates, the most urgent first. One that the nightly run has yet to mark has no days
 // left, or a negative number.

@@ -108,12 +108,18 @@ These hold for the register, whatever changes it's given:
 These hold for the journal and the commands:
 - A batch's commit succeeds only after the log has accepted its changes as one record. Nothing else
   appends to the log.
-- Replaying that record, on the register that the batch began with, succeeds and gives the very
+- It also succeeds only after it has saved a count that's one more than the records it began with, and
+  it saves that only after the log has accepted the record.
+- A log with fewer records than its count, or with a count that can't be read, is never passed as good,
+  and isn't opened for writing.
+- Replaying a batch's record, on the register that the batch began with, succeeds and gives the very
   register that the batch showed. A record that can't be decoded or applied is never passed as good.
 - A command that records a change or a file succeeds only after a commit, which leaves that change, or
   every row that was read from the file, in the register.
 - `lapse` marks every active mandate whose lapse date has come, touches no other, and succeeds only
   after a commit.
+- The list that `batch` is given to print has exactly the mandates that became lapsed in that run. A
+  row that ends one notes the lapse date from just before it. The order of the list is only tested.
 
 The proofs start from a change that has been parsed and a date that's taken as today. They stop at
 the log library, and don't say that it keeps its records, or hands them back in order.
@@ -126,6 +132,8 @@ the log library, and don't say that it keeps its records, or hands them back in 
 ## What's only tested
 - Recovery: after a kill, a power loss or a failing disk, the register is a prefix of the changes, with
   every acknowledged one. That's tested by simulating a fault at each file operation, and by real kills.
+- That a file that's cut at any byte, emptied or missing gives the whole register or a refusal that
+  changes no file, and that a crash never causes that refusal. So is reading and saving the count.
 - That a power loss takes back nothing that `history` or `due` has shown, even just after a crash.
 - That a run begins from all of the journal's records, and that an earlier version's journal replays.
 - Runs that overlap, reporting a damaged journal, and whether a disk failure's message is right about

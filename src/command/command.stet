@@ -10,6 +10,7 @@ import zone
 import rules/changes { Action, Change, Id, Outcome, Refusal }
 import rules/dormancy { EventDate }
 import rules/effects
+import rules/register { Register }
 import ./batch_file { Row }
 import ./failure { Failure }
 import ./options { Command, Options }
@@ -98,11 +99,23 @@ fn Session.record_all(self, rows: [Row]) -> Text {
   // `has_all` knows a registration only by its date, so it would let a clash of details through.
   claim before journal.Batch.commit(_) { journal.Batch.stage never failed }
 
+  claim before reports.file_recorded(ended, _, _) {
+    any journal.begin(_, _) returned begun {
+      any journal.Batch.commit(_) returned left { lists_lapses(ended, begun.draft, left) }
+    }
+  }
+
   var batch = journal.begin(@folder, @today)
+  spec start = batch.draft
   var repeats = 0, refusals = List<Text>(), ended = Map<Id, Date>()
   for at, row in rows {
     invariant if refusals.is_empty() { has_all(batch, rows[..at]) }
     invariant if refusals.is_empty() { journal.Batch.stage never failed }
+    invariant every id: Id {
+      if is_lapsed(start, id) { is_lapsed(batch.draft, id) }
+    }
+
+    invariant lists_lapses(ended, start, batch.draft)
 
     outcome = stage_noting_lapse(edit batch, row.change, edit ended) catch refusal {
       refusals.push("line {row.line}: {row.change.mandate}: {refusal.message}")
@@ -128,6 +141,14 @@ fn stage_noting_lapse(
   change: Change,
   edit ended: Map<Id, Date>,
 ) -> Outcome fails Refusal {
+  claim if is_lapsed(batch.draft, change.mandate)
+      and not is_lapsed((old batch).draft, change.mandate) {
+    (old batch).draft.mandates.get(change.mandate) is some(before)
+      and ended.get(change.mandate) == before.lapse_date()
+  } else {
+    identical(ended, old ended)
+  }
+
   id = change.mandate
   missed: Date? = if batch.draft.mandates.get(id) is some(found)
       and found.is_due_to_lapse(change.on) {
@@ -142,6 +163,16 @@ fn stage_noting_lapse(
   }
 
   outcome
+}
+
+spec fn lists_lapses(ended: Map<Id, Date>, before: Register, after: Register) -> Bool {
+  every id: Id {
+    ended.has(id) == (is_lapsed(after, id) and not is_lapsed(before, id))
+  }
+}
+
+spec fn is_lapsed(register: Register, id: Id) -> Bool {
+  register.mandates.get(id) is some(found) and found.status is :lapsed
 }
 
 spec fn has_all(batch: journal.Batch, rows: [Row]) -> Bool {

@@ -100,6 +100,12 @@ fn read_each(folder: Path, observe: fn(Change, Date, Register)) -> Register fail
 
 // Replays the log and checks that it's whole, without changing any file.
 fn read_log(folder: Path, observe: fn(Change, Date, Register)) -> Contents fails Failure {
+  claim if succeeds {
+    any count.read(_) returned counted {
+      counted is :missing or (counted is :records(expected) and expected <= result.records)
+    }
+  }
+
   counted = count.read(folder) catch e { fail Failure.unavailable("{e}") }
   var replayed = Register.new(), records: Size = 0, has_lost_count = false
   wal.read(folder, log_name, saved => {
@@ -172,6 +178,14 @@ pub fn begin(folder: Path, today: Date) -> Batch fails Failure {
 // Opens the log to write to it, making it if there's none.
 fn open_log(folder: Path) -> (wal.BlockingLog, Contents) fails Failure {
   // Opening the log would cut off a partial record, so damage has to be found first.
+  claim before wal.open_blocking(_, _, _) { read_log returned _ }
+
+  // The count is never ahead of the records that have been recovered.
+  claim before count.save(_, saved, _) {
+    last wal.BlockingLog.is_ok returned true
+      and any read_log(_, _) returned found { saved == found.records }
+  }
+
   contents = read_log(folder, (_, _, _) => {})
   var records: Size = 0
   log = wal.open_blocking(folder, log_name, _ => {
@@ -220,11 +234,20 @@ pub fn Batch.stage(edit self, change: Change) -> Outcome fails Refusal {
       and effects.remembers(after, change)
   }
 
+  // A mandate lapses only from being active, and never before its lapse date.
+  claim if earlier is some(before) and before.status is :lapsed {
+    @draft.mandates.get(change.mandate)?.status == :lapsed
+  } else if @draft.mandates.get(change.mandate)?.status == :lapsed {
+    earlier is some(found) and found.is_due_to_lapse(change.on)
+  }
+
   claim every past: Change {
     if effects.remembers((old @draft).mandates.get(past.mandate), past) {
       effects.remembers(@draft.mandates.get(past.mandate), past)
     }
   }
+
+  claim if fails { identical(@draft, old @draft) }
 
   claim every other: Id {
     other == change.mandate
@@ -248,6 +271,13 @@ pub fn Batch.commit(take self) -> Register fails Failure {
   claim if succeeds and not (old self).record.changes.is_empty() {
     wal.BlockingLog.append(record: bytes.encode((old self).record)) returned _
   }
+
+  // The record is counted before it's acknowledged, and never before it's durable.
+  claim if succeeds and not (old self).record.changes.is_empty() {
+    count.save(records: (old self).locked.records + 1) returned _
+  }
+
+  claim before count.save(_, _, _) { wal.BlockingLog.append returned _ }
 
   claim if succeeds { identical(result, (old self).draft) }
 

@@ -1,36 +1,7 @@
 # Notes
 
 ## Open questions about the spec
-1. **What if a collection settles, and the bank returns it later?** "A returned collection never
-   moves that date" could mean that the return leaves the date where the settlement put it, or
-   that the collection stops counting. We chose the second: the lapse date goes back to what it
-   would be without that collection. The first would keep a mandate alive on money that the
-   customer took back.
-2. **Can a settlement bring a lapsed mandate back?** We say no. A collection that was already under
-   way can still be recorded as settled or returned, but the mandate stays lapsed. That holds even
-   if the settlement is dated before the lapse and was only reported late, so record the bank's
-   reports before the nightly run.
-3. **Is the lapse date itself too late?** We say yes. The last day to submit or settle a collection
-   that keeps the mandate alive is the day before.
-4. **May a collection be recorded after the fact?** We say yes, and judge it by its own date, as long
-   as the mandate hasn't been marked as lapsed or cancelled. That's how an old mandate's past
-   collections are loaded, and how a job that runs after midnight records the day before.
-5. **What if an amendment is given again for the same day, after another has replaced it?** Account
-   DE02, then DE03, then DE02 could be a job that's run again, or a real change back, and the two
-   look alike. We refuse it. Recording it would break rule 6, and "already recorded" would leave
-   staff believing that the account is DE02. To really go back, give a later date, or also name
-   another detail as it stands, such as `--debtor`.
-6. **What if a return opens a gap of 36 months in the past?** Say C1 settles just before the lapse
-   date, C2 settles after that date, and then C1 is returned. We keep the mandate active, since the
-   spec counts from the latest settlement, although C2 was only allowed because of C1. Had the return
-   been recorded before C2's settlement, the mandate would have lapsed. It could lapse in both cases.
-9. **Should a registration be a repeat once its details have been amended?** We compare it with
-   today's details, as in question 5. So an `import` file that's run again after an amendment is
-   refused as a whole, while one with the amended details counts as already recorded.
-10. **Can a CSV file be trusted to be whole?** We assume so. One that's cut between rows is accepted,
-    and so is one that's cut inside its last cell, if that's an amount or a detail: 12.50 can become
-    12, and an amount can't be corrected. Asking for a final line break would catch the second, and
-    refuse the files that have none. Only a row count or a checksum would catch both.
+None.
 
 ## Rules that must always hold
 1. A change that I was told is recorded, or that a report has shown me, survives any crash or power
@@ -38,8 +9,8 @@
    half of a batch.
 2. A mandate's lapse date is 36 calendar months after its latest settled collection, or after
    signing if it has none, with the day clamped to the end of the month.
-3. A returned collection never counts toward the lapse date, in whichever order its settlement and
-   return are reported (but see question 6).
+3. A returned collection never gives a mandate more time, in whichever order its settlement and
+   return are reported: it doesn't count toward the lapse date.
 4. A lapsed or cancelled mandate never accepts a new collection, and never becomes active again.
 5. The nightly run marks every mandate whose lapse date has come, and none before its time.
 6. A change that's refused changes nothing, and running a job again records nothing twice.
@@ -58,16 +29,28 @@
 - An amount is more than zero, has at most two decimal places, and has no currency.
 - A collection is submitted before it's settled or returned, and those can't be dated before that.
   It settles or is returned in full, so those rows of a file have no amount. A return is final.
+- The lapse date itself is too late. The last day to submit or settle a collection that keeps the
+  mandate alive is the day before.
+- A collection may be recorded after the fact, and is judged by its own date, as long as the mandate
+  hasn't been marked as lapsed or cancelled.
+- A settlement never brings a lapsed mandate back, even if it's dated before the lapse and was only
+  reported late. A collection that was under way can still be recorded as settled or returned.
 - A settlement that's dated on or after the lapse date marks the mandate as lapsed at once, unless
   its collection has been returned.
 - A returned collection can still be settled, once, with a date before, on or after the return. That's
   in the history, and changes neither the lapse date nor the status.
-- A return can put the lapse date in the past. The mandate then takes no collection that's dated from
-  that day on, and the next nightly run marks it.
+- When a settled collection is returned, the lapse date goes back to what it would be without that
+  collection. That can be in the past. The mandate then takes no collection that's dated from that day
+  on, and the next nightly run marks it.
+- A return that opens a gap of 36 months in the past doesn't end the mandate. If C1 settles just before
+  the lapse date, C2 settles after it, and C1 is then returned, the clock runs from C2. Had the return
+  been recorded before C2's settlement, the mandate would have lapsed.
 - An amendment is refused if the mandate has ended, or if it's dated before the latest amendment or
   from the lapse date on. One that changes nothing counts as already recorded, and isn't in the
   history. The journal remembers it, so that it can't undo a later one when its job is run again,
   and so that one with an earlier date is refused if it would change a detail that this one named.
+- An amendment that's given again for the same day, after another has replaced it, is refused. To
+  really go back, give a later date, or also name another detail as it stands, such as `--debtor`.
 - A journal in which an earlier version recorded an amendment twice, or let an older one override a
   newer one, is still read as it was written.
 - A register from an earlier version gets its count from the first command that could change it,
@@ -78,7 +61,10 @@
 - A change counts as already recorded only if its date is the same, apart from an amendment. So give
   `--on` to repeat a command on a later day. A repeat isn't refused because the mandate has ended,
   again apart from an amendment.
-- A registration counts as already recorded only while the mandate still has those details.
+- A registration counts as already recorded only while the mandate still has those details. So an
+  `import` file that's run again after an amendment is refused as a whole, while one with the amended
+  details counts as already recorded.
+- A CSV file is taken to be whole, and needs no final line break.
 - `batch` takes a file's rows in order of date, and those of one day in the file's order. A file with
   only its header is accepted, and an empty one isn't.
 - To load an old mandate, register it and record its past collections before the next nightly run.

@@ -34,6 +34,10 @@ Staff record one change at a time. `--on` says when it happened, and is today if
     M2,C1,returned,,2026-12-10
     END
 
+**A CSV file that's cut between rows, or inside its last cell, can pass for a whole one.** 12.50 can
+then be recorded as 12, and an amount can't be corrected. So check that a file has arrived in full
+before you run it.
+
 Have a scheduler run this each night, in this order, so that the day's settlements count:
 
     mandates batch tonight.csv && mandates lapse
@@ -57,10 +61,10 @@ Runs that overlap take turns. The journal's files can be read only by the user w
 | 4 | Done, but the output was lost |
 
 Every run replays the whole journal. With 10,000 mandates and ten years of monthly collections, that
-takes under a second and about 700 MB of memory.
+takes about a second and about 700 MB of memory.
 
 The code has three layers: src/rules (no input or output), src/journal and src/command. NOTES.md has
-the open questions and the smaller rules.
+the smaller rules.
 
 ## Backups and damage
 The changes are in journal.0 and journal.1, and journal.count says how many records they have to
@@ -108,10 +112,10 @@ These hold for the register, whatever changes it's given:
 These hold for the journal and the commands:
 - A batch's commit succeeds only after the log has accepted its changes as one record. Nothing else
   appends to the log.
-- It also succeeds only after it has saved a count that's one more than the records it began with, and
-  it saves that only after the log has accepted the record.
-- A log with fewer records than its count, or with a count that can't be read, is never passed as good,
-  and isn't opened for writing.
+- A commit that has changes also saves the count before it succeeds, and only after the log has
+  accepted the record.
+- A log in which fewer records were found than its count says, or whose count is damaged, is never
+  passed as good or opened for writing. Counting the records, and the count's file, are only tested.
 - Replaying a batch's record, on the register that the batch began with, succeeds and gives the very
   register that the batch showed. A record that can't be decoded or applied is never passed as good.
 - A command that records a change or a file succeeds only after a commit, which leaves that change, or
@@ -133,7 +137,7 @@ the log library, and don't say that it keeps its records, or hands them back in 
 - Recovery: after a kill, a power loss or a failing disk, the register is a prefix of the changes, with
   every acknowledged one. That's tested by simulating a fault at each file operation, and by real kills.
 - That a file that's cut at any byte, emptied or missing gives the whole register or a refusal that
-  changes no file, and that a crash never causes that refusal. So is reading and saving the count.
+  changes no file, and that a crash never causes that refusal.
 - That a power loss takes back nothing that `history` or `due` has shown, even just after a crash.
 - That a run begins from all of the journal's records, and that an earlier version's journal replays.
 - Runs that overlap, reporting a damaged journal, and whether a disk failure's message is right about

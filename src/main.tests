@@ -654,10 +654,7 @@ test "damage in the middle of the journal is reported, and not skipped" {
     at = journal.find_bytes("GYM-2") else panic("the first record has this reference")
     journal[at] = 'X'
     write_file("data/journal.0", journal)
-    for arguments in ["history M1", "due", "submit M1 C9 5", "lapse", "init"] {
-      ended = run_command(arguments)
-      expect (ended.exit_code, ended.stdout) == (3, "")
-    }
+    expect_every_command_to_refuse_the_journal()
   })
 }
 

@@ -26,3 +26,18 @@ expect_text out 'recorded: M1 is active, lapse date 2023-02-28'
 
 expect_exit 0 "$PROGRAM" --help
 expect_text out usage
+
+# A copy opens when it's whole, and is refused and left alone once it has lost its last change.
+expect_exit 0 "$PROGRAM" submit M1 the-last-one 5 --on 2020-03-01
+cp -a data copy
+expect_exit 0 "$PROGRAM" --data copy history M1
+expect_text out the-last-one
+
+at=$(grep -abo the-last-one data/journal.0 | cut -d : -f 1)
+head -c "$at" data/journal.0 > copy/journal.0
+cp -a copy before
+for command in init lapse due; do
+  expect_exit 3 "$PROGRAM" --data copy $command
+  expect_text err 'the journal is incomplete or damaged'
+done
+diff -r before copy

@@ -231,6 +231,15 @@ test "a copy that stopped before it reached the count is refused, if it has a ch
   }
 }
 
+test "a count that's missing is refused, until someone vouches for the log with a count of 0" {
+  acknowledge_three(each(Past.all))
+  io.remove("data/journal.count")
+  expect ids_unless_refused() == (none, none)
+  io.save("data/journal.count", "0\n")
+  expect staged([]).commit().mandates.keys() == ["M1", "M2", "M3"]
+  expect io.read_text("data/journal.count") != "0\n"
+}
+
 test "the count gets the log's permissions, whoever makes it" {
   restore_earlier_version()
   mode = each(0o600, 0o660)

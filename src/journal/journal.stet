@@ -114,7 +114,7 @@ fn read_log(folder: Path, observe: fn(Change, Date, Register)) -> Contents fails
     replay(edit replayed, saved, observe)
   }) catch e {
     match e.cause {
-      :damaged => fail Failure.damaged("a record can't be read or replayed")
+      :damaged => fail Failure.damaged(e.operator_message())
       :missing => if not is_blank(folder) { fail Failure.damaged("one of its files is missing") }
       else => fail unavailable(e)
     }

@@ -43,9 +43,10 @@ Have a scheduler run this each night, in this order, so that the day's settlemen
     mandates batch tonight.csv && mandates lapse
 
 Both print a line for each mandate that they end, such as `M2 lapsed on 2023-01-31`, so read the output
-of both. `batch` ends a mandate whose collection settles on or after its lapse date. It gives the lapse
-date from just before that settlement, in the order in which it takes the rows. A second run doesn't
-list them again, so if the first was cut short or lost its output, only `history` shows them.
+of both. `batch` ends a mandate whose collection settles on or after its lapse date, unless that
+collection has already been returned. It gives the lapse date from just before that settlement, in the
+order in which it takes the rows. A second run doesn't list them again, so if the first was cut short
+or lost its output, only `history` shows them.
 
 After a crash, run the same command or file again. What's already recorded isn't recorded twice.
 An amendment that a later one has replaced is refused, so that it can't bring back old details.

@@ -12,13 +12,18 @@ None.
 3. A returned collection never gives a mandate more time, in whichever order its settlement and
    return are reported: it doesn't count toward the lapse date.
 4. A lapsed or cancelled mandate never accepts a new collection, and never becomes active again.
-5. The nightly run marks every mandate whose lapse date has come, and none before its time.
-6. A change that's refused changes nothing, and running a job again records nothing twice.
+5. The nightly run marks every mandate whose lapse date has come, apart from those of rule 12, and
+   none before its time.
+6. A change that's refused changes no mandate, and running a job again records or holds nothing twice.
 7. An auditor sees every change to a mandate, in the order in which it was recorded.
 8. A register with one damaged file never passes for an older one. It opens with every acknowledged
    change, or every command refuses it and leaves its files as they are. A crash alone never stops it
    from opening.
-9. `batch` lists exactly the mandates that it ended.
+9. `batch` and `retry` list exactly the mandates that they ended.
+10. No row of a file run with `--hold` is lost: each is recorded, waiting or dismissed, through any
+    crash or rerun. A held row keeps its number and its first reason, and no number is used again.
+11. A held row moves no date and adds no collection until the rules accept it.
+12. No mandate is marked as lapsed while a settlement dated before its lapse date is waiting.
 
 ## Other rules
 - Today is the date in the machine's time zone, or in TZ. No change may be dated after it, or before
@@ -36,7 +41,8 @@ None.
 - A settlement never brings a lapsed mandate back, even if it's dated before the lapse and was only
   reported late. A collection that was under way can still be recorded as settled or returned.
 - A settlement that's dated on or after the lapse date marks the mandate as lapsed at once, unless
-  its collection has been returned.
+  its collection has been returned. If an earlier settlement is held, it's refused instead, but any
+  other reason to refuse it comes first.
 - A returned collection can still be settled, once, with a date before, on or after the return. That's
   in the history, and changes neither the lapse date nor the status.
 - When a settled collection is returned, the lapse date goes back to what it would be without that
@@ -67,6 +73,16 @@ None.
 - A CSV file is taken to be whole, and needs no final line break.
 - `batch` takes a file's rows in order of date, and those of one day in the file's order. A file with
   only its header is accepted, and an empty one isn't.
+- A refused row that's in a file twice has one number, and is printed and counted twice.
+- A row that's already in the register is never held. If it's refused because its date is in the
+  future, as after a change of time zone, `batch --hold` counts it as already recorded.
+- A dismissed row stays dismissed, and `batch --hold` counts it so, even once staff have recorded the
+  same change.
+- `held_on` and `closed_on` are the days on which the commands ran.
+- `dismiss` takes an H and digits as a row's number, and anything else is a bad command line. A number
+  that's given twice is a repeat the second time.
+- Any waiting settlement that's dated before the lapse date holds off the lapse, whatever it was held
+  for, even if it can never be recorded. It's compared with the lapse date as that stands now.
 - To load an old mandate, register it and record its past collections before the next nightly run.
   They need no gap of 36 months from signing on, or the mandate counts as lapsed.
 - `due` looks 90 days ahead unless `--days` says otherwise, and includes mandates that are past their

@@ -1,14 +1,18 @@
-// All of the mandates. `apply` is the only way to change one, both when a change is first made and
-// when the journal is replayed.
+// All of the mandates, and the rows that are held for them. `apply` is the only way to change a
+// mandate, both when a change is first made and when the journal is replayed.
 pub module
 
 import time { Date }
 import ./changes { Change, Details, Id, Outcome, Refusal }
 import ./dormancy { EventDate }
 import ./effects
+import ./held { CollectionChange, HeldRows }
 import ./mandate { Mandate }
 
-pub type Register { pub readonly mandates: Map<Id, Mandate> = Map() }
+pub type Register {
+  pub readonly mandates: Map<Id, Mandate> = Map(),
+  pub readonly held: HeldRows = HeldRows.new(),
+}
   // No mandate is ever removed. One that has ended stays as it ended, and gains no collection.
   claim every method {
     every id, before in old @mandates {
@@ -91,7 +95,7 @@ pub fn Register.apply(edit self, change: Change, today: Date) -> Outcome fails R
     return :applied
   }
 
-  match change.action {
+  outcome: Outcome = match change.action {
     :register(details) if found.details == details and found.signed_on == on => :repeat
     :register(_) => fail Refusal.mandate_id_taken
     :amend(amendment) => found.amend(amendment, on)
@@ -100,6 +104,28 @@ pub fn Register.apply(edit self, change: Change, today: Date) -> Outcome fails R
     :settle(collection) => found.settle(collection, on)
     :mark_returned(collection) => found.mark_returned(collection, on)
     :mark_lapsed => found.mark_lapsed(on)
+  }
+
+  if outcome is :applied { @held.note_recorded(change, today) }
+  outcome
+}
+
+// Keeps a refused row waiting. Returns false, and does nothing, if it has been held before or is
+// recorded. One that's recorded can still be refused for its date, if the clock has gone back.
+pub fn Register.hold(edit self, change: CollectionChange, reason: Refusal, today: Date) -> Bool {
+  not @has_recorded(change) and @held.hold(change, reason, today)
+}
+
+fn Register.has_recorded(self, change: CollectionChange) -> Bool {
+  known = @mandates.get(change.mandate) else return false
+  match change.action {
+    :submit(id, amount) => known.collections.get(id) is some(found)
+      and found.amount == amount
+      and found.submitted_on == change.on
+    :settle(id) => known.collections.get(id) is some(found) and found.settled_on == change.on
+    :mark_returned(id) =>
+      known.collections.get(id) is some(found) and found.returned_on == change.on
+    else => false
   }
 }
 

@@ -41,3 +41,52 @@ test "an amendment that changed nothing holds off only older ones that contradic
   expect register.make("M1", "2026-06-09", :amend(new_name)) == :applied
   expect register.make("M1", "2026-06-10", :amend(move)) == :applied
 }
+
+fn row(mandate: Id, on: Str, action: changes.Action) -> Change {
+  Change { mandate, on: day(on), action }
+}
+
+test "a held row keeps its number and its first reason, and touches no mandate" {
+  var register = Register.new()
+  _ = register.make("M1", "2026-01-01", :register(ann()))
+  mandates = copy register.mandates
+  first = row("M1", "2026-02-01", :settle("a"))
+  second = row("M1", "2026-02-02", :settle("a"))
+
+  expect register.hold(first, :unknown_collection, day("2027-02-01"))
+  expect register.hold(second, :unknown_collection, day("2027-02-01"))
+  expect not register.hold(first, :before_submission, day("2027-02-02"))
+
+  expect (register.held.number_of(first), register.held.number_of(second)) == (1, 2)
+  expect register.held.rows[first]
+    == held.HeldRow { reason: :unknown_collection, held_on: day("2027-02-01") }
+  expect register.mandates == mandates
+}
+
+test "a row waits until the very same change is recorded" {
+  var register = Register.new()
+  amounts: List<changes.Amount> = [10, 11]
+  for amount in amounts {
+    _ = register.hold(
+      row("M1", "2026-02-01", :submit("a", amount)),
+      :unknown_mandate,
+      day("2027-02-01"),
+    )
+  }
+
+  _ = register.make("M1", "2026-01-01", :register(ann()))
+  _ = register.make("M1", "2026-02-01", :submit("a", 11))
+  expect register.held.rows.map((_, held_row) => held_row.state)
+    == [:waiting, :recorded(day("2027-03-01"))]
+}
+
+test "a change that's recorded can't be held" {
+  var register = Register.new()
+  _ = register.make("M1", "2026-01-01", :register(ann()))
+  actions: List<changes.Action> = [:submit("a", 10), :settle("a"), :mark_returned("a")]
+  for action in actions {
+    _ = register.make("M1", "2027-03-01", action)
+    expect not register.hold(row("M1", "2027-03-01", action), :in_future, day("2027-02-28"))
+    expect register.hold(row("M1", "2027-03-02", action), :in_future, day("2027-02-28"))
+  }
+}

@@ -1,0 +1,36 @@
+// The rows of collection files that the rules refused, and what has become of each.
+pub module
+
+import time { Date }
+import ./changes { Change, Refusal }
+
+// A change that a row of a collection file can ask for.
+pub type CollectionChange = Change where it.action is :submit(_, _) | :settle(_) | :mark_returned(_)
+
+pub type State = waiting | recorded(on: Date)
+
+pub data HeldRow {
+  // The one for which it was first held.
+  reason: Refusal,
+  held_on: Date,
+  state: State = :waiting,
+}
+
+// Every row that was ever held. None is removed, so a row's number is its position, from 1.
+pub type HeldRows { pub readonly rows: Map<Change, HeldRow> = Map() }
+
+pub fn HeldRows.new() -> HeldRows { HeldRows {} }
+
+pub fn HeldRows.number_of(self, change: Change) -> Int? { (try @rows.position(change)) + 1 }
+
+// Returns false if the row has been held before, and then leaves it as it is.
+pub fn HeldRows.hold(edit self, change: CollectionChange, reason: Refusal, today: Date) -> Bool {
+  if @rows.has(change) { return false }
+  @rows[change] = HeldRow { reason, held_on: today }
+  true
+}
+
+// If a row is waiting for this change, it stops.
+pub fn HeldRows.note_recorded(edit self, change: Change, today: Date) {
+  if edit @rows.get(change) is some(row) and row.state is :waiting { row.state = :recorded(today) }
+}

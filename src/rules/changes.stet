@@ -66,4 +66,5 @@ pub table Refusal     | message: Str {
   already_settled     | "the collection was already settled, on another date"
   already_returned    | "the collection was already returned"
   not_dormant         | "the mandate's lapse date hasn't come"
+  settlement_held     | "an earlier settlement is held"
 }

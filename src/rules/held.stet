@@ -2,7 +2,7 @@
 pub module
 
 import time { Date }
-import ./changes { Change, Refusal }
+import ./changes { Change, Id, Refusal }
 
 // A change that a row of a collection file can ask for.
 pub type CollectionChange = Change where it.action is :submit(_, _) | :settle(_) | :mark_returned(_)
@@ -17,7 +17,13 @@ pub data HeldRow {
 }
 
 // Every row that was ever held. None is removed, so a row's number is its position, from 1.
-pub type HeldRows { pub readonly rows: Map<Change, HeldRow> = Map() }
+pub type HeldRows {
+  pub readonly rows: Map<Change, HeldRow> = Map(),
+  // The positions of each mandate's settlements, so that finding them doesn't visit every row.
+  settlements: Map<Id, List<Size>> = Map(),
+}
+
+pub HeldRows is Equal
 
 pub fn HeldRows.new() -> HeldRows { HeldRows {} }
 
@@ -26,6 +32,10 @@ pub fn HeldRows.number_of(self, change: Change) -> Int? { (try @rows.position(ch
 // Returns false if the row has been held before, and then leaves it as it is.
 pub fn HeldRows.hold(edit self, change: CollectionChange, reason: Refusal, today: Date) -> Bool {
   if @rows.has(change) { return false }
+  if change.action is :settle(_) {
+    @settlements.get_or_insert(change.mandate, []).push(@rows.size)
+  }
+
   @rows[change] = HeldRow { reason, held_on: today }
   true
 }
@@ -33,4 +43,13 @@ pub fn HeldRows.hold(edit self, change: CollectionChange, reason: Refusal, today
 // If a row is waiting for this change, it stops.
 pub fn HeldRows.note_recorded(edit self, change: Change, today: Date) {
   if edit @rows.get(change) is some(row) and row.state is :waiting { row.state = :recorded(today) }
+}
+
+// Returns the lowest number of this mandate's waiting settlements that are dated before `date`.
+pub fn HeldRows.settlement_before(self, mandate: Id, date: Date) -> Int? {
+  positions = try @settlements.get(mandate)
+  first = try positions.first_where(
+    at => @rows.value_at(at).state is :waiting and @rows.key_at(at).on < date
+  )
+  first + 1
 }

@@ -180,7 +180,9 @@ pub fn Mandate.submit(edit self, id: Id, amount: Amount, on: EventDate) -> Outco
 }
 
 // A collection that's under way can settle after its mandate has ended, since the money has moved.
-pub fn Mandate.settle(edit self, id: Id, on: EventDate) -> Outcome fails Refusal {
+// With `is_held_open`, a settlement that would end the mandate is refused.
+pub fn Mandate.settle(edit self, id: Id, on: EventDate, is_held_open: Bool = false) -> Outcome
+    fails Refusal {
   // A settlement that comes too late doesn't save the mandate.
   claim if succeeds and result is :applied and on >= (old self).lapse_date() {
     @status is not :active or (old @collections).get(id)?.returned_on is not none
@@ -191,6 +193,9 @@ pub fn Mandate.settle(edit self, id: Id, on: EventDate) -> Outcome fails Refusal
   if collection.settled_on == on { return :repeat }
   if collection.settled_on is not none { fail Refusal.already_settled }
   if on < collection.submitted_on { fail Refusal.before_submission }
+  if is_held_open and is_too_late and collection.returned_on is none {
+    fail Refusal.settlement_held
+  }
 
   collection.settled_on = on
   if collection.returned_on is none {

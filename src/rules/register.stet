@@ -89,6 +89,8 @@ pub fn Register.apply(edit self, change: Change, today: Date) -> Outcome fails R
 
   on = change.on
   if on > today { fail Refusal.in_future }
+  is_held_open =
+    change.action is :settle(_) | :mark_lapsed and @awaited_row(change.mandate, on) is not none
   edit found = @mandates.get(change.mandate) else {
     :register(details) = change.action else fail Refusal.unknown_mandate
     @mandates[change.mandate] = Mandate.new(details, on)
@@ -101,13 +103,21 @@ pub fn Register.apply(edit self, change: Change, today: Date) -> Outcome fails R
     :amend(amendment) => found.amend(amendment, on)
     :cancel => found.cancel(on)
     :submit(collection, amount) => found.submit(collection, amount, on)
-    :settle(collection) => found.settle(collection, on)
+    :settle(collection) => found.settle(collection, on, is_held_open)
     :mark_returned(collection) => found.mark_returned(collection, on)
+    :mark_lapsed if is_held_open => fail Refusal.settlement_held
     :mark_lapsed => found.mark_lapsed(on)
   }
 
   if outcome is :applied { @held.note_recorded(change, today) }
   outcome
+}
+
+// If the mandate is due to lapse by `on` and a held settlement may yet keep it alive, returns the
+// lowest number of such a row. The mandate is then held open: nothing marks it as lapsed.
+pub fn Register.awaited_row(self, id: Id, on: Date) -> Int? {
+  found = try @mandates.get(id)
+  if found.is_due_to_lapse(on) { @held.settlement_before(id, found.lapse_date()) } else { none }
 }
 
 // Keeps a refused row waiting. Returns false, and does nothing, if it has been held before or is

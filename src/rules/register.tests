@@ -90,3 +90,55 @@ test "a change that's recorded can't be held" {
     expect register.hold(row("M1", "2027-03-02", action), :in_future, day("2027-02-28"))
   }
 }
+
+// M1 lapses on 2023-01-31, and has submitted the collections a and b.
+fn with_held(changes: [Change]) -> Register {
+  var register = Register.new()
+  _ = register.make("M1", "2020-01-31", :register(ann()))
+  ids: List<Id> = ["a", "b"]
+  for id in ids { _ = register.make("M1", "2022-01-01", :submit(id, 10)) }
+  for change in changes {
+    _ = register.hold(change, :unknown_collection, day("2027-02-01"))
+  }
+
+  register
+}
+
+test "nothing marks a mandate as lapsed while an earlier settlement is waiting" {
+  var register = with_held([row("M1", "2023-01-30", :settle("c"))])
+  expect register.make("M1", "2023-01-31", :mark_lapsed) fails :settlement_held
+  expect register.make("M1", "2023-01-31", :settle("a")) fails :settlement_held
+  expect register.make("M1", "2023-01-30", :mark_lapsed) fails :not_dormant
+  expect register.make("M1", "2023-01-31", :settle("d")) fails :unknown_collection
+  expect register.make("M1", "2023-01-31", :submit("d", 10)) fails :lapsed
+  expect register.due_by(day("2023-01-31")) == ["M1"]
+
+  // Neither of these settlements would end it.
+  _ = register.make("M1", "2023-01-01", :mark_returned("b"))
+  expect register.make("M1", "2023-01-31", :settle("b")) == :applied
+  expect register.make("M1", "2023-02-01", :cancel) == :applied
+  expect register.make("M1", "2023-01-31", :settle("a")) == :applied
+}
+
+test "a mandate waits for the lowest number among its own settlements before its lapse date" {
+  others = [
+    row("M2", "2023-01-30", :settle("c")),
+    row("M1", "2023-01-31", :settle("c")),
+    row("M1", "2023-01-30", :submit("a", 11)),
+    row("M1", "2023-01-30", :mark_returned("c")),
+  ]
+  expect with_held(others).awaited_row("M1", day("2027-03-01")) is none
+
+  timely = [row("M1", "2023-01-30", :settle("c")), row("M1", "2019-01-01", :settle("c"))]
+  register = with_held(others[..] + timely)
+  expect register.awaited_row("M1", day("2023-01-31")) == 5
+  expect register.awaited_row("M1", day("2023-01-30")) is none
+}
+
+test "a held settlement is compared with the lapse date as it stands" {
+  var register = with_held([row("M1", "2024-01-01", :settle("c"))])
+  _ = register.make("M1", "2022-06-01", :settle("a"))
+  expect register.make("M1", "2027-03-01", :mark_lapsed) fails :settlement_held
+  _ = register.make("M1", "2022-06-09", :mark_returned("a"))
+  expect register.make("M1", "2027-03-01", :mark_lapsed) == :applied
+}

@@ -1,4 +1,5 @@
-// Keeps the register on disk, as the list of every change that was ever made to it.
+// Keeps the register on disk, as the list of every change that was ever made to it and every row
+// that was ever held.
 //
 // A batch of changes is one record in a write-ahead log, so a crash keeps all of it or none. There
 // are no checkpoints, because the log is also the history that an auditor reads.
@@ -13,8 +14,9 @@ import io
 import time { Date }
 import rules/changes { Change, Id, Outcome, Refusal }
 import rules/effects
+import rules/held { CollectionChange }
 import rules/mandate { Summary }
-import rules/register { Register }
+import rules/register { Entry, Register }
 import server/wal
 import ./count
 
@@ -25,17 +27,37 @@ data Record {
   changes: List<Change>,
   // The folder had a count when this was appended. Earlier versions kept none.
   needs_count: Bool = false,
+  // What follows `changes`, from the first step that isn't a change on. Most records have none, and
+  // a plain change takes less room and time than an entry.
+  entries: List<Entry> = [],
 }
 
 Record is Bytes { is_saved = true }
 
 claim every record: Record { bytes.try_decode<Record>(bytes.encode(record)) == record }
 
-// The register that these changes lead to, or none if one of them is refused or is a repeat.
+fn Record.is_empty(self) -> Bool { @changes.is_empty() and @entries.is_empty() }
+
+spec fn steps(record: Record) -> [Entry] {
+  record.changes.map(change => Entry.change(change)) + record.entries
+}
+
+// The register that a record leads to, or none if one of its steps is refused or is a repeat.
+spec fn after_record(start: Register, record: Record) -> Register? {
+  changed = try after_all(start, record.changes, record.recorded_on)
+  after_entries(changed, record.entries, record.recorded_on)
+}
+
 spec fn after_all(start: Register, changes: [Change], today: Date) -> Register? {
   last = changes.last() else return start
   before = try after_all(start, changes[..changes.size - 1], today)
   before.with_change(last, today)
+}
+
+spec fn after_entries(start: Register, entries: [Entry], today: Date) -> Register? {
+  last = entries.last() else return start
+  before = try after_entries(start, entries[..entries.size - 1], today)
+  before.with_entry(last, today)
 }
 
 pub data Event { change: Change, recorded_on: Date, afterwards: Summary }
@@ -63,7 +85,7 @@ pub unique type Batch {
   start: ProofOnly<Register>,
 } must finish
   // The draft has nothing that the record wouldn't bring back.
-  claim identical(after_all(@start, @record.changes, @record.recorded_on), some(@draft))
+  claim identical(after_record(@start, @record), some(@draft))
   claim every method {
     identical(@start, old @start) and @record.recorded_on == old @record.recorded_on
   }
@@ -162,7 +184,7 @@ fn sync_log(folder: Path) fails Failure {
 
 pub fn begin(folder: Path, today: Date) -> Batch fails Failure {
   claim if succeeds {
-    result.record.changes.is_empty() and result.record.recorded_on == today
+    result.record.is_empty() and result.record.recorded_on == today
   }
 
   lock = lock_existing(folder, shared: false)
@@ -254,26 +276,42 @@ pub fn Batch.stage(edit self, change: Change) -> Outcome fails Refusal {
       or identical(@draft.mandates.get(other), (old @draft).mandates.get(other))
   }
 
-  claim @record.changes
+  claim steps(@record)
     == if succeeds and result is not :repeat {
-      old @record.changes + [change]
+      steps(old @record) + [Entry.change(change)]
     } else {
-      old @record.changes
+      steps(old @record)
     }
 
   outcome = @draft.apply_new(change, @record.recorded_on)
-  if outcome is not :repeat { @record.changes.push(change) }
+  if outcome is :repeat { return outcome }
+  if @record.entries.is_empty() {
+    @record.changes.push(change)
+  } else {
+    @record.entries.push(:change(change))
+  }
+
   outcome
+}
+
+// Keeps a refused row waiting, and returns its number. Returns none if it's already recorded.
+pub fn Batch.hold(edit self, change: CollectionChange, reason: Refusal) -> Int? {
+  if @draft.has_recorded(change) { return none }
+  if @draft.hold(change, reason, @record.recorded_on) {
+    @record.entries.push(:hold(change, reason))
+  }
+
+  @draft.held.number_of(change)
 }
 
 // Makes the staged changes durable, and returns the register that they leave.
 pub fn Batch.commit(take self) -> Register fails Failure {
-  claim if succeeds and not (old self).record.changes.is_empty() {
+  claim if succeeds and not (old self).record.is_empty() {
     wal.BlockingLog.append(record: bytes.encode((old self).record)) returned _
   }
 
   // The record is counted before it's acknowledged, and never before it's durable.
-  claim if succeeds and not (old self).record.changes.is_empty() {
+  claim if succeeds and not (old self).record.is_empty() {
     count.save(records: (old self).locked.records + 1) returned _
   }
 
@@ -283,7 +321,7 @@ pub fn Batch.commit(take self) -> Register fails Failure {
 
   Batch { draft, record, locked, start: _ } = take self
   var journal = take locked
-  if not record.changes.is_empty() {
+  if not record.is_empty() {
     journal.log.append(bytes.encode(record)) catch e {
       if e.had_no_effect() { fail unavailable(e) }
       fail Failure.outcome_unknown(e.operator_message())
@@ -302,11 +340,11 @@ pub fn Batch.abandon(take self) {
   _ = take locked
 }
 
-// Returns false unless every change in the record applies, as it did when it was staged.
+// Returns false unless every step in the record applies, as it did when it was staged.
 // `observe` is given each change, the day on which it was recorded, and the register just after it.
 fn replay(edit replayed: Register, saved: [u8], observe: fn(Change, Date, Register)) -> Bool {
   claim if bytes.try_decode<Record>(saved) is some(record)
-      and after_all(old replayed, record.changes, record.recorded_on) is some(expected) {
+      and after_record(old replayed, record) is some(expected) {
     result and identical(replayed, expected)
   } else {
     not result
@@ -324,6 +362,20 @@ fn replay(edit replayed: Register, saved: [u8], observe: fn(Change, Date, Regist
       :applied => observe(change, record.recorded_on, replayed)
       :redundant => {}
       :repeat => return false
+    }
+  }
+
+  spec changed = replayed
+  for at, entry in record.entries {
+    invariant identical(
+      after_entries(changed, record.entries[..at], record.recorded_on),
+      some(replayed),
+    )
+
+    outcome = replayed.enter(entry, record.recorded_on) else return false
+    if outcome is :repeat { return false }
+    if outcome is :applied and entry is :change(change) {
+      observe(change, record.recorded_on, replayed)
     }
   }
 

@@ -12,6 +12,8 @@ fn registration(mandate: Id) -> Change {
   Change { mandate, on: today, action: :register(details) }
 }
 
+fn submission(mandate: Id) -> Change { Change { mandate, on: today, action: :submit("C1", 5) } }
+
 fn staged(ids: [Id]) -> Batch {
   var batch = begin("data", today)
   for id in ids {
@@ -42,6 +44,26 @@ test "a batch begins from the register that the journal replays to" {
   is_replayed = replays_to_draft(batch, edit replayed)
   committed = batch.commit()
   expect is_replayed and replayed == committed and read("data") == committed
+}
+
+test "held rows are replayed in their place among the changes, and aren't in the history" {
+  create("data")
+  var batch = staged([])
+  numbers = [
+    batch.hold(submission("M1"), :unknown_mandate),
+    batch.hold(submission("M2"), :unknown_mandate),
+    batch.hold(submission("M2"), :in_future),
+  ]
+  for change in [registration("M1"), registration("M2"), submission("M1")] {
+    _ = batch.stage(change) catch _ { panic("the rules allow it") }
+  }
+
+  once_recorded = batch.hold(submission("M1"), :in_future)
+  committed = batch.commit()
+  expect numbers == [1, 2, 2] and once_recorded is none
+  expect read("data") == committed
+  expect committed.held.rows.map((_, row) => row.state) == [:recorded(today), :waiting]
+  expect (history("data", "M1").size, history("data", "M2").size) == (2, 1)
 }
 
 test "a folder with no journal isn't an empty register" {
@@ -129,8 +151,14 @@ test "a record that can't be read, or that breaks the rules, stops the replay" {
   breaks_rules = bytes.encode(Record { recorded_on: today, changes: [cancellation] })
   twice = List.filled(2, registration("M1"))
   repeats = bytes.encode(Record { recorded_on: today, changes: twice })
+  hold = Entry.hold(submission("M1"), :unknown_mandate)
+  holds_twice = bytes.encode(Record { recorded_on: today, changes: [], entries: [hold, hold] })
+  breaks_rules_later =
+    bytes.encode(Record { recorded_on: today, changes: [], entries: [hold, :change(cancellation)] })
   var log = wal.open_blocking("data", log_name, _ => true)
-  log.append(each(breaks_rules, repeats, copy "not a record".bytes))
+  log.append(
+    each(breaks_rules, repeats, holds_twice, breaks_rules_later, copy "not a record".bytes)
+  )
   _ = take log
   expect read("data") fails :damaged(_)
   expect open_and_close() fails :damaged(_)

@@ -38,6 +38,9 @@ pub type Register {
     }
   }
 
+// One step from a register to the next, as the journal keeps it.
+pub type Entry = change(Change) | hold(change: CollectionChange, reason: Refusal)
+
 pub fn Register.new() -> Register { Register {} }
 
 pub fn Register.apply(edit self, change: Change, today: Date) -> Outcome fails Refusal {
@@ -126,7 +129,7 @@ pub fn Register.hold(edit self, change: CollectionChange, reason: Refusal, today
   not @has_recorded(change) and @held.hold(change, reason, today)
 }
 
-fn Register.has_recorded(self, change: CollectionChange) -> Bool {
+pub fn Register.has_recorded(self, change: CollectionChange) -> Bool {
   known = @mandates.get(change.mandate) else return false
   match change.action {
     :submit(id, amount) => known.collections.get(id) is some(found)
@@ -144,6 +147,21 @@ fn Register.has_recorded(self, change: CollectionChange) -> Bool {
 pub fn Register.with_change(self, change: Change, today: Date) -> Register? {
   var changed = self
   outcome = changed.apply(change, today) catch _ { return none }
+  if outcome is :repeat { none } else { changed }
+}
+
+// Takes the step that an entry describes. Returns none if it's refused.
+pub fn Register.enter(edit self, entry: Entry, today: Date) -> Outcome? {
+  match entry {
+    :change(change) => @apply(change, today) catch _ { none }
+    :hold(change, reason) => if @hold(change, reason, today) { :applied } else { :repeat }
+  }
+}
+
+// This is to `enter` what `with_change` is to `apply`.
+pub fn Register.with_entry(self, entry: Entry, today: Date) -> Register? {
+  var changed = self
+  outcome = try changed.enter(entry, today)
   if outcome is :repeat { none } else { changed }
 }
 

@@ -524,6 +524,80 @@ test "a file that's missing, empty or malformed records nothing" {
   })
 }
 
+const three_old_mandates = """
+  mandate,debtor,account,creditor_ref,signed
+  M1,Ann Lee,DE01,GYM-1,2020-01-31
+  M2,Bob Roy,DE02,GYM-2,2020-01-31
+  M3,Cy Ito,DE03,GYM-3,2020-02-29
+  """
+
+fn hold(rows: Str) -> Text { output("batch --hold -", collections_header + rows) }
+
+test "--hold records the rows that pass, and a rerun holds the others under the same numbers" {
+  rows = "M2,C1,submitted,5,2027-03-01\nM9,C1,settled,,2027-02-11\nM9,C1,settled,,2027-02-11\n"
+  held_lines =
+    "H1 held: M9: there's no such mandate\n".repeat(2) + "H2 held: M2: the mandate has lapsed\n"
+  with_two_mandates(() => {
+    history = output("history M2")
+    expect output("batch --hold -", one_night + rows)
+      == held_lines + "5 recorded, 0 already recorded, 3 held, 0 dismissed\n"
+    expect output("batch --hold -", one_night + rows)
+      == held_lines + "0 recorded, 5 already recorded, 3 held, 0 dismissed\n"
+    expect output("history M2") == history
+    expect run_command("batch -", input: one_night + rows).exit_code == 1
+    expect hold("") == "0 recorded, 0 already recorded, 0 held, 0 dismissed\n"
+  })
+}
+
+test "a malformed file holds nothing, and nor does one that's run without --hold" {
+  with_two_mandates(() => {
+    refused = collections_header + "M9,C1,settled,,2027-02-11\n"
+    expect run_command("batch --hold -", input: refused + "M1,C3,submitted,5").exit_code == 2
+    expect run_command("batch -", input: refused).exit_code == 1
+    expect hold("M8,C1,settled,,2027-02-11").starts_with("H1 held: M8")
+  })
+}
+
+test "a row that's recorded isn't held when the clock goes back" {
+  night = collections_header + "M1,C1,submitted,5,2027-03-01\nM1,C2,submitted,5,2027-03-01"
+  with_two_mandates(() => {
+    _ = output("submit M1 C1 5")
+    expect output("TZ=HST10 batch --hold -", night)
+      == "H1 held: M1: the date is in the future\n0 recorded, 1 already recorded, 1 held, 0 dismissed\n"
+  })
+}
+
+test "a mandate waits for its held settlement, whichever command would end it" {
+  with_tool(() => {
+    _ = output("import -", three_old_mandates)
+    _ = output(registration("M4", "2025-01-01"))
+    _ = hold("""
+      M1,C2,submitted,5,2023-01-01
+      M2,C1,settled,,2023-01-10
+      M1,C1,settled,,2023-01-20
+      M1,C3,settled,,2023-01-21
+      M4,C1,settled,,2026-01-01
+      """)
+    waits = "M1 waits for H2\nM2 waits for H1\n"
+    expect output("lapse") == "M3 lapsed on 2023-02-28\n{waits}1 marked as lapsed\n"
+    expect output("lapse") == "{waits}0 marked as lapsed\n"
+    expect output("due").lines()[1].starts_with("2023-01-31      -1490  M1")
+
+    late = "M1,C2,settled,,2023-01-31"
+    expect run_command("settle M1 C2 --on 2023-01-31")
+      == failed(1, "M1: an earlier settlement is held")
+    expect run_command("batch -", input: collections_header + late).stderr
+      .starts_with("mandates: line 2: M1: an earlier settlement is held")
+    expect hold(late).starts_with("H5 held: M1: an earlier settlement is held\n0 recorded")
+    expect run_command("submit M1 C4 5 --on 2023-01-31") == failed(1, "M1: the mandate has lapsed")
+
+    _ = output("cancel M2")
+    _ = output("submit M1 C1 5 --on 2023-01-18")
+    _ = output("settle M1 C1 --on 2023-01-20")
+    expect output("lapse") == "M1 waits for H3\n0 marked as lapsed\n"
+  })
+}
+
 // Runs a scene on a register in which M1 is active, and M2 is due to lapse.
 fn with_two_mandates(scene: fn()) {
   with_tool(() => {

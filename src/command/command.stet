@@ -10,11 +10,12 @@ import zone
 import rules/changes { Action, Change, Id, Outcome, Refusal }
 import rules/dormancy { EventDate }
 import rules/effects
+import rules/held { CollectionChange }
 import rules/register { Register }
 import ./batch_file { Row }
 import ./failure { Failure }
 import ./options { Command, Options }
-import ./reports
+import ./reports { Fate }
 
 // Where and when a command runs.
 type Session { folder: Path, today: EventDate }
@@ -59,7 +60,10 @@ fn Session.perform(self, command: Command) -> Text {
     :settle(mandate, id, dated) => @record(mandate, :settle(id), dated.on)
     :mark_returned(mandate, id, dated) => @record(mandate, :mark_returned(id), dated.on)
     :import_mandates(file) => @record_all(batch_file.mandates(read_input(file.path())))
-    :batch(file) => @record_all(batch_file.collections(read_input(file.path())))
+    :batch(file, batching) => {
+      rows = batch_file.collections(read_input(file.path()))
+      if batching.hold { @record_or_hold(rows.map(row => row.change)) } else { @record_all(rows) }
+    }
     :lapse => @lapse()
     :due(horizon) => @due(horizon.days)
     :history(mandate) => @history(mandate)
@@ -134,6 +138,36 @@ fn Session.record_all(self, rows: [Row]) -> Text {
   reports.file_recorded(ended, rows.size - repeats, repeats)
 }
 
+fn Session.record_or_hold(self, rows: [CollectionChange]) -> Text {
+  var batch = journal.begin(@folder, @today)
+  (fates, ended) = stage_or_hold_all(edit batch, rows)
+  _ = batch.commit()
+  reports.file_taken(ended, fates)
+}
+
+// Returns what became of each row, and the mandates that they ended.
+fn stage_or_hold_all(
+  edit batch: journal.Batch,
+  rows: [CollectionChange],
+) -> (List<Fate>, Map<Id, Date>) {
+  var fates = List<Fate>(), ended = Map<Id, Date>()
+  for row in rows { fates.push(stage_or_hold(edit batch, row, edit ended)) }
+  (fates, ended)
+}
+
+fn stage_or_hold(
+  edit batch: journal.Batch,
+  row: CollectionChange,
+  edit ended: Map<Id, Date>,
+) -> Fate {
+  outcome = stage_noting_lapse(edit batch, row, edit ended) catch refusal {
+    number = batch.hold(row, refusal) else return :repeat
+    return :held(number, row.mandate, refusal)
+  }
+
+  if outcome is :applied { :recorded } else { :repeat }
+}
+
 // If the change makes its mandate lapse, this adds it to `ended`, with the lapse date that it had.
 // That has to be read first, since a late settlement moves it.
 fn stage_noting_lapse(
@@ -192,11 +226,11 @@ fn Session.lapse(self) -> Text {
   claim before journal.Batch.stage(_, change) { change.action is :mark_lapsed }
 
   var batch = journal.begin(@folder, @today)
-  dormant = stage_lapses(edit batch, @today)
-  reports.lapsed(batch.commit(), dormant)
+  due = stage_lapses(edit batch, @today)
+  reports.lapsed(batch.commit(), due, @today)
 }
 
-// Marks each mandate whose lapse date has come, and returns their ids.
+// Returns the mandates whose lapse date has come, and marks those that aren't held open.
 fn stage_lapses(edit batch: journal.Batch, today: EventDate) -> List<Id> {
   proved require batch.today() == today
   claim journal.Batch.stage never failed
@@ -219,6 +253,7 @@ fn stage_lapses(edit batch: journal.Batch, today: EventDate) -> List<Id> {
       }
     }
 
+    if batch.draft.awaited_row(id, today) is not none { continue }
     _ = batch.stage(Change { mandate: id, on: today, action: :mark_lapsed }) catch _ {
       panic("a mandate that's due can be marked")
     }

@@ -17,7 +17,7 @@ pub type Command =
   | settle(mandate: Id, collection: Id, Dated)  // record that a collection has settled
   | mark_returned(mandate: Id, collection: Id, Dated)  // record that a collection was returned
   | import_mandates(file: cli.FileOrDash)  // register the mandates in a CSV file, all or none
-  | batch(file: cli.FileOrDash)  // record the collections in a CSV file, all or none
+  | batch(file: cli.FileOrDash, Batching)  // record the collections in a CSV file
   | lapse  // mark the mandates whose lapse date has come (run it nightly)
   | due(Horizon)  // list the mandates that are near their lapse date
   | history(mandate: Id)  // print all that has happened to a mandate
@@ -40,6 +40,10 @@ pub data Amending {
 
 pub data Dated {
   on: EventDate?,  // the day on which it happened (default: today)
+}
+
+pub data Batching {
+  hold: Bool,  // hold the refused rows and record the rest (default: all or none)
 }
 
 type Days = Int where it >= 0

@@ -2,7 +2,7 @@
 import journal { Event }
 import time { Date }
 import unicode
-import rules/changes { Action, Details, Id }
+import rules/changes { Action, Details, Id, Refusal }
 import rules/mandate { Summary }
 import rules/register { Register }
 
@@ -14,18 +14,52 @@ pub fn standing(mandate: Summary) -> Text {
   }
 }
 
-pub fn lapsed(register: Register, ids: [Id]) -> Text {
-  var text = ""
-  for id in ids { text.add(lapse_line(id, register.mandates[id].lapse_date())) }
+// `due` has the mandates that were due to lapse. Each is now either marked or held open.
+pub fn lapsed(register: Register, due: [Id], today: Date) -> Text {
+  var text = "", waits = "", marked = 0
+  for id in due {
+    if register.awaited_row(id, today) is some(number) {
+      waits.add("{id} waits for H{number}\n")
+    } else {
+      text.add(lapse_line(id, register.mandates[id].lapse_date()))
+      marked += 1
+    }
+  }
 
-  text + "{ids.size} marked as lapsed\n"
+  text + waits + "{marked} marked as lapsed\n"
 }
 
 pub fn file_recorded(ended: Map<Id, Date>, recorded: Int, repeats: Int) -> Text {
+  lapse_lines(ended) + "{recorded} recorded, {repeats} already recorded\n"
+}
+
+// What a run that holds refused rows did with one row.
+pub type Fate = recorded | repeat | held(number: Int, mandate: Id, reason: Refusal)
+
+pub fn file_taken(ended: Map<Id, Date>, fates: [Fate]) -> Text {
+  var text = lapse_lines(ended), recorded = 0, repeats = 0, held = 0
+  for fate in fates {
+    match fate {
+      :recorded => recorded += 1
+      :repeat => repeats += 1
+      :held(number, mandate, reason) => {
+        text.add(held_line(number, mandate, reason))
+        held += 1
+      }
+    }
+  }
+
+  text + "{recorded} recorded, {repeats} already recorded, {held} held, 0 dismissed\n"
+}
+
+fn held_line(number: Int, mandate: Id, reason: Refusal) -> Text {
+  "H{number} held: {mandate}: {reason.message}\n"
+}
+
+fn lapse_lines(ended: Map<Id, Date>) -> Text {
   var text = ""
   for id, lapse_date in ended { text.add(lapse_line(id, lapse_date)) }
-
-  text + "{recorded} recorded, {repeats} already recorded\n"
+  text
 }
 
 fn lapse_line(id: Id, lapse_date: Date) -> Text { "{id} lapsed on {lapse_date}\n" }

@@ -598,6 +598,38 @@ test "a mandate waits for its held settlement, whichever command would end it" {
   })
 }
 
+test "retry takes the waiting rows by date, a day's submissions first, and then by number" {
+  with_tool(() => {
+    expect output("retry") == "0 recorded, 0 held\n"
+    _ = hold("""
+      M1,C1,returned,,2022-06-01
+      M1,C1,settled,,2022-06-01
+      M1,C1,submitted,5,2022-06-01
+      M1,C1,submitted,6,2022-06-01
+      M3,C1,submitted,7,2023-02-27
+      M3,C1,settled,,2023-02-28
+      """)
+    _ = hold("M2,C1,settled,,2021-01-01\nM2,C2,submitted,5,2021-01-02")
+    _ = output("import -", three_old_mandates)
+    _ = output("submit M2 C2 5.00 --on 2021-01-02")
+
+    expect output("retry") == """
+      M3 lapsed on 2023-02-28
+      H7 held: M2: the mandate has no such collection
+      H3 recorded
+      H4 held: M1: that collection was already submitted, with another date or amount
+      H1 recorded
+      H2 recorded
+      H5 recorded
+      H6 recorded
+      5 recorded, 2 held
+
+      """
+    expect output("retry").lines().last() == "0 recorded, 2 held"
+    expect output("history M1").count("collection C1") == 3
+  })
+}
+
 // Runs a scene on a register in which M1 is active, and M2 is due to lapse.
 fn with_two_mandates(scene: fn()) {
   with_tool(() => {

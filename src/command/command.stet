@@ -64,6 +64,7 @@ fn Session.perform(self, command: Command) -> Text {
       rows = batch_file.collections(read_input(file.path()))
       if batching.hold { @record_or_hold(rows.map(row => row.change)) } else { @record_all(rows) }
     }
+    :retry => @retry()
     :lapse => @lapse()
     :due(horizon) => @due(horizon.days)
     :history(mandate) => @history(mandate)
@@ -138,18 +139,22 @@ fn Session.record_all(self, rows: [Row]) -> Text {
   reports.file_recorded(ended, rows.size - repeats, repeats)
 }
 
-fn Session.record_or_hold(self, rows: [CollectionChange]) -> Text {
+fn Session.record_or_hold(self, rows: [Change]) -> Text {
   var batch = journal.begin(@folder, @today)
   (fates, ended) = stage_or_hold_all(edit batch, rows)
   _ = batch.commit()
   reports.file_taken(ended, fates)
 }
 
+fn Session.retry(self) -> Text {
+  var batch = journal.begin(@folder, @today)
+  rows = batch.draft.held.to_retry()
+  (fates, ended) = stage_or_hold_all(edit batch, rows)
+  reports.retried(ended, rows, fates, batch.commit().held)
+}
+
 // Returns what became of each row, and the mandates that they ended.
-fn stage_or_hold_all(
-  edit batch: journal.Batch,
-  rows: [CollectionChange],
-) -> (List<Fate>, Map<Id, Date>) {
+fn stage_or_hold_all(edit batch: journal.Batch, rows: [Change]) -> (List<Fate>, Map<Id, Date>) {
   var fates = List<Fate>(), ended = Map<Id, Date>()
   for row in rows { fates.push(stage_or_hold(edit batch, row, edit ended)) }
   (fates, ended)

@@ -18,6 +18,7 @@ pub type Command =
   | mark_returned(mandate: Id, collection: Id, Dated)  // record that a collection was returned
   | import_mandates(file: cli.FileOrDash)  // register the mandates in a CSV file, all or none
   | batch(file: cli.FileOrDash, Batching)  // record the collections in a CSV file
+  | retry  // put the waiting rows through the rules again (run it nightly)
   | lapse  // mark the mandates whose lapse date has come (run it nightly)
   | due(Horizon)  // list the mandates that are near their lapse date
   | history(mandate: Id)  // print all that has happened to a mandate

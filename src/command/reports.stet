@@ -2,7 +2,8 @@
 import journal { Event }
 import time { Date }
 import unicode
-import rules/changes { Action, Details, Id, Refusal }
+import rules/changes { Action, Change, Details, Id, Refusal }
+import rules/held { HeldRows }
 import rules/mandate { Summary }
 import rules/register { Register }
 
@@ -37,19 +38,34 @@ pub fn file_recorded(ended: Map<Id, Date>, recorded: Int, repeats: Int) -> Text 
 pub type Fate = recorded | repeat | held(number: Int, mandate: Id, reason: Refusal)
 
 pub fn file_taken(ended: Map<Id, Date>, fates: [Fate]) -> Text {
-  var text = lapse_lines(ended), recorded = 0, repeats = 0, held = 0
+  var text = lapse_lines(ended), recorded = 0, repeats = 0, waiting = 0
   for fate in fates {
     match fate {
       :recorded => recorded += 1
       :repeat => repeats += 1
       :held(number, mandate, reason) => {
         text.add(held_line(number, mandate, reason))
-        held += 1
+        waiting += 1
       }
     }
   }
 
-  text + "{recorded} recorded, {repeats} already recorded, {held} held, 0 dismissed\n"
+  text + "{recorded} recorded, {repeats} already recorded, {waiting} held, 0 dismissed\n"
+}
+
+pub fn retried(ended: Map<Id, Date>, rows: [Change], fates: [Fate], held_rows: HeldRows) -> Text {
+  var text = lapse_lines(ended), recorded = 0
+  for at, fate in fates {
+    if fate is :held(number, mandate, reason) {
+      text.add(held_line(number, mandate, reason))
+    } else {
+      number = held_rows.number_of(rows[at]) else panic("a row that's retried was held")
+      text.add("H{number} recorded\n")
+      recorded += 1
+    }
+  }
+
+  text + "{recorded} recorded, {fates.size - recorded} held\n"
 }
 
 fn held_line(number: Int, mandate: Id, reason: Refusal) -> Text {

@@ -53,3 +53,10 @@ pub fn HeldRows.settlement_before(self, mandate: Id, date: Date) -> Int? {
   )
   first + 1
 }
+
+// Returns the waiting rows by date, a day's submissions first, and then by number.
+pub fn HeldRows.to_retry(self) -> List<Change> {
+  var waiting = @rows.keys().filter(change => @rows[change].state is :waiting)
+  waiting.sort_by(change => (change.on, change.action is not :submit(_, _)))
+  waiting
+}

@@ -630,6 +630,47 @@ test "retry takes the waiting rows by date, a day's submissions first, and then 
   })
 }
 
+test "dismiss closes all of its rows or none, and only those that are waiting" {
+  with_two_mandates(() => {
+    _ = hold("M2,C1,settled,,2027-02-01\nM9,C1,settled,,2027-02-02\nM1,C1,settled,,2027-02-03")
+    _ = output("batch night.csv")
+    for name in ["H4", "H0", "H02", "H99999999999999999999"] {
+      expect run_command("dismiss H1 {name} --reason x")
+        == failed(1, "{name}: there's no such held row")
+    }
+
+    expect run_command("dismiss H1 H3 --reason x")
+      == failed(1, "H3: the row was recorded, so it can't be dismissed")
+    for rest in [
+      "H1", "--reason x", "H1 --reason ' '", "H1 --reason 'a\nb'", "1 --reason x", "H --reason x",
+    ] {
+      expect run_command("dismiss {rest}").exit_code == 2
+    }
+
+    expect output("lapse") == "M2 waits for H1\n0 marked as lapsed\n"
+    expect output("dismiss H2 H1 H2 --reason x")
+      == "recorded: H2 is dismissed\nrecorded: H1 is dismissed\nalready recorded: H2 is dismissed\n"
+    expect output("dismiss H1 --reason y") == "already recorded: H1 is dismissed\n"
+    expect output("retry") == "0 recorded, 0 held\n"
+    expect output("lapse") == "M2 lapsed on 2027-03-01\n1 marked as lapsed\n"
+  })
+}
+
+test "--hold always passes over a dismissed row, which staff can still record" {
+  row = "M3,C1,submitted,5,2022-01-01"
+  passed_over = "0 recorded, 0 already recorded, 0 held, 1 dismissed\n"
+  with_tool(() => {
+    _ = hold(row)
+    _ = output("dismiss H1 --reason 'not ours'")
+    expect hold(row) == passed_over
+    _ = output("import -", three_old_mandates)
+    expect hold(row) == passed_over
+    expect output("batch -", collections_header + row) == "1 recorded, 0 already recorded\n"
+    expect hold(row) == passed_over
+    expect output("dismiss H1 --reason again") == "already recorded: H1 is dismissed\n"
+  })
+}
+
 // Runs a scene on a register in which M1 is active, and M2 is due to lapse.
 fn with_two_mandates(scene: fn()) {
   with_tool(() => {

@@ -7,14 +7,14 @@ import journal
 import system
 import time { Date }
 import zone
-import rules/changes { Action, Change, Id, Outcome, Refusal }
+import rules/changes { Action, Change, Detail, Id, Outcome, Refusal }
 import rules/dormancy { EventDate }
 import rules/effects
-import rules/held { CollectionChange }
+import rules/held { CollectionChange, DismissalRefusal }
 import rules/register { Register }
 import ./batch_file { Row }
 import ./failure { Failure }
-import ./options { Command, Options }
+import ./options { Command, Options, RowName }
 import ./reports { Fate }
 
 // Where and when a command runs.
@@ -65,6 +65,7 @@ fn Session.perform(self, command: Command) -> Text {
       if batching.hold { @record_or_hold(rows.map(row => row.change)) } else { @record_all(rows) }
     }
     :retry => @retry()
+    :dismiss(names, dismissing) => @dismiss(names, dismissing.reason)
     :lapse => @lapse()
     :due(horizon) => @due(horizon.days)
     :history(mandate) => @history(mandate)
@@ -87,12 +88,7 @@ fn Session.record(self, id: Id, action: Action, on: EventDate?) -> Text {
 
   register = batch.commit()
   mandate = register.mandates.get(id) else panic("an accepted change has a mandate")
-  verdict = match outcome {
-    :applied => "recorded"
-    :redundant | :repeat => "already recorded"
-  }
-
-  "{verdict}: {id} is {reports.standing(mandate.summary())}\n"
+  "{reports.verdict(outcome)}: {id} is {reports.standing(mandate.summary())}\n"
 }
 
 // Goes on past a refusal, so that one run reports every row that needs mending.
@@ -165,6 +161,7 @@ fn stage_or_hold(
   row: CollectionChange,
   edit ended: Map<Id, Date>,
 ) -> Fate {
+  if batch.draft.held.is_dismissed(row) { return :dismissed }
   outcome = stage_noting_lapse(edit batch, row, edit ended) catch refusal {
     number = batch.hold(row, refusal) else return :repeat
     return :held(number, row.mandate, refusal)
@@ -218,6 +215,27 @@ spec fn has_all(batch: journal.Batch, rows: [Row]) -> Bool {
   every row in rows {
     effects.remembers(batch.draft.mandates.get(row.change.mandate), row.change)
   }
+}
+
+fn Session.dismiss(self, names: [RowName], note: Detail) -> Text {
+  var batch = journal.begin(@folder, @today), text = ""
+  for name in names {
+    outcome = stage_dismissal(edit batch, name, note) catch refusal {
+      batch.abandon()
+      fail Failure.refused("{name}: {refusal.message}")
+    }
+
+    text.add("{reports.verdict(outcome)}: {name} is dismissed\n")
+  }
+
+  _ = batch.commit()
+  text
+}
+
+fn stage_dismissal(edit batch: journal.Batch, name: RowName, note: Detail) -> Outcome
+    fails DismissalRefusal {
+  number = options.row_number(name) else fail DismissalRefusal.unknown_row
+  batch.dismiss(number, note)
 }
 
 fn Session.lapse(self) -> Text {

@@ -19,6 +19,7 @@ pub type Command =
   | import_mandates(file: cli.FileOrDash)  // register the mandates in a CSV file, all or none
   | batch(file: cli.FileOrDash, Batching)  // record the collections in a CSV file
   | retry  // put the waiting rows through the rules again (run it nightly)
+  | dismiss(rows: RowNames, Dismissing)  // close waiting rows without recording them
   | lapse  // mark the mandates whose lapse date has come (run it nightly)
   | due(Horizon)  // list the mandates that are near their lapse date
   | history(mandate: Id)  // print all that has happened to a mandate
@@ -45,6 +46,25 @@ pub data Dated {
 
 pub data Batching {
   hold: Bool,  // hold the refused rows and record the rest (default: all or none)
+}
+
+pub type RowName = Text where is_row_name(it), "has to be an H and a number, such as H1"
+type RowNames = List<RowName> where it.size > 0
+
+fn is_row_name(text: Str) -> Bool {
+  text.strip_prefix("H") is some(digits)
+    and not digits.is_empty()
+    and digits.bytes.all(byte => byte.is_digit())
+}
+
+// Returns none for a name that no row is given, such as H01, or one whose number is too large.
+pub fn row_number(name: RowName) -> Int? {
+  number = try name.trim_prefix("H").to_int()
+  if name == "H{number}" { number } else { none }
+}
+
+pub data Dismissing {
+  reason: Detail,  // why they won't be recorded
 }
 
 type Days = Int where it >= 0

@@ -2,10 +2,15 @@
 import journal { Event }
 import time { Date }
 import unicode
-import rules/changes { Action, Change, Details, Id, Refusal }
+import rules/changes { Action, Change, Details, Id, Outcome, Refusal }
 import rules/held { HeldRows }
 import rules/mandate { Summary }
 import rules/register { Register }
+
+pub table verdict(outcome: Outcome) -> Str {
+  :applied              => "recorded"
+  :redundant or :repeat => "already recorded"
+}
 
 pub fn standing(mandate: Summary) -> Text {
   match mandate.status {
@@ -35,14 +40,15 @@ pub fn file_recorded(ended: Map<Id, Date>, recorded: Int, repeats: Int) -> Text 
 }
 
 // What a run that holds refused rows did with one row.
-pub type Fate = recorded | repeat | held(number: Int, mandate: Id, reason: Refusal)
+pub type Fate = recorded | repeat | held(number: Int, mandate: Id, reason: Refusal) | dismissed
 
 pub fn file_taken(ended: Map<Id, Date>, fates: [Fate]) -> Text {
-  var text = lapse_lines(ended), recorded = 0, repeats = 0, waiting = 0
+  var text = lapse_lines(ended), recorded = 0, repeats = 0, waiting = 0, dismissed = 0
   for fate in fates {
     match fate {
       :recorded => recorded += 1
       :repeat => repeats += 1
+      :dismissed => dismissed += 1
       :held(number, mandate, reason) => {
         text.add(held_line(number, mandate, reason))
         waiting += 1
@@ -50,7 +56,7 @@ pub fn file_taken(ended: Map<Id, Date>, fates: [Fate]) -> Text {
     }
   }
 
-  text + "{recorded} recorded, {repeats} already recorded, {waiting} held, 0 dismissed\n"
+  text + "{recorded} recorded, {repeats} already recorded, {waiting} held, {dismissed} dismissed\n"
 }
 
 pub fn retried(ended: Map<Id, Date>, rows: [Change], fates: [Fate], held_rows: HeldRows) -> Text {

@@ -12,9 +12,9 @@ import bytes { Bytes }
 import error
 import io
 import time { Date }
-import rules/changes { Change, Id, Outcome, Refusal }
+import rules/changes { Change, Detail, Id, Outcome, Refusal }
 import rules/effects
-import rules/held { CollectionChange }
+import rules/held { CollectionChange, DismissalRefusal }
 import rules/mandate { Summary }
 import rules/register { Entry, Register }
 import server/wal
@@ -302,6 +302,12 @@ pub fn Batch.hold(edit self, change: CollectionChange, reason: Refusal) -> Int? 
   }
 
   @draft.held.number_of(change)
+}
+
+pub fn Batch.dismiss(edit self, number: Int, note: Detail) -> Outcome fails DismissalRefusal {
+  outcome = @draft.dismiss(number, note, @record.recorded_on)
+  if outcome is not :repeat { @record.entries.push(:dismiss(number, note)) }
+  outcome
 }
 
 // Makes the staged changes durable, and returns the register that they leave.

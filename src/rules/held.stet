@@ -2,12 +2,17 @@
 pub module
 
 import time { Date }
-import ./changes { Change, Id, Refusal }
+import ./changes { Change, Detail, Id, Outcome, Refusal }
 
 // A change that a row of a collection file can ask for.
 pub type CollectionChange = Change where it.action is :submit(_, _) | :settle(_) | :mark_returned(_)
 
-pub type State = waiting | recorded(on: Date)
+pub type State = waiting | recorded(on: Date) | dismissed(on: Date, note: Detail)
+
+pub table DismissalRefusal | message: Str {
+  unknown_row              | "there's no such held row"
+  row_recorded             | "the row was recorded, so it can't be dismissed"
+}
 
 pub data HeldRow {
   // The one for which it was first held.
@@ -43,6 +48,23 @@ pub fn HeldRows.hold(edit self, change: CollectionChange, reason: Refusal, today
 // If a row is waiting for this change, it stops.
 pub fn HeldRows.note_recorded(edit self, change: Change, today: Date) {
   if edit @rows.get(change) is some(row) and row.state is :waiting { row.state = :recorded(today) }
+}
+
+pub fn HeldRows.dismiss(edit self, number: Int, note: Detail, today: Date) -> Outcome
+    fails DismissalRefusal {
+  if not (1 <= number <= @rows.size) { fail DismissalRefusal.unknown_row }
+  edit row = @rows.value_at(number - 1)
+  match row.state {
+    :recorded(_) => fail DismissalRefusal.row_recorded
+    :dismissed(_, _) => return :repeat
+    :waiting => row.state = :dismissed(today, note)
+  }
+
+  :applied
+}
+
+pub fn HeldRows.is_dismissed(self, change: Change) -> Bool {
+  @rows.get(change) is some(row) and row.state is :dismissed(_, _)
 }
 
 // Returns the lowest number of this mandate's waiting settlements that are dated before `date`.

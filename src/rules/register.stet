@@ -3,10 +3,10 @@
 pub module
 
 import time { Date }
-import ./changes { Change, Details, Id, Outcome, Refusal }
+import ./changes { Change, Detail, Details, Id, Outcome, Refusal }
 import ./dormancy { EventDate }
 import ./effects
-import ./held { CollectionChange, HeldRows }
+import ./held { CollectionChange, DismissalRefusal, HeldRows }
 import ./mandate { Mandate }
 
 pub type Register {
@@ -39,7 +39,10 @@ pub type Register {
   }
 
 // One step from a register to the next, as the journal keeps it.
-pub type Entry = change(Change) | hold(change: CollectionChange, reason: Refusal)
+pub type Entry =
+  | change(Change)
+  | hold(change: CollectionChange, reason: Refusal)
+  | dismiss(number: Int, note: Detail)
 
 pub fn Register.new() -> Register { Register {} }
 
@@ -129,6 +132,11 @@ pub fn Register.hold(edit self, change: CollectionChange, reason: Refusal, today
   not @has_recorded(change) and @held.hold(change, reason, today)
 }
 
+pub fn Register.dismiss(edit self, number: Int, note: Detail, today: Date) -> Outcome
+    fails DismissalRefusal {
+  @held.dismiss(number, note, today)
+}
+
 pub fn Register.has_recorded(self, change: CollectionChange) -> Bool {
   known = @mandates.get(change.mandate) else return false
   match change.action {
@@ -155,6 +163,7 @@ pub fn Register.enter(edit self, entry: Entry, today: Date) -> Outcome? {
   match entry {
     :change(change) => @apply(change, today) catch _ { none }
     :hold(change, reason) => if @hold(change, reason, today) { :applied } else { :repeat }
+    :dismiss(number, note) => @dismiss(number, note, today) catch _ { none }
   }
 }
 

@@ -671,6 +671,95 @@ test "--hold always passes over a dismissed row, which staff can still record" {
   })
 }
 
+const held_header = "row,mandate,collection,event,amount,date,reason"
+
+test "held --all shows each row's first reason, and when and how it was closed" {
+  with_tool(() => {
+    expect output("held") == "{held_header}\n"
+    expect output("held --all") == "{held_header},held_on,state,closed_on,note\n"
+    _ = hold("""
+      M1,C1,submitted,1234567.5,2022-01-01
+      "M,9","C\"\"1",returned,,2022-01-02
+      M1,C2,settled,,2022-01-03
+      M1,C3,settled,,2022-01-04
+      """)
+    move_clock(24h)
+    _ = output("import -", three_old_mandates)
+    _ = output("retry")
+    move_clock(24h)
+    _ = output(`dismiss H2 --reason 'a "test", says Zoë'`)
+    _ = output("dismiss H2 H4 --reason ' sent twice'")
+
+    expect output("held") == "{held_header}\nH3,M1,C2,settled,,2022-01-03,there's no such mandate\n"
+    expect output("held --all").lines()[1..] == [
+      "H1,M1,C1,submitted,1234567.50,2022-01-01,there's no such mandate,2027-03-01,recorded,2027-03-02,",
+      `H2,"M,9","C""1",returned,,2022-01-02,there's no such mandate,2027-03-01,dismissed,2027-03-03,"a ""test"", says Zoë"`,
+      "H3,M1,C2,settled,,2022-01-03,there's no such mandate,2027-03-01,waiting,,",
+      "H4,M1,C3,settled,,2022-01-04,there's no such mandate,2027-03-01,dismissed,2027-03-03, sent twice",
+    ]
+  })
+}
+
+test "two nights of held rows, from the first file to the last retry" {
+  with_tool(() => {
+    expect output("import -", three_old_mandates) == "3 recorded, 0 already recorded\n"
+    first_night = """
+      M1,C1,settled,,2023-01-20
+      M1,C2,submitted,5.00,2023-01-30
+      M1,C2,settled,,2023-02-02
+      M2,C1,submitted,10.00,2022-06-01
+      M2,C1,settled,,2022-06-03
+      M2,C1,settled,,2022-06-04
+      M3,C1,submitted,7.00,2023-02-27
+      M3,C1,settled,,2023-02-28
+      M3,C2,submitted,7.5,2023-03-27
+      M9,C1,submitted,8,2022-05-02
+      """
+    expect hold(first_night) == """
+      M3 lapsed on 2023-02-28
+      H1 held: M9: there's no such mandate
+      H2 held: M2: the collection was already settled, on another date
+      H3 held: M1: the mandate has no such collection
+      H4 held: M1: an earlier settlement is held
+      H5 held: M3: the mandate has lapsed
+      5 recorded, 0 already recorded, 5 held, 0 dismissed
+
+      """
+    expect output("dismiss H2 --reason 'the bank sent it twice'") == "recorded: H2 is dismissed\n"
+    expect output("lapse") == "M2 lapsed on 2025-06-03\nM1 waits for H3\n1 marked as lapsed\n"
+
+    second_night = """
+      M9,C1,submitted,8.00,2022-05-02
+      M2,C1,settled,,2022-06-03
+      M2,C1,settled,,2022-06-04
+      M1,C1,submitted,5.00,2023-01-18
+      M2,C1,settled,,2022-06-05
+      """
+    expect hold(second_night) == """
+      H1 held: M9: there's no such mandate
+      H6 held: M2: the collection was already settled, on another date
+      1 recorded, 1 already recorded, 2 held, 1 dismissed
+
+      """
+    expect output("retry") == """
+      H1 held: M9: there's no such mandate
+      H6 held: M2: the collection was already settled, on another date
+      H3 recorded
+      H4 recorded
+      H5 held: M3: the mandate has lapsed
+      2 recorded, 3 held
+
+      """
+    expect output("held") == """
+      {held_header}
+      H1,M9,C1,submitted,8.00,2022-05-02,there's no such mandate
+      H5,M3,C2,submitted,7.50,2023-03-27,the mandate has lapsed
+      H6,M2,C1,settled,,2022-06-05,"the collection was already settled, on another date"
+
+      """
+  })
+}
+
 // Runs a scene on a register in which M1 is active, and M2 is due to lapse.
 fn with_two_mandates(scene: fn()) {
   with_tool(() => {
@@ -822,6 +911,10 @@ fn expect_every_command_to_refuse_the_journal() {
     ("return M1 C1", ""),
     ("import -", two_mandates),
     ("batch -", collections_header),
+    ("batch --hold -", one_night),
+    ("retry", ""),
+    ("dismiss H1 --reason x", ""),
+    ("held", ""),
   ] {
     ended = run_command(arguments, input: input)
     expect (ended.exit_code, ended.stdout) == (3, "")

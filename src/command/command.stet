@@ -66,6 +66,7 @@ fn Session.perform(self, command: Command) -> Text {
     }
     :retry => @retry()
     :dismiss(names, dismissing) => @dismiss(names, dismissing.reason)
+    :held(listing) => reports.held_rows(journal.read(@folder).held, listing.all)
     :lapse => @lapse()
     :due(horizon) => @due(horizon.days)
     :history(mandate) => @history(mandate)

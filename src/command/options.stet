@@ -20,6 +20,7 @@ pub type Command =
   | batch(file: cli.FileOrDash, Batching)  // record the collections in a CSV file
   | retry  // put the waiting rows through the rules again (run it nightly)
   | dismiss(rows: RowNames, Dismissing)  // close waiting rows without recording them
+  | held(Listing)  // list the waiting rows, as CSV
   | lapse  // mark the mandates whose lapse date has come (run it nightly)
   | due(Horizon)  // list the mandates that are near their lapse date
   | history(mandate: Id)  // print all that has happened to a mandate
@@ -65,6 +66,10 @@ pub fn row_number(name: RowName) -> Int? {
 
 pub data Dismissing {
   reason: Detail,  // why they won't be recorded
+}
+
+pub data Listing {
+  all: Bool,  // list every row that was ever held, and what became of it
 }
 
 type Days = Int where it >= 0

@@ -3,7 +3,7 @@ import journal { Event }
 import time { Date }
 import unicode
 import rules/changes { Action, Change, Details, Id, Outcome, Refusal }
-import rules/held { HeldRows }
+import rules/held { HeldRows, State }
 import rules/mandate { Summary }
 import rules/register { Register }
 
@@ -59,13 +59,13 @@ pub fn file_taken(ended: Map<Id, Date>, fates: [Fate]) -> Text {
   text + "{recorded} recorded, {repeats} already recorded, {waiting} held, {dismissed} dismissed\n"
 }
 
-pub fn retried(ended: Map<Id, Date>, rows: [Change], fates: [Fate], held_rows: HeldRows) -> Text {
+pub fn retried(ended: Map<Id, Date>, rows: [Change], fates: [Fate], ever_held: HeldRows) -> Text {
   var text = lapse_lines(ended), recorded = 0
   for at, fate in fates {
     if fate is :held(number, mandate, reason) {
       text.add(held_line(number, mandate, reason))
     } else {
-      number = held_rows.number_of(rows[at]) else panic("a row that's retried was held")
+      number = ever_held.number_of(rows[at]) else panic("a row that's retried was held")
       text.add("H{number} recorded\n")
       recorded += 1
     }
@@ -85,6 +85,46 @@ fn lapse_lines(ended: Map<Id, Date>) -> Text {
 }
 
 fn lapse_line(id: Id, lapse_date: Date) -> Text { "{id} lapsed on {lapse_date}\n" }
+
+// Lists the waiting rows as CSV, or with `is_audit` every row and what became of it.
+pub fn held_rows(ever_held: HeldRows, is_audit: Bool) -> Text {
+  var text = "row,mandate,collection,event,amount,date,reason", number = 0
+  text.add(if is_audit { ",held_on,state,closed_on,note\n" } else { "\n" })
+  for change, row in ever_held.rows {
+    number += 1
+    if not is_audit and row.state is not :waiting { continue }
+    text.add("H{number},{cell(change.mandate)},{event_cells(change.action)},{change.on},")
+    text.add(cell(row.reason.message))
+    if is_audit { text.add(",{row.held_on},{state_cells(row.state)}") }
+    text.add("\n")
+  }
+
+  text
+}
+
+fn event_cells(action: Action) -> Text {
+  match action {
+    :submit(collection, amount) => "{cell(collection)},submitted,{amount}"
+    :settle(collection) => "{cell(collection)},settled,"
+    :mark_returned(collection) => "{cell(collection)},returned,"
+    else => panic("only a collection file's rows are held")
+  }
+}
+
+fn state_cells(state: State) -> Text {
+  match state {
+    :waiting => "waiting,,"
+    :recorded(on) => "recorded,{on},"
+    :dismissed(on, note) => "dismissed,{on},{cell(note)}"
+  }
+}
+
+// csv.Writer would also quote a note that begins with a byte-order mark.
+fn cell(text: Str) -> Text {
+  if text.has(',') or text.has('"') { quote(text) } else { text }
+}
+
+fn quote(text: Str) -> Text { "\"{text.replace(`"`, `""`)}\"" }
 
 // Lists these mandates, the most urgent first. One that the nightly run has yet to mark has no days
 // left, or a negative number.
@@ -173,5 +213,5 @@ fn Field.quoted(self, details: Details) -> Text {
     :creditor_reference => details.creditor_reference
   }
 
-  "\"{value.replace(`"`, `""`)}\""
+  quote(value)
 }

@@ -792,6 +792,54 @@ test "two commands at once act as if one ran after the other" {
   with_two_mandates(() => check_concurrent(first, second, reads: histories))
 }
 
+// Runs a scene on a register in which M2 waits for H1, which a retry would record, and H2 never
+// passes.
+fn with_held_rows(scene: fn()) {
+  with_two_mandates(() => {
+    _ = hold("M2,C1,settled,,2027-02-03\nM9,C1,settled,,2027-02-04")
+    _ = output("submit M2 C1 5 --on 2027-02-01")
+    write_file("mixed.csv", one_night + "M9,C1,settled,,2027-02-04\nM8,C1,settled,,2027-02-05")
+    write_file("refused.csv", collections_header + "M7,C1,settled,,2027-02-05")
+    scene()
+  })
+}
+
+const hold_mixed = "batch --hold mixed.csv"
+const hold_refused = "batch --hold refused.csv"
+const dismiss_both = "dismiss H1 H2 --reason x"
+const held_and_histories: List<Text> = ["held --all", "history M1", "history M2"]
+
+test "whatever fails, a run keeps all that it recorded, held and closed, or none of it" {
+  set_time_limit(120s)
+  command = each(hold_mixed, hold_refused, "retry", dismiss_both, "settle M2 C1 --on 2027-02-03")
+  with_held_rows(() => check_all_or_nothing(command, reads: held_and_histories))
+}
+
+test "two commands at once never share a number, close a row twice or end a mandate that waits" {
+  set_time_limit(120s)
+  (first, second) = each(
+    (hold_mixed, hold_refused),
+    (hold_mixed, hold_mixed),
+    (hold_mixed, "retry"),
+    (hold_mixed, "held"),
+    ("retry", dismiss_both),
+    (dismiss_both, "retry"),
+    ("lapse", dismiss_both),
+    ("retry", "lapse"),
+  )
+  with_held_rows(() => check_concurrent(first, second, reads: held_and_histories))
+}
+
+test "a held row can't be cut off the journal unnoticed" {
+  with_two_mandates(() => {
+    _ = hold("M2,the-last-one,settled,,2027-02-03")
+    journal = read_file_bytes("data/journal.0") else panic("the log starts in this file")
+    at = journal.find_bytes("the-last-one") else panic("the row is in it")
+    write_file("data/journal.0", journal[..at])
+    expect_every_command_to_refuse_the_journal()
+  })
+}
+
 test "whatever fails, init can be run again" {
   scenarios.run(main, autostart: false, () => {
     simulate(() => { _ = run_command("init") })

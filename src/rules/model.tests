@@ -1,5 +1,5 @@
 // Compares the register with a plain model, which keeps only the list of a mandate's accepted
-// changes, and works everything out from it afresh.
+// changes and of its waiting rows, and works everything out from those afresh.
 import random
 import time { Date }
 import ./changes { Action, Amendment, Change, Id, Outcome }
@@ -8,7 +8,12 @@ import ./register { Register }
 
 const today = Date { year: 2030, month: 2, day: 28 }
 
-type Model { accepted: List<Change> = [], redundant: List<Change> = [], is_lapsed: Bool = false }
+type Model {
+  accepted: List<Change> = [],
+  redundant: List<Change> = [],
+  waiting: List<Change> = [],
+  is_lapsed: Bool = false,
+}
 
 fn Model.date_of(self, action: Action) -> Date? {
   @accepted.first_where(change => change.action == action)?.on
@@ -71,7 +76,16 @@ fn Model.judge(self, change: Change) -> Outcome? {
     :mark_lapsed => (false, @is_active() and on >= @lapse_date())
   }
 
-  if is_repeat { :repeat } else if is_allowed { :applied } else { none }
+  if is_repeat { return :repeat }
+  if not is_allowed or (@is_ended_by(change) and not @timely_settlements().is_empty()) {
+    return none
+  }
+
+  :applied
+}
+
+fn Model.timely_settlements(self) -> List<Change> {
+  @waiting.filter(row => row.action is :settle(_) and row.on < @lapse_date())
 }
 
 fn Model.is_first_report(self, change: Change, id: Id) -> Bool {
@@ -80,16 +94,20 @@ fn Model.is_first_report(self, change: Change, id: Id) -> Bool {
     and @date_of(change.action) is none
 }
 
-fn Model.accept(edit self, change: Change) {
+fn Model.is_ended_by(self, change: Change) -> Bool {
   can_end = match change.action {
     :settle(id) => @date_of(:mark_returned(id)) is none
     :mark_lapsed => true
     else => false
   }
 
-  if can_end and @is_active() and change.on >= @lapse_date() { @is_lapsed = true }
+  can_end and @is_active() and change.on >= @lapse_date()
+}
 
+fn Model.accept(edit self, change: Change) {
+  if @is_ended_by(change) { @is_lapsed = true }
   @accepted.push(change)
+  @waiting.retain(row => row != change)
 }
 
 // The dates are on or next to one another's lapse dates, and come in no order. The last is
@@ -113,15 +131,38 @@ fn any_change(edit rng: random.Rng) -> Change {
   Change { mandate: "M{rng.below(2)}", on: day(dates[rng.below(dates.size)]), action }
 }
 
-test "the register agrees with a plain model" (seed: u64) {
+test "the register agrees with a plain model" (seed: u64, holds_rows: Bool) {
   var rng = random.new(seed), real = Register.new(), models = Map<Id, Model>()
+  var ever_held = List<Change>()
   for _ in 0..300 {
+    if not ever_held.is_empty() and rng.below(3) == 0 {
+      at = rng.below(ever_held.size)
+      edit owner = models[ever_held[at].mandate]
+      was_waiting = owner.waiting.has(ever_held[at])
+      is_dismissed = (real.dismiss(at + 1, "no", today) is :applied) catch _ { false }
+      expect is_dismissed == was_waiting
+      owner.waiting.retain(row => row != ever_held[at])
+    }
+
     change = any_change(edit rng)
     edit model = models.get_or_insert(change.mandate, Model {})
     outcome = try_apply(edit real, change)
     expect outcome == model.judge(change)
     if outcome == :applied { model.accept(change) }
     if outcome == :redundant { model.redundant.push(change) }
+    if holds_rows
+        and outcome is none
+        and change.action is :submit(_, _) | :settle(_) | :mark_returned(_) {
+      is_new = not ever_held.has(change)
+      expect real.hold(change, :lapsed, today) == is_new
+      if is_new {
+        ever_held.push(change)
+        model.waiting.push(change)
+      }
+    }
+
+    expect real.held.number_of(change) == ever_held.find(change).map(at => at + 1)
+    expect (real.held.rows.get(change)?.state == :waiting) == model.waiting.has(change)
 
     found = real.mandates.get(change.mandate) else {
       expect model.accepted.is_empty()
@@ -132,8 +173,11 @@ test "the register agrees with a plain model" (seed: u64) {
     expect found.details.account == model.account()
     expect (found.status is :active, found.status is :lapsed)
       == (model.is_active(), model.is_lapsed)
-    expect real.due_by(change.on).has(change.mandate)
-      == (model.is_active() and model.lapse_date() <= change.on)
+    is_due = model.is_active() and model.lapse_date() <= change.on
+    expect real.due_by(change.on).has(change.mandate) == is_due
+    awaited =
+      model.timely_settlements().map(row => (ever_held.find(row) else panic("it was held")) + 1)
+    expect real.awaited_row(change.mandate, change.on) == if is_due { awaited.min() } else { none }
   }
 }
 

@@ -35,3 +35,18 @@ expect_last_line "recorded: M7 is active, lapse date $((year + 2))-11-05" return
 [ "$(wc -l < out)" -eq 9001 ]
 "$PROGRAM" history M7 > out
 [ "$(grep -c ' collection ' out)" -eq 241 ]
+
+# The same rows are all held, since their mandates aren't registered yet, and then are recorded.
+rm -r data
+expect_last_line 'the register is ready' init
+expect_last_line '0 recorded, 0 already recorded, 2160000 held, 0 dismissed' \
+  batch --hold collections.csv
+expect_last_line '10000 recorded, 0 already recorded' import mandates.csv
+expect_last_line '1000 marked as lapsed' lapse
+[ "$(grep -c ' waits for H' out)" -eq 9000 ]
+expect_last_line 'recorded: H2160000 is dismissed' \
+  dismiss $(seq -f 'H%.0f' 2151001 2160000) --reason 'sent in error'
+expect_last_line '2151000 recorded, 0 held' retry
+expect_last_line 'row,mandate,collection,event,amount,date,reason' held
+"$PROGRAM" held --all > out
+[ "$(wc -l < out)" -eq 2160001 ]

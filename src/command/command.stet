@@ -137,6 +137,14 @@ fn Session.record_all(self, rows: [Row]) -> Text {
 }
 
 fn Session.record_or_hold(self, rows: [Change]) -> Text {
+  claim if succeeds { journal.Batch.commit returned _ }
+  claim before journal.Batch.commit(batch) { accounts_for(batch.draft, rows) }
+  claim before reports.file_taken(ended, _) {
+    any journal.begin(_, _) returned begun {
+      any journal.Batch.commit(_) returned left { lists_lapses(ended, begun.draft, left) }
+    }
+  }
+
   var batch = journal.begin(@folder, @today)
   (fates, ended) = stage_or_hold_all(edit batch, rows)
   _ = batch.commit()
@@ -144,6 +152,13 @@ fn Session.record_or_hold(self, rows: [Change]) -> Text {
 }
 
 fn Session.retry(self) -> Text {
+  claim if succeeds { journal.Batch.commit returned _ }
+  claim before reports.retried(ended, _, _, _) {
+    any journal.begin(_, _) returned begun {
+      any journal.Batch.commit(_) returned left { lists_lapses(ended, begun.draft, left) }
+    }
+  }
+
   var batch = journal.begin(@folder, @today)
   rows = batch.draft.held.to_retry()
   (fates, ended) = stage_or_hold_all(edit batch, rows)
@@ -152,8 +167,23 @@ fn Session.retry(self) -> Text {
 
 // Returns what became of each row, and the mandates that they ended.
 fn stage_or_hold_all(edit batch: journal.Batch, rows: [Change]) -> (List<Fate>, Map<Id, Date>) {
+  claim accounts_for(batch.draft, rows)
+  claim result.0.size == rows.size
+  claim lists_lapses(result.1, (old batch).draft, batch.draft)
+
+  spec start = batch.draft
   var fates = List<Fate>(), ended = Map<Id, Date>()
-  for row in rows { fates.push(stage_or_hold(edit batch, row, edit ended)) }
+  for at, row in rows {
+    invariant fates.size == at and accounts_for(batch.draft, rows[..at])
+    invariant every id: Id {
+      if is_lapsed(start, id) { is_lapsed(batch.draft, id) }
+    }
+
+    invariant lists_lapses(ended, start, batch.draft)
+
+    fates.push(stage_or_hold(edit batch, row, edit ended))
+  }
+
   (fates, ended)
 }
 
@@ -162,6 +192,37 @@ fn stage_or_hold(
   row: CollectionChange,
   edit ended: Map<Id, Date>,
 ) -> Fate {
+  // A row is recorded exactly when it's new and the rules accept it, unless it was dismissed.
+  spec before = (old batch).draft
+  spec earlier = before.mandates.get(row.mandate)
+  claim (result is :recorded)
+    == (effects.is_acceptable(earlier, row, batch.today())
+      and not effects.is_premature(earlier, before.held, row)
+      and not effects.remembers(earlier, row)
+      and not before.held.is_dismissed(row))
+
+  claim result is :recorded or identical(batch.draft.mandates, before.mandates)
+
+  // The number that's printed is that of a row that's waiting.
+  claim if result is :held(number, _, _) {
+    batch.draft.held.number_of(row) == number and batch.draft.held.rows.get(row)?.state == :waiting
+  }
+
+  claim every other: Change {
+    if other == row or register.is_accounted_for(before, other) {
+      register.is_accounted_for(batch.draft, other)
+    }
+  }
+
+  claim every id: Id {
+    if is_lapsed(before, id) { is_lapsed(batch.draft, id) }
+  }
+
+  claim every id: Id {
+    ended.has(id)
+      == ((old ended).has(id) or (is_lapsed(batch.draft, id) and not is_lapsed(before, id)))
+  }
+
   if batch.draft.held.is_dismissed(row) { return :dismissed }
   outcome = stage_noting_lapse(edit batch, row, edit ended) catch refusal {
     number = batch.hold(row, refusal) else return :repeat
@@ -212,6 +273,10 @@ spec fn is_lapsed(register: Register, id: Id) -> Bool {
   register.mandates.get(id) is some(found) and found.status is :lapsed
 }
 
+spec fn accounts_for(draft: Register, rows: [Change]) -> Bool {
+  every row in rows { register.is_accounted_for(draft, row) }
+}
+
 spec fn has_all(batch: journal.Batch, rows: [Row]) -> Bool {
   every row in rows {
     effects.remembers(batch.draft.mandates.get(row.change.mandate), row.change)
@@ -219,6 +284,9 @@ spec fn has_all(batch: journal.Batch, rows: [Row]) -> Bool {
 }
 
 fn Session.dismiss(self, names: [RowName], note: Detail) -> Text {
+  claim if succeeds { journal.Batch.commit returned _ }
+  claim before journal.Batch.commit(_) { stage_dismissal never failed }
+
   var batch = journal.begin(@folder, @today), text = ""
   for name in names {
     outcome = stage_dismissal(edit batch, name, note) catch refusal {
@@ -242,8 +310,11 @@ fn stage_dismissal(edit batch: journal.Batch, name: RowName, note: Detail) -> Ou
 fn Session.lapse(self) -> Text {
   claim if succeeds { journal.Batch.commit returned _ }
   claim before journal.Batch.commit(batch) {
-    every _, found in batch.draft.mandates {
-      if found.status is :active { @today < found.lapse_date() }
+    every id, found in batch.draft.mandates {
+      if found.status is :active {
+        @today < found.lapse_date()
+          or held.has_settlement_before(batch.draft.held, id, found.lapse_date())
+      }
     }
   }
 
@@ -259,8 +330,9 @@ fn stage_lapses(edit batch: journal.Batch, today: EventDate) -> List<Id> {
   proved require batch.today() == today
   claim journal.Batch.stage never failed
   claim result == (old batch).draft.due_by(today)
+  claim identical(batch.draft.held, (old batch).draft.held)
   claim every id: Id {
-    if result.has(id) {
+    if result.has(id) and not is_held_open((old batch).draft, id) {
       batch.draft.mandates.get(id) is some(found) and found.status is :lapsed
     } else {
       identical(batch.draft.mandates.get(id), (old batch).draft.mandates.get(id))
@@ -269,8 +341,9 @@ fn stage_lapses(edit batch: journal.Batch, today: EventDate) -> List<Id> {
 
   dormant = batch.draft.due_by(today)
   for at, id in dormant {
+    invariant identical(batch.draft.held, (old batch).draft.held)
     invariant every other: Id {
-      if dormant[..at].has(other) {
+      if dormant[..at].has(other) and not is_held_open((old batch).draft, other) {
         batch.draft.mandates.get(other) is some(found) and found.status is :lapsed
       } else {
         identical(batch.draft.mandates.get(other), (old batch).draft.mandates.get(other))
@@ -284,6 +357,11 @@ fn stage_lapses(edit batch: journal.Batch, today: EventDate) -> List<Id> {
   }
 
   dormant
+}
+
+spec fn is_held_open(draft: Register, id: Id) -> Bool {
+  draft.mandates.get(id) is some(found)
+    and held.has_settlement_before(draft.held, id, found.lapse_date())
 }
 
 fn Session.due(self, days: Int) -> Text {

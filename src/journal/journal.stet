@@ -247,7 +247,9 @@ pub fn Batch.today(self) -> Date { @record.recorded_on }
 pub fn Batch.stage(edit self, change: Change) -> Outcome fails Refusal {
   // A batch accepts what the register does, and knows a repeat as it does.
   spec earlier = (old @draft).mandates.get(change.mandate)
-  claim succeeds == effects.is_acceptable_as_new(earlier, change, @record.recorded_on)
+  claim succeeds
+    == (effects.is_acceptable_as_new(earlier, change, @record.recorded_on)
+      and not effects.is_premature(earlier, (old @draft).held, change))
   claim if succeeds { (result is :repeat) == effects.remembers(earlier, change) }
 
   claim if succeeds {
@@ -269,6 +271,11 @@ pub fn Batch.stage(edit self, change: Change) -> Outcome fails Refusal {
     }
   }
 
+  claim every row: Change {
+    if register.is_accounted_for(old @draft, row) { register.is_accounted_for(@draft, row) }
+  }
+
+  claim if change.action is :mark_lapsed { identical(@draft.held, (old @draft).held) }
   claim if fails { identical(@draft, old @draft) }
 
   claim every other: Id {
@@ -296,6 +303,13 @@ pub fn Batch.stage(edit self, change: Change) -> Outcome fails Refusal {
 
 // Keeps a refused row waiting, and returns its number. Returns none if it's already recorded.
 pub fn Batch.hold(edit self, change: CollectionChange, reason: Refusal) -> Int? {
+  claim identical(@draft.mandates, (old @draft).mandates)
+  claim every row: Change {
+    if row == change or register.is_accounted_for(old @draft, row) {
+      register.is_accounted_for(@draft, row)
+    }
+  }
+
   if @draft.has_recorded(change) { return none }
   if @draft.hold(change, reason, @record.recorded_on) {
     @record.entries.push(:hold(change, reason))
@@ -357,6 +371,20 @@ fn replay(edit replayed: Register, saved: [u8], observe: fn(Change, Date, Regist
   }
 
   record = bytes.try_decode<Record>(saved) else return false
+  replay_changes(edit replayed, record, observe) and replay_entries(edit replayed, record, observe)
+}
+
+fn replay_changes(
+  edit replayed: Register,
+  record: Record,
+  observe: fn(Change, Date, Register),
+) -> Bool {
+  claim if after_all(old replayed, record.changes, record.recorded_on) is some(expected) {
+    result and identical(replayed, expected)
+  } else {
+    not result
+  }
+
   for at, change in record.changes {
     invariant identical(
       after_all(old replayed, record.changes[..at], record.recorded_on),
@@ -371,10 +399,23 @@ fn replay(edit replayed: Register, saved: [u8], observe: fn(Change, Date, Regist
     }
   }
 
-  spec changed = replayed
+  true
+}
+
+fn replay_entries(
+  edit replayed: Register,
+  record: Record,
+  observe: fn(Change, Date, Register),
+) -> Bool {
+  claim if after_entries(old replayed, record.entries, record.recorded_on) is some(expected) {
+    result and identical(replayed, expected)
+  } else {
+    not result
+  }
+
   for at, entry in record.entries {
     invariant identical(
-      after_entries(changed, record.entries[..at], record.recorded_on),
+      after_entries(old replayed, record.entries[..at], record.recorded_on),
       some(replayed),
     )
 

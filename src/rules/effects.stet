@@ -3,6 +3,7 @@ pub module
 
 import time { Date }
 import ./changes { Action, Amendment, Change, Details, Id }
+import ./held { HeldRows }
 import ./mandate { DatedAmendment, Mandate }
 
 // `before` is the mandate that the change names, if there is one.
@@ -17,6 +18,21 @@ pub spec fn is_acceptable_as_new(before: Mandate?, change: Change, today: Date) 
   is_acceptable(before, change, today)
     and not is_replaced(before, change)
     and not is_outdated(before, change)
+}
+
+// The change would mark the mandate as lapsed, while a settlement that may save it is waiting.
+pub spec fn is_premature(before: Mandate?, rows: HeldRows, change: Change) -> Bool {
+  before is some(found)
+    and found.status is :active
+    and found.lapse_date() <= change.on
+    and held.has_settlement_before(rows, change.mandate, found.lapse_date())
+    and match change.action {
+      :mark_lapsed => true
+      :settle(id) => found.collections.get(id) is some(collection)
+        and collection.settled_on is none
+        and collection.returned_on is none
+      else => false
+    }
 }
 
 spec fn is_allowed(before: Mandate, change: Change) -> Bool {
@@ -80,6 +96,10 @@ pub spec fn remembers(found: Mandate?, change: Change) -> Bool {
     :amend(amendment) => known.amendments.has(DatedAmendment { on: change.on, amendment })
     else => shows(known, change)
   }
+}
+
+pub spec fn is_about_a_collection(change: Change) -> Bool {
+  change.action is :submit(_, _) | :settle(_) | :mark_returned(_)
 }
 
 // The change is an amendment that was accepted before, and the details no longer agree with it.

@@ -27,8 +27,47 @@ pub type HeldRows {
   // The positions of each mandate's settlements, so that finding them doesn't visit every row.
   settlements: Map<Id, List<Size>> = Map(),
 }
+  claim every id, positions in @settlements {
+    (every at in positions { at < @rows.size and is_settlement_of(@rows.key_at(at), id) })
+      and every i in 0..positions.size {
+        every j in 0..i { positions[j] < positions[i] }
+      }
+  }
+
+  claim every at in 0..@rows.size {
+    if @rows.key_at(at).action is :settle(_) {
+      @settlements.get(@rows.key_at(at).mandate) is some(positions) and positions.has(at)
+    }
+  }
+
+  claim every method { keeps_rows(old self, self) }
 
 pub HeldRows is Equal
+
+// No row is forgotten or renumbered, and each keeps its first reason. One that's closed stays as it
+// was closed.
+pub spec fn keeps_rows(earlier: HeldRows, later: HeldRows) -> Bool {
+  every change, before in earlier.rows {
+    later.rows.get(change) is some(after)
+      and later.rows.position(change) == earlier.rows.position(change)
+      and after.reason == before.reason
+      and after.held_on == before.held_on
+      and (before.state is :waiting or after.state == before.state)
+  }
+}
+
+spec fn is_settlement_of(change: Change, mandate: Id) -> Bool {
+  change.mandate == mandate and change.action is :settle(_)
+}
+
+spec fn is_awaited(change: Change, row: HeldRow, mandate: Id, date: Date) -> Bool {
+  is_settlement_of(change, mandate) and row.state is :waiting and change.on < date
+}
+
+// A settlement of this mandate that's dated before `date` is waiting.
+pub spec fn has_settlement_before(held: HeldRows, mandate: Id, date: Date) -> Bool {
+  any change, row in held.rows { is_awaited(change, row, mandate, date) }
+}
 
 pub fn HeldRows.new() -> HeldRows { HeldRows {} }
 
@@ -47,6 +86,16 @@ pub fn HeldRows.hold(edit self, change: CollectionChange, reason: Refusal, today
 
 // If a row is waiting for this change, it stops.
 pub fn HeldRows.note_recorded(edit self, change: Change, today: Date) {
+  claim every other: Change {
+    other == change or @rows.get(other) == (old @rows).get(other)
+  }
+
+  claim if (old @rows).get(change) is some(before) and before.state is :waiting {
+    @rows.get(change) is some(after) and after.state == :recorded(today)
+  } else {
+    identical(self, old self)
+  }
+
   if edit @rows.get(change) is some(row) and row.state is :waiting { row.state = :recorded(today) }
 }
 
@@ -69,6 +118,15 @@ pub fn HeldRows.is_dismissed(self, change: Change) -> Bool {
 
 // Returns the lowest number of this mandate's waiting settlements that are dated before `date`.
 pub fn HeldRows.settlement_before(self, mandate: Id, date: Date) -> Int? {
+  claim (result is not none) == has_settlement_before(self, mandate, date)
+  claim if result is some(number) {
+    1 <= number <= @rows.size
+      and is_awaited(@rows.key_at(number - 1), @rows.value_at(number - 1), mandate, date)
+      and every at in 0..number - 1 {
+        not is_awaited(@rows.key_at(at), @rows.value_at(at), mandate, date)
+      }
+  }
+
   positions = try @settlements.get(mandate)
   first = try positions.first_where(
     at => @rows.value_at(at).state is :waiting and @rows.key_at(at).on < date
@@ -78,6 +136,8 @@ pub fn HeldRows.settlement_before(self, mandate: Id, date: Date) -> Int? {
 
 // Returns the waiting rows by date, a day's submissions first, and then by number.
 pub fn HeldRows.to_retry(self) -> List<Change> {
+  claim every change: Change { result.has(change) == (@rows.get(change)?.state == :waiting) }
+
   var waiting = @rows.keys().filter(change => @rows[change].state is :waiting)
   waiting.sort_by(change => (change.on, change.action is not :submit(_, _)))
   waiting

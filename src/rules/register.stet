@@ -38,17 +38,46 @@ pub type Register {
     }
   }
 
+  // No row waits for a change that's in the register, or is called recorded without it.
+  claim every change, row in @held.rows {
+    effects.is_about_a_collection(change) and match row.state {
+      :waiting => not effects.remembers(@mandates.get(change.mandate), change)
+      :recorded(_) => effects.remembers(@mandates.get(change.mandate), change)
+      :dismissed(_, _) => true
+    }
+  }
+
+  claim every method { held.keeps_rows(old @held, @held) }
+
+  // No mandate is marked as lapsed while a settlement dated before its lapse date is waiting.
+  claim every method {
+    every id, before in old @mandates {
+      if before.status is :active
+          and held.has_settlement_before(old @held, id, before.lapse_date()) {
+        @mandates.get(id) is some(after) and after.status is not :lapsed
+      }
+    }
+  }
+
 // One step from a register to the next, as the journal keeps it.
 pub type Entry =
   | change(Change)
   | hold(change: CollectionChange, reason: Refusal)
   | dismiss(number: Int, note: Detail)
 
+// The row is recorded, waiting or dismissed.
+pub spec fn is_accounted_for(register: Register, row: Change) -> Bool {
+  effects.remembers(register.mandates.get(row.mandate), row)
+    or (register.held.rows.get(row) is some(found) and found.state is :waiting | :dismissed(_, _))
+}
+
 pub fn Register.new() -> Register { Register {} }
 
 pub fn Register.apply(edit self, change: Change, today: Date) -> Outcome fails Refusal {
   spec earlier = (old @mandates).get(change.mandate)
-  claim succeeds == effects.is_acceptable(earlier, change, today)
+  claim succeeds
+    == (effects.is_acceptable(earlier, change, today)
+      and not effects.is_premature(earlier, old @held, change))
   claim if succeeds and not effects.is_replaced(earlier, change) {
     (result is :repeat) == effects.remembers(earlier, change)
   }
@@ -63,6 +92,14 @@ pub fn Register.apply(edit self, change: Change, today: Date) -> Outcome fails R
 
   claim every other: Id {
     other == change.mandate or identical(@mandates.get(other), (old @mandates).get(other))
+  }
+
+  // A change holds no row, and closes none but its own.
+  claim every other: Change {
+    @held.rows.get(other) == (old @held).rows.get(other)
+      or (other == change
+        and (old @held).rows.get(other)?.state == :waiting
+        and @held.rows.get(other)?.state == :recorded(today))
   }
 
   // Nobody can buy a mandate more time, or end it early, with a day that hasn't come.
@@ -115,6 +152,14 @@ pub fn Register.apply(edit self, change: Change, today: Date) -> Outcome fails R
     :mark_lapsed => found.mark_lapsed(on)
   }
 
+  prove effects.remembers(@mandates.get(change.mandate), change)
+  prove every past: Change {
+    if effects.is_about_a_collection(past) and (past != change or outcome is not :applied) {
+      effects.remembers(@mandates.get(past.mandate), past)
+        == effects.remembers((old @mandates).get(past.mandate), past)
+    }
+  }
+
   if outcome is :applied { @held.note_recorded(change, today) }
   outcome
 }
@@ -122,6 +167,11 @@ pub fn Register.apply(edit self, change: Change, today: Date) -> Outcome fails R
 // If the mandate is due to lapse by `on` and a held settlement may yet keep it alive, returns the
 // lowest number of such a row. The mandate is then held open: nothing marks it as lapsed.
 pub fn Register.awaited_row(self, id: Id, on: Date) -> Int? {
+  claim (result is not none)
+    == (@mandates.get(id) is some(found)
+      and found.is_due_to_lapse(on)
+      and held.has_settlement_before(@held, id, found.lapse_date()))
+
   found = try @mandates.get(id)
   if found.is_due_to_lapse(on) { @held.settlement_before(id, found.lapse_date()) } else { none }
 }
@@ -129,15 +179,24 @@ pub fn Register.awaited_row(self, id: Id, on: Date) -> Int? {
 // Keeps a refused row waiting. Returns false, and does nothing, if it has been held before or is
 // recorded. One that's recorded can still be refused for its date, if the clock has gone back.
 pub fn Register.hold(edit self, change: CollectionChange, reason: Refusal, today: Date) -> Bool {
+  claim identical(@mandates, old @mandates)
+  claim result or identical(self, old self)
+  claim is_accounted_for(self, change)
+
   not @has_recorded(change) and @held.hold(change, reason, today)
 }
 
 pub fn Register.dismiss(edit self, number: Int, note: Detail, today: Date) -> Outcome
     fails DismissalRefusal {
+  claim identical(@mandates, old @mandates)
+  claim if fails or result is :repeat { identical(self, old self) }
+
   @held.dismiss(number, note, today)
 }
 
 pub fn Register.has_recorded(self, change: CollectionChange) -> Bool {
+  claim result == effects.remembers(@mandates.get(change.mandate), change)
+
   known = @mandates.get(change.mandate) else return false
   match change.action {
     :submit(id, amount) => known.collections.get(id) is some(found)
@@ -179,7 +238,9 @@ pub fn Register.with_entry(self, entry: Entry, today: Date) -> Register? {
 // to replay.
 pub fn Register.apply_new(edit self, change: Change, today: Date) -> Outcome fails Refusal {
   spec earlier = (old @mandates).get(change.mandate)
-  claim succeeds == effects.is_acceptable_as_new(earlier, change, today)
+  claim succeeds
+    == (effects.is_acceptable_as_new(earlier, change, today)
+      and not effects.is_premature(earlier, old @held, change))
 
   // Whatever has happened since a change was accepted, giving it again does nothing.
   claim if succeeds { effects.remembers(@mandates.get(change.mandate), change) }

@@ -179,6 +179,7 @@ fn stage_or_hold_all(edit batch: journal.Batch, rows: [Change]) -> (List<Fate>, 
       if is_lapsed(start, id) { is_lapsed(batch.draft, id) }
     }
 
+    // A lapse is final, so the list that each row adds to is right for the whole run so far.
     invariant lists_lapses(ended, start, batch.draft)
 
     fates.push(stage_or_hold(edit batch, row, edit ended))

@@ -20,7 +20,8 @@ Staff record one change at a time. `--on` says when it happened, and is today if
     mandates cancel M1
     mandates history M1
 
-`import` and `batch` read a CSV file, or standard input for `-`, and record all of it or none.
+`import` and `batch` read a CSV file, or standard input for `-`, and record all of it or none,
+unless `batch` is given `--hold` (see Held rows).
 
     mandates import - <<END
     mandate,debtor,account,creditor_ref,signed
@@ -40,13 +41,13 @@ before you run it.
 
 Have a scheduler run this each night, in this order, so that the day's settlements count:
 
-    mandates batch tonight.csv && mandates lapse
+    mandates batch --hold tonight.csv && mandates retry && mandates lapse
 
-Both print a line for each mandate that they end, such as `M2 lapsed on 2023-01-31`, so read the output
-of both. `batch` ends a mandate whose collection settles on or after its lapse date, unless that
-collection has already been returned. It gives the lapse date from just before that settlement, in the
-order in which it takes the rows. A second run doesn't list them again, so if the first was cut short
-or lost its output, only `history` shows them.
+Each prints a line for each mandate that it ends, such as `M2 lapsed on 2023-01-31`, so read the output
+of all three. `batch` and `retry` end a mandate whose collection settles on or after its lapse date,
+unless that collection has already been returned. They give the lapse date from just before that
+settlement, in the order in which they take the rows. A second run doesn't list them again, so if the
+first was cut short or lost its output, only `history` shows them.
 
 After a crash, run the same command or file again. What's already recorded isn't recorded twice.
 An amendment that a later one has replaced is refused, so that it can't bring back old details.
@@ -55,17 +56,43 @@ Runs that overlap take turns. The journal's files can be read only by the user w
 
 | Exit code | Meaning |
 |-|-|
-| 0 | Done, and any change is on disk |
+| 0 | Done, and any change is on disk, as is any row that was held |
 | 1 | Refused by the rules, so nothing was recorded |
 | 2 | A bad command line or file, or no register in that folder |
 | 3 | The journal is damaged or the disk failed. The message says whether the change may be in it |
 | 4 | Done, but the output was lost |
 
 Every run replays the whole journal. With 10,000 mandates and ten years of monthly collections, that
-takes about a second and about 700 MB of memory.
+takes about a second and about 700 MB of memory. With every one of those rows held, it's about 1.2 GB,
+and the run that holds them takes 3 seconds and 1.9 GB.
 
 The code has three layers: src/rules (no input or output), src/journal and src/command. NOTES.md has
 the smaller rules.
+
+## Held rows
+With `--hold`, `batch` records the rows that the rules accept, holds those that they refuse, and exits
+with 0. A crash keeps all of the run or none, and a malformed file holds nothing. Each held row has a
+number, which it keeps if the same row is refused again:
+
+    H1 held: M9: there's no such mandate
+    5 recorded, 0 already recorded, 1 held, 0 dismissed
+
+A row waits until it's dismissed, or until any command records the same change. It's in `history` only
+once it's recorded.
+
+    mandates held        # the waiting rows as CSV, each with the reason for which it was first held
+    mandates held --all  # every row that was ever held, and when and how it was closed
+    mandates retry       # records the waiting rows that now pass
+    mandates dismiss H1 H2 --reason 'the bank sent them twice'
+
+`retry` tries each row once: by date, a day's submissions first, and then by number. `dismiss` closes all
+of its rows or none. `batch --hold` passes over a dismissed row from then on, but staff can still
+record that change without `--hold`.
+
+**A held settlement may be what keeps a mandate alive.** While one that's dated before the lapse date is
+waiting, nothing marks the mandate as lapsed. `lapse` prints `M1 waits for H3` each night until that row
+is recorded or dismissed, and a settlement that would end the mandate is refused. The lapse date doesn't
+move, so the mandate takes no collection that's dated from then on.
 
 ## Backups and damage
 The changes are in journal.0 and journal.1, and journal.count says how many records they have to
@@ -73,6 +100,7 @@ hold. If any one file is cut short, emptied or missing, the register either open
 acknowledged change, or every command exits with 3, says that the journal is incomplete or damaged,
 and leaves the files alone. A crash or a power loss never causes that. A register from an earlier
 version is protected from its next recorded change on, and that version can't open it any more.
+Nor can the last version without `--hold`, once this one has recorded or held anything.
 
 **A complete older copy of the whole folder can't be told from a current one.** After you restore a
 backup, record what has happened since before `lapse` runs, or it may end mandates that are live.
@@ -109,22 +137,32 @@ These hold for the register, whatever changes it's given:
 - A change that's refused or repeated changes nothing. Once a change has been accepted, the same one
   with the same date is a repeat or is refused, whatever has happened in between.
 - The search behind `due` and `lapse` finds exactly the active mandates that lapse by a given day.
+- No mandate is marked as lapsed while a settlement dated before its lapse date is waiting. The search
+  for such a row finds the one with the lowest number.
+- Holding or dismissing a row changes no mandate. A held row is never removed, and keeps its number and
+  its first reason. Once it's closed, it stays as it was closed, with its first note.
+- A row isn't left waiting once its change is in the register, and isn't called recorded before then.
+  No other change closes it.
 
 These hold for the journal and the commands:
-- A batch's commit succeeds only after the log has accepted its changes as one record. Nothing else
-  appends to the log.
-- A commit that has changes also saves the count before it succeeds, and only after the log has
+- A batch's commit succeeds only after the log has accepted its changes, held rows and dismissals as one
+  record. Nothing else appends to the log.
+- A commit that has any of those also saves the count before it succeeds, and only after the log has
   accepted the record.
 - A log in which fewer records were found than its count says, or whose count is damaged, is never
   passed as good or opened for writing. Counting the records, and the count's file, are only tested.
 - Replaying a batch's record, on the register that the batch began with, succeeds and gives the very
   register that the batch showed. A record that can't be decoded or applied is never passed as good.
 - A command that records a change or a file succeeds only after a commit, which leaves that change, or
-  every row that was read from the file, in the register.
-- `lapse` marks every active mandate whose lapse date has come, touches no other, and succeeds only
-  after a commit.
-- The list that `batch` is given to print has exactly the mandates that became lapsed in that run. A
-  row that ends one notes the lapse date from just before it. The order of the list is only tested.
+  every row that was read from the file, in the register. With `--hold`, it leaves every row recorded,
+  waiting or dismissed.
+- `batch --hold` and `retry` record a row that they take exactly when it's new, it isn't dismissed and
+  the rules accept it. Any other row changes no mandate.
+- `retry` and `dismiss` succeed only after a commit, and `dismiss` commits nothing if a row was refused.
+- `lapse` marks every active mandate whose lapse date has come and that isn't waiting for a settlement,
+  touches no other, and succeeds only after a commit.
+- The list that `batch` or `retry` is given to print has exactly the mandates that became lapsed in that
+  run. A row that ends one notes the lapse date from just before it. The order of the list is only tested.
 
 The proofs start from a change that has been parsed and a date that's taken as today. They stop at
 the log library, and don't say that it keeps its records, or hands them back in order.
@@ -145,4 +183,5 @@ the log library, and don't say that it keeps its records, or hands them back in 
   what may have been recorded.
 - That the history has every change that was acknowledged, once and in order.
 - Which reason a refusal gives.
+- That `retry` takes each waiting row once and in order, and that `dismiss` closes just the rows named.
 - Reading the command line, the CSV files and today's date, and all that's printed.

@@ -36,7 +36,11 @@ Record is Bytes { is_saved = true }
 
 claim every record: Record { bytes.try_decode<Record>(bytes.encode(record)) == record }
 
-fn Record.is_empty(self) -> Bool { @changes.is_empty() and @entries.is_empty() }
+fn Record.is_empty(self) -> Bool {
+  claim result == (steps(self).size == 0)
+
+  @changes.is_empty() and @entries.is_empty()
+}
 
 spec fn steps(record: Record) -> [Entry] {
   record.changes.map(change => Entry.change(change)) + record.entries

@@ -1,14 +1,18 @@
 # Notes
 
 ## Open questions about the spec
-None.
+- Should `last_collected` bring back a mandate that has already been marked as lapsed, such as the
+  one that lapsed "on 2018-03-01" after its import? The ticket has a mandate take collections once
+  it's given the date, but SPEC.md says that a lapsed one never does. Rule 4 is kept: the date is
+  recorded, and the mandate stays lapsed. To collect again, it has to be imported under a new id.
 
 ## Rules that must always hold
 1. A change that I was told is recorded, or that a report has shown me, survives any crash or power
    loss. After one, the register is what the changes up to some point made it, with no gap and no
    half of a batch.
 2. A mandate's lapse date is 36 calendar months after its latest settled collection, or after
-   signing if it has none, with the day clamped to the end of the month.
+   signing if it has none, with the day clamped to the end of the month. An imported
+   `last_collected` counts as a collection that settled on that day, however long after signing.
 3. A returned collection never gives a mandate more time, in whichever order its settlement and
    return are reported: it doesn't count toward the lapse date.
 4. A lapsed or cancelled mandate never accepts a new collection, and never becomes active again.
@@ -24,6 +28,9 @@ None.
     crash or rerun. A held row keeps its number and its first reason, and no number is used again.
 11. A held row moves no date and adds no collection until the rules accept it.
 12. No mandate is marked as lapsed while a settlement dated before its lapse date is waiting.
+13. A mandate gets at most one `last_collected`, which never changes. One that's given none lapses by
+    its signing and its recorded collections alone.
+14. A crash keeps all of an import's mandates and dates, or none.
 
 ## Other rules
 - Today is the date in the machine's time zone, or in TZ. No change may be dated after it, or before
@@ -83,7 +90,14 @@ None.
   that's given twice is a repeat the second time.
 - Any waiting settlement that's dated before the lapse date holds off the lapse, whatever it was held
   for, even if it can never be recorded. It's compared with the lapse date as that stands now.
-- To load an old mandate, register it and record its past collections before the next nightly run.
-  They need no gap of 36 months from signing on, or the mandate counts as lapsed.
+- An old mandate needs its `last_collected`, or its past collections, before the next nightly run.
+  Past collections need no gap of 36 months from signing, or from that date, or it counts as lapsed.
+- A `last_collected` never changes a mandate's status. One that's lapsed or cancelled is given the date
+  all the same, even a date after it ended, and its row counts as recorded.
+- A `last_collected` that's before a recorded settlement is kept, and counts if that one is returned.
+  It has no id, so it can't be returned itself, even by returning a collection of the same day.
+- A refused row of an import gives one reason: that of its registration, or else that its
+  `last_collected` is in the future, is before signing, or differs from the mandate's, in that order.
+- `import` takes a file's rows in order, so a mandate's second row can give it the date.
 - `due` looks 90 days ahead unless `--days` says otherwise, and includes mandates that are past their
   lapse date and not yet marked.

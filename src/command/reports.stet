@@ -185,6 +185,7 @@ fn describe(action: Action, before: Details, after: Details) -> Text {
     :settle(collection) => "collection {collection} settled"
     :mark_returned(collection) => "collection {collection} returned"
     :mark_lapsed => "marked as lapsed"
+    :import_last_collected => "last collected, as imported"
   }
 }
 

@@ -37,6 +37,8 @@ pub type Action =
   | settle(collection: Id)
   | mark_returned(collection: Id)
   | mark_lapsed
+  // An older system's last collection settled on the change's day.
+  | import_last_collected
 
 // `on` is the day on which it happened, which may be before the day on which it's recorded.
 pub data Change { mandate: Id, on: EventDate, action: Action }
@@ -67,4 +69,5 @@ pub table Refusal     | message: Str {
   already_returned    | "the collection was already returned"
   not_dormant         | "the mandate's lapse date hasn't come"
   settlement_held     | "an earlier settlement is held"
+  last_collected_set  | "the mandate already has another last collection"
 }

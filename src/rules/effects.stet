@@ -50,6 +50,7 @@ spec fn is_allowed(before: Mandate, change: Change) -> Bool {
       and found.submitted_on <= on
       and found.returned_on is none
     :mark_lapsed => before.status is :active and before.lapse_date() <= on
+    :import_last_collected => before.signed_on <= on and before.last_collected_on is none
   }
 }
 
@@ -86,6 +87,7 @@ pub spec fn shows(after: Mandate, change: Change) -> Bool {
     :mark_returned(id) =>
       after.collections.get(id) is some(found) and found.returned_on == change.on
     :mark_lapsed => after.status is :lapsed
+    :import_last_collected => after.last_collected_on == change.on
   }
 }
 

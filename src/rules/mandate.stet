@@ -26,10 +26,14 @@ pub type Mandate {
   pub readonly amendments: List<DatedAmendment> = [],
   pub readonly status: Status = :active,
   pub readonly collections: Map<Id, Collection> = Map(),
+  // The day on which its last collection in an older system settled, if that was imported.
+  pub readonly last_collected_on: EventDate? = none,
   pub readonly dormant_since: EventDate,
 }
-  // The clock runs from the latest settlement that wasn't returned, or else from signing.
-  claim is_latest_activity(@dormant_since, @signed_on, @collections)
+  // The clock runs from the latest settlement that was imported or wasn't returned, or else from
+  // signing.
+  claim is_latest_activity(@dormant_since, @last_collected_on else @signed_on, @collections)
+  claim if @last_collected_on is some(on) { @signed_on <= on }
 
   // A mandate that has ended stays as it ended, and gains no collection.
   claim every method {
@@ -51,12 +55,12 @@ pub spec fn keeps_collections(earlier: Map<Id, Collection>, later: Map<Id, Colle
   }
 }
 
-spec fn is_latest_activity(date: Date, signed_on: Date, collections: Map<Id, Collection>) -> Bool {
-  signed_on <= date
+spec fn is_latest_activity(date: Date, start: Date, collections: Map<Id, Collection>) -> Bool {
+  start <= date
     and (every _, collection in collections {
       if collection.returned_on is none and collection.settled_on is some(on) { on <= date }
     })
-    and (date == signed_on or any _, collection in collections {
+    and (date == start or any _, collection in collections {
       collection.returned_on is none and collection.settled_on == date
     })
 }
@@ -220,14 +224,14 @@ pub fn Mandate.mark_returned(edit self, id: Id, on: EventDate) -> Outcome fails 
   if on < collection.submitted_on { fail Refusal.before_submission }
 
   collection.returned_on = on
-  @dormant_since = latest_activity(@signed_on, @collections)
+  @dormant_since = latest_activity(@last_collected_on else @signed_on, @collections)
   :applied
 }
 
-fn latest_activity(signed_on: EventDate, collections: Map<Id, Collection>) -> EventDate {
-  claim is_latest_activity(result, signed_on, collections)
+fn latest_activity(start: EventDate, collections: Map<Id, Collection>) -> EventDate {
+  claim is_latest_activity(result, start, collections)
 
-  var latest = signed_on
+  var latest = start
   for _, collection in collections {
     if collection.returned_on is none and collection.settled_on is some(on) and on > latest {
       latest = on
@@ -235,6 +239,18 @@ fn latest_activity(signed_on: EventDate, collections: Map<Id, Collection>) -> Ev
   }
 
   latest
+}
+
+// The older system's earlier collections aren't known, so unlike a settlement this is never too
+// late. Like one, it doesn't bring back a mandate that has ended.
+pub fn Mandate.import_last_collected(edit self, on: EventDate) -> Outcome fails Refusal {
+  if on < @signed_on { fail Refusal.before_signing }
+  if @last_collected_on == on { return :repeat }
+  if @last_collected_on is not none { fail Refusal.last_collected_set }
+
+  @last_collected_on = on
+  if on > @dormant_since { @dormant_since = on }
+  :applied
 }
 
 pub fn Mandate.mark_lapsed(edit self, on: EventDate) -> Outcome fails Refusal {

@@ -145,3 +145,48 @@ test "a cancellation after the lapse date stands when a settlement is reported l
   expect mandate.settle("a", day("2023-01-12")) == :applied
   expect mandate.submit("b", 10, day("2023-02-01")) fails :cancelled
 }
+
+test "an imported last collection restarts the clock, however long after signing" {
+  (on, last_day, lapse_date) = each(
+    ("2020-01-15", "2023-01-14", "2023-01-15"),
+    ("2023-01-15", "2026-01-14", "2026-01-15"),
+    ("2032-02-29", "2035-02-27", "2035-02-28"),
+  )
+  var mandate = signed()
+  expect mandate.import_last_collected(day(on)) == :applied
+  expect mandate.lapse_date() == day(lapse_date)
+  expect mandate.submit("a", 10, day(lapse_date)) fails :lapsed
+  expect mandate.submit("a", 10, day(last_day)) == :applied
+  expect mandate.mark_lapsed(day(last_day)) fails :not_dormant
+  expect mandate.mark_lapsed(day(lapse_date)) == :applied
+}
+
+test "a mandate gets one last collection, which isn't before signing" {
+  var mandate = signed()
+  expect mandate.import_last_collected(day("2020-01-14")) fails :before_signing
+  expect mandate.import_last_collected(day("2020-01-15")) == :applied
+  expect mandate.import_last_collected(day("2020-01-15")) == :repeat
+  expect mandate.import_last_collected(day("2020-01-16")) fails :last_collected_set
+  expect mandate.import_last_collected(day("2020-01-14")) fails :before_signing
+}
+
+test "a later settlement counts instead of the imported one, until it's returned" {
+  is_imported_first = each(true, false)
+  var mandate = signed()
+  if is_imported_first { _ = mandate.import_last_collected(day("2021-06-01")) }
+  mandate.collect("a", "2022-06-01")
+  _ = mandate.import_last_collected(day("2021-06-01"))
+  expect mandate.lapse_date() == day("2025-06-01")
+  _ = mandate.mark_returned("a", day("2022-06-05"))
+  expect mandate.lapse_date() == day("2024-06-01")
+}
+
+test "an imported last collection doesn't bring back a mandate that has ended" {
+  var lapsed = signed(), cancelled = signed()
+  _ = lapsed.mark_lapsed(day("2027-01-01"))
+  _ = cancelled.cancel(day("2027-01-01"))
+  expect lapsed.import_last_collected(day("2026-11-03")) == :applied
+  expect cancelled.import_last_collected(day("2026-11-03")) == :applied
+  expect lapsed.submit("a", 10, day("2026-12-01")) fails :lapsed
+  expect cancelled.submit("a", 10, day("2026-12-01")) fails :cancelled
+}

@@ -27,7 +27,8 @@ fn Model.is_active(self) -> Bool { not @is_lapsed and @date_of(:cancel) is none 
 
 fn Model.lapse_date(self) -> Date {
   settled = @accepted.filter(
-    change => change.action is :settle(id) and @date_of(:mark_returned(id)) is none
+    change => change.action is :import_last_collected
+      or (change.action is :settle(id) and @date_of(:mark_returned(id)) is none)
   )
   since = settled.map(change => change.on).max() else @accepted[0].on
 
@@ -74,6 +75,7 @@ fn Model.judge(self, change: Change) -> Outcome? {
     :settle(id) => (is_known, @is_first_report(change, id))
     :mark_returned(id) => (is_known, @is_first_report(change, id))
     :mark_lapsed => (false, @is_active() and on >= @lapse_date())
+    :import_last_collected => (is_known, signed_on <= on and @date_of(change.action) is none)
   }
 
   if is_repeat { return :repeat }
@@ -112,26 +114,27 @@ fn Model.accept(edit self, change: Change) {
 
 // The dates are on or next to one another's lapse dates, and come in no order. The last is
 // tomorrow.
-fn any_change(edit rng: random.Rng) -> Change {
+fn any_change(edit rng: random.Rng, imports_dates: Bool) -> Change {
   dates = [
     "2021-02-28", "2024-02-27", "2024-02-28", "2024-02-29", "2024-03-01", "2027-02-27",
     "2027-02-28", "2027-03-01", "2030-02-27", "2030-02-28", "2030-03-01",
   ]
   collection: Id = "C{rng.below(4)}"
-  action: Action = match rng.below(40) {
+  action: Action = match rng.below(if imports_dates { 42 } else { 40 }) {
     0 => :cancel
     1 => :mark_lapsed
     2..=5 => :amend(Amendment { account: "DE0{rng.below(3)}" })
     6..=9 => :register(ann())
     10..=23 => :submit(collection, if rng.below(2) == 0 { 5 } else { 6 })
     24..=35 => :settle(collection)
-    else => :mark_returned(collection)
+    36..=39 => :mark_returned(collection)
+    else => :import_last_collected
   }
 
   Change { mandate: "M{rng.below(2)}", on: day(dates[rng.below(dates.size)]), action }
 }
 
-test "the register agrees with a plain model" (seed: u64, holds_rows: Bool) {
+test "the register agrees with a plain model" (seed: u64, holds_rows: Bool, imports_dates: Bool) {
   var rng = random.new(seed), real = Register.new(), models = Map<Id, Model>()
   var ever_held = List<Change>()
   for _ in 0..300 {
@@ -144,7 +147,7 @@ test "the register agrees with a plain model" (seed: u64, holds_rows: Bool) {
       owner.waiting.retain(row => row != ever_held[at])
     }
 
-    change = any_change(edit rng)
+    change = any_change(edit rng, imports_dates)
     edit model = models.get_or_insert(change.mandate, Model {})
     outcome = try_apply(edit real, change)
     expect outcome == model.judge(change)

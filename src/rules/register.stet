@@ -150,6 +150,7 @@ pub fn Register.apply(edit self, change: Change, today: Date) -> Outcome fails R
     :mark_returned(collection) => found.mark_returned(collection, on)
     :mark_lapsed if is_held_open => fail Refusal.settlement_held
     :mark_lapsed => found.mark_lapsed(on)
+    :import_last_collected => found.import_last_collected(on)
   }
 
   prove effects.remembers(@mandates.get(change.mandate), change)

@@ -1,11 +1,13 @@
 // Reads the CSV files that hold many changes at once. Columns are found by their names.
 import csv
+import time { Date }
 import rules/changes { Action, Amount, Change, Detail, Details, Id }
 import rules/dormancy { EventDate }
 import ./failure { Failure }
 
-// A change, and the line of the file that asks for it.
-pub data Row { line: Int, change: Change }
+// A change, and the line of the file that asks for it. A registration may come with the day of the
+// mandate's last collection.
+pub data Row { line: Int, change: Change, last_collected: Date? = none }
 
 data MandateRow {
   mandate: Id,
@@ -13,6 +15,7 @@ data MandateRow {
   account: Detail,
   creditor_ref: Detail,
   signed: EventDate,
+  last_collected: Date?,
 }
 
 MandateRow is csv.Csv
@@ -30,26 +33,27 @@ data CollectionRow {
 CollectionRow is csv.Csv
 
 pub fn mandates(text: Str) -> List<Row> {
-  read_rows<MandateRow>(text, (row, _) => {
+  read_rows<MandateRow>(text, ["last_collected"], (row, line) => {
     details = Details {
       debtor: row.debtor,
       account: row.account,
       creditor_reference: row.creditor_ref,
     }
 
-    Change { mandate: row.mandate, on: row.signed, action: :register(details) }
+    change = Change { mandate: row.mandate, on: row.signed, action: :register(details) }
+    Row { line, change, last_collected: row.last_collected }
   })
 }
 
 // Returns the rows in order of date. Otherwise a settlement that came too late could end a mandate
 // before a later row showed that another had come in time.
 pub fn collections(text: Str) -> List<Row> {
-  var rows = read_rows<CollectionRow>(text, (row, line) => {
+  var rows = read_rows<CollectionRow>(text, [], (row, line) => {
     action = row.action() else fail Failure.bad_input(
       "line {line}: a submitted collection needs an amount, and no other has one"
     )
 
-    Change { mandate: row.mandate, on: row.date, action }
+    Row { line, change: Change { mandate: row.mandate, on: row.date, action } }
   })
 
   rows.sort_by(row => row.change.on)
@@ -68,7 +72,8 @@ fn CollectionRow.action(self) -> Action? {
 
 fn read_rows<T: csv.Csv + Owned>(
   text: Str,
-  to_change: fn(T, Int) -> Change fails Failure,
+  optional_columns: [Str],
+  to_row: fn(T, Int) -> Row fails Failure,
 ) -> List<Row> {
   var rows = List<Row>()
   {
@@ -76,14 +81,13 @@ fn read_rows<T: csv.Csv + Owned>(
 
     // An empty file is what a failed download leaves, so it mustn't pass for a quiet night.
     for name in csv.column_names<T>() {
-      if not reader.names.has(name) {
+      if not reader.names.has(name) and not optional_columns.has(name) {
         fail Failure.bad_input("the file has no column named {name}")
       }
     }
 
-    while reader.next() {
-      rows.push(Row { line: reader.line, change: to_change(reader.decode<T>(), reader.line) })
-    }
+    options = csv.RecordOptions { allow_missing: optional_columns }
+    while reader.next() { rows.push(to_row(reader.decode<T>(options), reader.line)) }
   } catch e {
     match e {
       csv.ParseError(problem) => fail Failure.bad_input("{problem}")

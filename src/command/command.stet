@@ -119,7 +119,7 @@ fn Session.record_all(self, rows: [Row]) -> Text {
 
     invariant lists_lapses(ended, start, batch.draft)
 
-    outcome = stage_noting_lapse(edit batch, row.change, edit ended) catch refusal {
+    outcome = stage_row(edit batch, row, edit ended) catch refusal {
       refusals.push("line {row.line}: {row.change.mandate}: {refusal.message}")
       continue
     }
@@ -134,6 +134,18 @@ fn Session.record_all(self, rows: [Row]) -> Text {
 
   _ = batch.commit()
   reports.file_recorded(ended, rows.size - repeats, repeats)
+}
+
+// A row that gives its mandate a last collection is two changes, and is new if either of them is.
+fn stage_row(edit batch: journal.Batch, row: Row, edit ended: Map<Id, Date>) -> Outcome
+    fails Refusal {
+  outcome = stage_noting_lapse(edit batch, row.change, edit ended)
+  date = row.last_collected else return outcome
+
+  // Today is an EventDate, so a date that's too late to be one hasn't come.
+  on = EventDate.of(date) else fail Refusal.in_future
+  dated = batch.stage(Change { mandate: row.change.mandate, on, action: :import_last_collected })
+  if dated is :applied { dated } else { outcome }
 }
 
 fn Session.record_or_hold(self, rows: [Change]) -> Text {

@@ -989,6 +989,36 @@ test "two commands at once never share a number, close a row twice or end a mand
   with_held_rows(() => check_concurrent(first, second, reads: held_and_histories))
 }
 
+// Runs a scene on a register in which M1 is due to lapse. dated.csv would give it a last
+// collection, and register M2 with one. other.csv has another date for M1.
+fn with_dated_files(scene: fn()) {
+  with_tool(() => {
+    _ = import_dated(old_row("M1", ""))
+    write_file(
+      "dated.csv",
+      dated_header + old_row("M1", "2026-11-03") + old_row("M2", "2026-11-04"),
+    )
+    write_file("other.csv", dated_header + old_row("M1", "2026-11-05"))
+    scene()
+  })
+}
+
+test "whatever fails, an import keeps all of its mandates and dates or none, and none twice" {
+  set_time_limit(120s)
+  with_dated_files(() => check_all_or_nothing("import dated.csv", reads: histories))
+}
+
+test "two commands at once never give a mandate two last collections, or bring one back" {
+  set_time_limit(120s)
+  (first, second) = each(
+    ("import dated.csv", "import dated.csv"),
+    ("import dated.csv", "import other.csv"),
+    ("import dated.csv", "lapse"),
+    ("lapse", "import dated.csv"),
+  )
+  with_dated_files(() => check_concurrent(first, second, reads: histories))
+}
+
 test "a held row can't be cut off the journal unnoticed" {
   with_two_mandates(() => {
     _ = hold("M2,the-last-one,settled,,2027-02-03")

@@ -36,6 +36,19 @@ expect_last_line "recorded: M7 is active, lapse date $((year + 2))-11-05" return
 "$PROGRAM" history M7 > out
 [ "$(grep -c ' collection ' out)" -eq 241 ]
 
+# The mandates' file is run again with a last collection for each, and with as many new mandates.
+awk -v first=$first -v last=$((year - 1))-12-31 'BEGIN {
+  print "mandate,debtor,account,creditor_ref,signed,last_collected"
+  for (i = 0; i < 20000; i++) {
+    printf "M%d,Customer %d,DE%020d,GYM-1,%d-01-01,%s\n", i, i, i, first, last
+  }
+}' > dated.csv
+
+expect_last_line '20000 recorded, 0 already recorded' import dated.csv
+expect_last_line '0 recorded, 20000 already recorded' import dated.csv
+"$PROGRAM" due --days 1100 > out
+[ "$(grep -c "^$((year + 2))-12-31 " out)" -eq 19000 ]
+
 # The same rows are all held, since their mandates aren't registered yet, and then are recorded.
 rm -r data
 expect_last_line 'the register is ready' init

@@ -139,6 +139,36 @@ fn Session.record_all(self, rows: [Row]) -> Text {
 // A row that gives its mandate a last collection is two changes, and is new if either of them is.
 fn stage_row(edit batch: journal.Batch, row: Row, edit ended: Map<Id, Date>) -> Outcome
     fails Refusal {
+  spec before = (old batch).draft
+  claim if succeeds {
+    has_row(batch.draft, row) and journal.Batch.stage never failed
+  }
+
+  claim if succeeds and row.change.action is :register(_) {
+    (result is :applied) == not has_row(before, row)
+  }
+
+  claim every other: Row {
+    if has_row(before, other) { has_row(batch.draft, other) }
+  }
+
+  claim every id: Id {
+    if is_lapsed(before, id) { is_lapsed(batch.draft, id) }
+  }
+
+  claim every id: Id {
+    ended.has(id)
+      == ((old ended).has(id) or (is_lapsed(batch.draft, id) and not is_lapsed(before, id)))
+  }
+
+  // A row with no date gives none, and leaves alone one that was given before.
+  claim every id: Id {
+    if row.change.action is not :import_last_collected
+        and (row.last_collected is none or id != row.change.mandate) {
+      batch.draft.mandates.get(id)?.last_collected_on == before.mandates.get(id)?.last_collected_on
+    }
+  }
+
   outcome = stage_noting_lapse(edit batch, row.change, edit ended)
   date = row.last_collected else return outcome
 
@@ -291,9 +321,13 @@ spec fn accounts_for(draft: Register, rows: [Change]) -> Bool {
 }
 
 spec fn has_all(batch: journal.Batch, rows: [Row]) -> Bool {
-  every row in rows {
-    effects.remembers(batch.draft.mandates.get(row.change.mandate), row.change)
-  }
+  every row in rows { has_row(batch.draft, row) }
+}
+
+spec fn has_row(draft: Register, row: Row) -> Bool {
+  draft.mandates.get(row.change.mandate) is some(found)
+    and effects.remembers(found, row.change)
+    and if row.last_collected is some(date) { found.last_collected_on is some(on) and on == date }
 }
 
 fn Session.dismiss(self, names: [RowName], note: Detail) -> Text {

@@ -197,10 +197,22 @@ pub spec fn ignores_returned_money(before: Mandate, after: Mandate, action: Acti
   }
 }
 
-// Only a settlement gives a mandate more time. It doesn't lapse before its lapse date, and it gains
-// no collection from that date on, whether or not it has been marked.
+// Only its own change gives a mandate a last collection. The clock then runs from that day, unless
+// it already ran from a later one.
+pub spec fn imports_only_the_date(before: Mandate, after: Mandate, change: Change) -> Bool {
+  if change.action is :import_last_collected and after.last_collected_on == change.on {
+    after.dormant_since
+      == if change.on > before.dormant_since { change.on } else { before.dormant_since }
+  } else {
+    after.last_collected_on == before.last_collected_on
+  }
+}
+
+// Only a settlement, recorded or imported, gives a mandate more time. It doesn't lapse before its
+// lapse date, and it gains no collection from that date on, whether or not it has been marked.
 pub spec fn keeps_to_the_clock(before: Mandate, after: Mandate, change: Change) -> Bool {
-  (change.action is :settle(_) or after.dormant_since <= before.dormant_since)
+  (change.action is :settle(_) | :import_last_collected
+      or after.dormant_since <= before.dormant_since)
     and if change.on < before.lapse_date() {
       before.status is :lapsed or after.status is not :lapsed
     } else {

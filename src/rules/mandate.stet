@@ -33,7 +33,9 @@ pub type Mandate {
   // The clock runs from the latest settlement that was imported or wasn't returned, or else from
   // signing.
   claim is_latest_activity(@dormant_since, @last_collected_on else @signed_on, @collections)
-  claim if @last_collected_on is some(on) { @signed_on <= on }
+
+  // Whatever is returned, a mandate never has less time than its imported collection gave it.
+  claim if @last_collected_on is some(on) { @signed_on <= on and on <= @dormant_since }
 
   // A mandate that has ended stays as it ended, and gains no collection.
   claim every method {

@@ -25,6 +25,8 @@ pub type Register {
     every id, before in old @mandates {
       @mandates.get(id) is some(after)
         and after.signed_on == before.signed_on
+        and (before.last_collected_on is none
+          or after.last_collected_on == before.last_collected_on)
         and mandate.keeps_collections(before.collections, after.collections)
     }
   }
@@ -113,6 +115,7 @@ pub fn Register.apply(edit self, change: Change, today: Date) -> Outcome fails R
 
   claim if earlier is some(before) and @mandates.get(change.mandate) is some(after) {
     effects.keeps_to_the_clock(before, after, change)
+      and effects.imports_only_the_date(before, after, change)
       and effects.ignores_returned_money(before, after, change.action)
       and effects.keeps_other_details(before.details, after.details, change.action)
       and effects.dates_the_amendment(before, after, change.on)
@@ -126,6 +129,7 @@ pub fn Register.apply(edit self, change: Change, today: Date) -> Outcome fails R
     change.action is :register(_)
       and after.status is :active
       and after.amended_on is none
+      and after.last_collected_on is none
       and after.amendments.is_empty()
       and after.collections.is_empty()
   }

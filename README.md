@@ -69,6 +69,27 @@ and the run that holds them takes 3 seconds and 1.9 GB.
 The code has three layers: src/rules (no input or output), src/journal and src/command. NOTES.md has
 the smaller rules.
 
+## Taking on an old mandate
+Give `import` the optional column `last_collected`, with the day on which the mandate's last collection
+settled. It counts as a settled collection on that day, however long after signing, so this mandate
+lapses on 2029-11-03 and not on 2018-03-01:
+
+    mandates import - <<END
+    mandate,debtor,account,creditor_ref,signed,last_collected
+    M3,Cy Poe,DE75512108001245126199,GYM-3,2015-03-01,2026-11-03
+    END
+
+If a mandate is already registered, run its row again with the date filled in, and with its details as
+they now stand. A row counts as `recorded` if it registers a mandate or gives it the date. An empty
+cell changes nothing. The date can be from the day of signing to today, and `history` shows it as
+`last collected, as imported`. A mandate gets one such date, which can't be corrected.
+
+**Give the date before the next nightly run.** A mandate that's already marked as lapsed, or is
+cancelled, is given the date and counted as `recorded`, but stays ended and takes no collection. A column
+with a misspelled name is ignored, so after an import, check that `mandates due --days 0` lists only
+mandates that should lapse. Then `mandates retry` records any collections that were held for lack of
+the date.
+
 ## Held rows
 With `--hold`, `batch` records the rows that the rules accept, holds those that they refuse, and exits
 with 0. A crash keeps all of the run or none, and a malformed file holds nothing. Each held row has a
@@ -100,7 +121,8 @@ hold. If any one file is cut short, emptied or missing, the register either open
 acknowledged change, or every command exits with 3, says that the journal is incomplete or damaged,
 and leaves the files alone. A crash or a power loss never causes that. A register from an earlier
 version is protected from its next recorded change on, and that version can't open it any more.
-Nor can the last version without `--hold`, once this one has recorded or held anything.
+Nor can the last version without `--hold`, once this one has recorded or held anything, or the last
+without `last_collected`, once a mandate has been given that date.
 
 **A complete older copy of the whole folder can't be told from a current one.** After you restore a
 backup, record what has happened since before `lapse` runs, or it may end mandates that are live.
@@ -119,13 +141,17 @@ log as it stands.
 ## What's proved
 These hold for the register, whatever changes it's given:
 - A mandate's lapse date is 36 calendar months after its latest settled collection that hasn't been
-  returned, or after signing if there's none, with the day clamped to the end of the month.
-- Nothing but a settlement makes that date later. A return that's accepted is kept for good, and the
-  return of a collection that never settled doesn't move the date at all.
+  returned, or after signing if there's none, with the day clamped to the end of the month. An
+  imported last collection counts as one that settled, whatever is returned later.
+- Nothing but a settlement or an imported last collection makes that date later. A return that's
+  accepted is kept for good, and the return of a collection that never settled doesn't move the date
+  at all.
+- A mandate has a last collection only if it was given one, which is never before signing and is never
+  replaced. Giving it one neither ends a mandate nor brings one back.
 - A collection's settlement and return are accepted in either order. A settlement that's recorded after
   the return changes neither the lapse date nor the status.
-- A lapsed or cancelled mandate stays so, and gains no collection. Nor does a mandate gain one that's
-  dated on or after its lapse date, even if it hasn't been marked yet.
+- A lapsed or cancelled mandate stays so, and gains no submitted collection. Nor does a mandate gain
+  one that's dated on or after its lapse date, even if it hasn't been marked yet.
 - No mandate is marked as lapsed before its lapse date, and no change is dated in the future. Only a
   cancellation cancels a mandate.
 - A registration keeps the details given. An amendment sets those that it names and no others, and
@@ -156,6 +182,9 @@ These hold for the journal and the commands:
 - A command that records a change or a file succeeds only after a commit, which leaves that change, or
   every row that was read from the file, in the register. With `--hold`, it leaves every row recorded,
   waiting or dismissed.
+- An import's one commit has each row's `last_collected` too. A row gives a date to no other mandate,
+  and to none if it has none. It's taken as new exactly when the register lacked its mandate or its
+  date. Adding up the printed counts is only tested.
 - `batch --hold` and `retry` record a row that they take exactly when it's new, it isn't dismissed and
   the rules accept it. Any other row changes no mandate.
 - `retry` and `dismiss` succeed only after a commit, and `dismiss` commits nothing if a row was refused.

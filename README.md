@@ -139,15 +139,19 @@ the count is lost, and you're sure that the log is whole, `echo 0 > data/journal
 log as it stands.
 
 ## What's proved
-These hold for the register, whatever changes it's given:
+The proofs start once a command or a file has been read, and take today's date as given. They stop at
+the library that writes the log, so recovery from a crash is tested and not proved.
+
+These hold for the register, whatever new changes it's given. Amendments that an earlier version
+recorded twice or out of order are still read as they were written.
 - A mandate's lapse date is 36 calendar months after its latest settled collection that hasn't been
   returned, or after signing if there's none, with the day clamped to the end of the month. An
   imported last collection counts as one that settled, whatever is returned later.
 - Nothing but a settlement or an imported last collection makes that date later. A return that's
   accepted is kept for good, and the return of a collection that never settled doesn't move the date
   at all.
-- A mandate has a last collection only if it was given one, which is never before signing and is never
-  replaced. Giving it one neither ends a mandate nor brings one back.
+- A mandate has a `last_collected` only if it was given one. That date is never before signing and is
+  never replaced, and it neither ends a mandate nor brings one back.
 - A collection's settlement and return are accepted in either order. A settlement that's recorded after
   the return changes neither the lapse date nor the status.
 - A lapsed or cancelled mandate stays so, and gains no submitted collection. Nor does a mandate gain
@@ -163,38 +167,38 @@ These hold for the register, whatever changes it's given:
 - A change that's refused or repeated changes nothing. Once a change has been accepted, the same one
   with the same date is a repeat or is refused, whatever has happened in between.
 - The search behind `due` and `lapse` finds exactly the active mandates that lapse by a given day.
-- No mandate is marked as lapsed while a settlement dated before its lapse date is waiting. The search
-  for such a row finds the one with the lowest number.
+- No mandate is marked as lapsed while a settlement dated before its lapse date is waiting. If several
+  are, the one with the lowest number is found.
 - Holding or dismissing a row changes no mandate. A held row is never removed, and keeps its number and
-  its first reason. Once it's closed, it stays as it was closed, with its first note.
+  its first reason. Once it's recorded or dismissed it stays so, and a dismissal keeps its first note.
 - A row isn't left waiting once its change is in the register, and isn't called recorded before then.
   No other change closes it.
 
-These hold for the journal and the commands:
-- A batch's commit succeeds only after the log has accepted its changes, held rows and dismissals as one
-  record. Nothing else appends to the log.
-- A commit that has any of those also saves the count before it succeeds, and only after the log has
-  accepted the record.
-- A log in which fewer records were found than its count says, or whose count is damaged, is never
-  passed as good or opened for writing. Counting the records, and the count's file, are only tested.
-- Replaying a batch's record, on the register that the batch began with, succeeds and gives the very
-  register that the batch showed. A record that can't be decoded or applied is never passed as good.
-- A command that records a change or a file succeeds only after a commit, which leaves that change, or
-  every row that was read from the file, in the register. With `--hold`, it leaves every row recorded,
-  waiting or dismissed.
-- An import's one commit has each row's `last_collected` too. A row gives a date to no other mandate,
-  and to none if it has none. It's taken as new exactly when the register lacked its mandate or its
-  date. Adding up the printed counts is only tested.
-- `batch --hold` and `retry` record a row that they take exactly when it's new, it isn't dismissed and
-  the rules accept it. Any other row changes no mandate.
-- `retry` and `dismiss` succeed only after a commit, and `dismiss` commits nothing if a row was refused.
-- `lapse` marks every active mandate whose lapse date has come and that isn't waiting for a settlement,
-  touches no other, and succeeds only after a commit.
-- The list that `batch` or `retry` is given to print has exactly the mandates that became lapsed in that
-  run. A row that ends one notes the lapse date from just before it. The order of the list is only tested.
+These hold for the journal. A command *commits* by writing all that it did to the log as one record.
+- Unless it's empty, a commit succeeds only after the log has accepted that record and journal.count has
+  then been saved. Nothing else adds to the log.
+- Replaying the record, on the register that the command began with, gives exactly the register that
+  the command ended with.
+- The replay rejects a record that can't be read or that breaks the rules. That the command then stops
+  is only tested.
+- A log with fewer records than its count, or whose count is damaged, fails its check and isn't opened
+  for writing. Counting the records, and reading and writing journal.count, are only tested.
 
-The proofs start from a change that has been parsed and a date that's taken as today. They stop at
-the log library, and don't say that it keeps its records, or hands them back in order.
+These hold for the commands:
+- A command that records, retries, dismisses or marks anything succeeds only after a commit.
+- A change to one mandate is in the register after its commit, and so is every row that was read from a
+  file. With `--hold`, every row is recorded, waiting or dismissed.
+- For `import`, that covers each row's id, signing date and `last_collected`. It isn't proved that the
+  row's name, account and reference are stored, or compared with those already registered.
+- An import's row is new exactly when the register lacked its mandate or its `last_collected`. It gives
+  that date to no other mandate, and an empty cell gives none.
+- `batch --hold` and `retry` record a row exactly when it's new, it isn't dismissed and the rules accept
+  it. Any other row changes no mandate. Telling a dismissed row from a waiting one is only tested.
+- `dismiss` commits nothing if one of its rows is refused.
+- `lapse` marks every active mandate whose lapse date has come and that isn't waiting for a settlement,
+  and touches no other.
+- The list of ended mandates that `batch` or `retry` makes has exactly those that became lapsed in that
+  run. The order and the dates that are printed are only tested.
 
 ## What's checked at run time
 - Ids, names, amounts and dates are checked whenever they're read from a command line, a file or the
@@ -212,5 +216,6 @@ the log library, and don't say that it keeps its records, or hands them back in 
   what may have been recorded.
 - That the history has every change that was acknowledged, once and in order.
 - Which reason a refusal gives.
+- That `batch` takes a file's rows in order of date, so that a settlement in time counts before a late one.
 - That `retry` takes each waiting row once and in order, and that `dismiss` closes just the rows named.
-- Reading the command line, the CSV files and today's date, and all that's printed.
+- Reading the command line, the CSV files and today's date, and all that's printed, including the counts.

@@ -81,3 +81,64 @@ none of them, and README.md is corrected to say that these parts aren't proved.
 - A waiting row is taken for a dismissed one, so `retry` records nothing. The tests catch it.
 - A run carries on past a journal record that the replay rejected. The tests catch it.
 - `batch` takes its rows in the file's order, and not by date. The tests catch it.
+
+## 2027-01-07, second review, at 9f959b0
+I looked where the review above didn't, and found one bug: reports can keep a change waiting for minutes.
+The code hasn't changed since that review, and its two bugs are still in README.md.
+
+### What I tried
+- Readers that keep overlapping while a change waits, which gave the bug.
+- 960 made-up disk states after a power loss, with a drawn part of an import's 512-byte or 4 KB blocks
+  written. Each opened with all of the file or none, and took the file again. I didn't cut real power.
+- A kill, a disk error, a full disk and an interrupted call at the opens, reads, writes, syncs and renames
+  of `init`, `import`, `batch --hold`, `retry`, `dismiss` and `lapse`, in 2,692 runs with thousands of rows.
+  Each kept all or none, and running it again finished the job. A limit on file size is refused cleanly.
+- Registers written by builds of 2e553db, 1dc6648, 0743197 and 0df23d8. Each shows the same history today.
+  Once a register has an imported date and a held row, those builds leave its files alone.
+- Four signals during a half-read file and during a wait for the lock, input that stalls for 75 s, named
+  pipes, empty or repeated options, and names in other scripts.
+- 220,000 held rows, 50,000 dismissed at once, and 20,000 returns on one mandate. None took over 4 s.
+- Reused collection ids, and dismissed or late rows, through the nightly run.
+
+### Bugs
+**1. Reports that overlap keep a cancellation or the nightly run waiting for minutes.**
+- Input: README.md's register of 10,000 mandates and ten years of monthly collections. Start three loops
+  that each run `mandates history`, 0.3 s apart, as an export for an auditor might. Then run `cancel` or
+  `lapse`.
+- Right answer: it's done in a few seconds, after the reports that were already running. README.md says
+  "Runs that overlap take turns", and each of these commands takes about a second alone.
+- What happened: in five tries it took 89, 92, 105, 119 and 130 s, while reports that began later went
+  ahead. The last two ended only when I stopped the loops. With 3,000 mandates, and four loops that
+  printed each history once, a `cancel` waited for the whole export, which took 56 s. After 10 s it prints
+  `waiting for the lock on data/: end the run that has it`, with advice about WASI. No change was lost.
+- It depends on timing. With two loops the wait was 16 s, and once, with four that began together, 3 s.
+
+### For the owner to decide
+I saw each of these. They follow from a ticket or from NOTES.md, but could hurt a user. The worst are first.
+1. **With `--hold`, a reused collection id can end a live mandate that night.** Ids have to be unique within
+   a mandate, so the new submission is held. But its settlement or return is recorded against the *old*
+   collection, and can't be undone. Without `--hold`, the file is refused. Should those rows be held too?
+   - M1 was signed on 2023-06-01, and its collection DEC settled on 2024-12-03, so it lapses on 2027-12-03.
+     A file submits another DEC on 2026-12-01, and returns it on 2026-12-04. The 2024 collection is marked
+     as returned, and the nightly run prints `M1 lapsed on 2026-06-01`.
+   - M1's lapse date is 2026-12-20. C1 is returned on 2026-11-05, presented again under the same id on
+     2026-11-16, and settles on 2026-11-18. That settlement is recorded and doesn't count, and M1 lapses.
+   - C1, for 10.00, never settled. Another C1, for 250.00, does. `history` shows the 10.00 as settled.
+2. **A dismissed return lets its collection keep a mandate alive.** C1's return on 2026-11-25 comes first, is
+   held as an unknown collection, and is dismissed. The next file has C1's submission, its settlement on
+   2026-11-22 and that return. It prints `2 recorded, 0 already recorded, 0 held, 1 dismissed`, without naming
+   the row, and the lapse date moves from 2026-12-01 to 2029-11-22.
+3. **Money that was collected before a cancellation can't be put in the history.** Record a cancellation
+   dated 2027-01-06. Then run a file with a submission on 2027-01-04 and its settlement on 2027-01-05. Both
+   rows are held and can never pass, so `history` shows an auditor no such collection.
+4. **A mistyped year on a held settlement doesn't hold off the lapse.** M1's lapse date is 2027-01-08, and C1's
+   settlement is dated 2207-01-06 for 2027-01-06. The row is held as in the future, and on the 8th `lapse`
+   ends M1 while it's still waiting.
+5. **One user's time zone can end mandates a day early.** On 2027-01-07, `TZ=Pacific/Kiritimati mandates lapse`
+   printed `M1 lapsed on 2027-01-08`, so that day's settlements could no longer save it. The register has no
+   time zone of its own.
+6. **A late amendment can be called recorded when the history disagrees.** The account goes from A to B on
+   2026-03-01, and to C on 2026-06-01. `amend --account C --on 2026-02-01` prints `already recorded`, though
+   `history` still shows A on that day. Another detail with a date before 2026-06-01 is refused.
+7. **`held` passes a file's formulas on to a spreadsheet.** Ids such as `=1+1` and `@SUM(1)` are held, and are
+   printed as they are in the CSV. The ticket for held rows fixes the quoting, so this would be a new rule.

@@ -830,6 +830,48 @@ test "--hold always passes over a dismissed row, which staff can still record" {
   })
 }
 
+test "a reused id's return is held with its submission, and ends no mandate" {
+  rows = "M1,DEC,submitted,30.00,2026-12-01\nM1,DEC,returned,,2026-12-04"
+  held_lines = """
+    H1 held: M1: that collection was already submitted, with another date or amount
+    H2 held: M1: another submission has that id
+
+    """
+  with_tool(() => {
+    _ = output(registration("M1", "2023-06-01"))
+    _ = output("submit M1 DEC 30 --on 2024-12-01")
+    _ = output("settle M1 DEC --on 2024-12-03")
+    expect hold(rows) == held_lines + "0 recorded, 0 already recorded, 2 held, 0 dismissed\n"
+    expect output("retry") == held_lines + "0 recorded, 2 held\n"
+    _ = output("dismiss H1 --reason 'the id was used twice'")
+    expect output("retry") == "H2 held: M1: another submission has that id\n0 recorded, 1 held\n"
+    expect output("lapse") == "0 marked as lapsed\n"
+    expect output("history M1").starts_with("M1 is active, lapse date 2027-12-03\n")
+
+    // Staff may know that it was the old collection that came back.
+    expect output("return M1 DEC --on 2026-12-04")
+      == "recorded: M1 is active, lapse date 2026-06-01\n"
+    expect output("retry") == "0 recorded, 0 held\n"
+  })
+}
+
+test "a reused id's settlement keeps its mandate waiting, until staff record it under a new id" {
+  with_tool(() => {
+    _ = output(registration("M1", "2023-12-20"))
+    _ = hold("M1,C1,submitted,10,2026-11-01\nM1,C1,returned,,2026-11-05")
+    _ = hold("M1,C1,submitted,10,2026-11-16")
+    expect hold("M1,C1,settled,,2026-11-18")
+      .starts_with("H2 held: M1: another submission has that id\n")
+    expect output("lapse") == "M1 waits for H2\n0 marked as lapsed\n"
+
+    _ = output("submit M1 C1-again 10 --on 2026-11-16")
+    _ = output("settle M1 C1-again --on 2026-11-18")
+    _ = output("dismiss H1 H2 --reason 'recorded as C1-again'")
+    expect output("lapse") == "0 marked as lapsed\n"
+    expect output("history M1").starts_with("M1 is active, lapse date 2029-11-18\n")
+  })
+}
+
 const held_header = "row,mandate,collection,event,amount,date,reason"
 
 test "held --all shows each row's first reason, and when and how it was closed" {

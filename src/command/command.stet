@@ -212,6 +212,7 @@ fn stage_or_hold_all(edit batch: journal.Batch, rows: [Change]) -> (List<Fate>, 
   claim accounts_for(batch.draft, rows)
   claim result.0.size == rows.size
   claim lists_lapses(result.1, (old batch).draft, batch.draft)
+  claim spares_old_collections((old batch).draft, batch.draft)
 
   spec start = batch.draft
   var fates = List<Fate>(), ended = Map<Id, Date>()
@@ -235,14 +236,15 @@ fn stage_or_hold(
   row: CollectionChange,
   edit ended: Map<Id, Date>,
 ) -> Fate {
-  // A row is recorded exactly when it's new and the rules accept it, unless it was dismissed.
+  // A row is recorded exactly when it's new and the rules accept it, unless it was dismissed or may
+  // belong to another submission.
   spec before = (old batch).draft
   spec earlier = before.mandates.get(row.mandate)
-  claim (result is :recorded)
-    == (effects.is_acceptable(earlier, row, batch.today())
-      and not effects.is_premature(earlier, before.held, row)
-      and not effects.remembers(earlier, row)
-      and not before.held.is_dismissed(row))
+  spec passes = effects.is_acceptable(earlier, row, (old batch).today())
+    and not effects.is_premature(earlier, before.held, row)
+    and not effects.remembers(earlier, row)
+    and not before.held.is_dismissed(row)
+  claim (result is :recorded) == (passes and not effects.is_ambiguous(earlier, before.held, row))
 
   claim result is :recorded or identical(batch.draft.mandates, before.mandates)
 
@@ -314,6 +316,17 @@ spec fn lists_lapses(ended: Map<Id, Date>, before: Register, after: Register) ->
 
 spec fn is_lapsed(register: Register, id: Id) -> Bool {
   register.mandates.get(id) is some(found) and found.status is :lapsed
+}
+
+// Once a reused id's submission is held, the old collection gains no settlement or return that's
+// dated from that submission on.
+spec fn spares_old_collections(before: Register, after: Register) -> Bool {
+  every change: Change {
+    if effects.is_ambiguous(before.mandates.get(change.mandate), before.held, change) {
+      effects.remembers(after.mandates.get(change.mandate), change)
+        == effects.remembers(before.mandates.get(change.mandate), change)
+    }
+  }
 }
 
 spec fn accounts_for(draft: Register, rows: [Change]) -> Bool {

@@ -35,6 +35,24 @@ pub spec fn is_premature(before: Mandate?, rows: HeldRows, change: Change) -> Bo
     }
 }
 
+// The change is a settlement or a return that may belong to a submission that was held, and not to
+// the recorded collection with the same id.
+pub spec fn is_ambiguous(before: Mandate?, rows: HeldRows, change: Change) -> Bool {
+  any submission, row in rows.rows {
+    row.state is :waiting | :dismissed(_, _) and is_rival(before, submission, change)
+  }
+}
+
+spec fn is_rival(before: Mandate?, submission: Change, change: Change) -> Bool {
+  submission.action is :submit(id, amount)
+    and submission.mandate == change.mandate
+    and (change.action == :settle(id) or change.action == :mark_returned(id))
+    and submission.on <= change.on
+    and before is some(found)
+    and found.collections.get(id) is some(recorded)
+    and (recorded.submitted_on != submission.on or recorded.amount != amount)
+}
+
 spec fn is_allowed(before: Mandate, change: Change) -> Bool {
   on = change.on
   match change.action {

@@ -31,6 +31,8 @@
 13. A mandate gets at most one `last_collected`, which never changes. One that's given none lapses by
     its signing and its recorded collections alone.
 14. A crash keeps all of an import's mandates and dates, or none.
+15. Once a reused id's submission is held, `batch --hold` and `retry` never put its settlement or
+    return on the old collection.
 
 ## Other rules
 - Today is the date in the machine's time zone, or in TZ. No change may be dated after it, or before
@@ -85,6 +87,9 @@
   future, as after a change of time zone, `batch --hold` counts it as already recorded.
 - A dismissed row stays dismissed, and `batch --hold` counts it so, even once staff have recorded the
   same change.
+- `another submission has that id` is the reason only for a row that would otherwise be recorded, so
+  a repeat is still a repeat. The held submission can have been held for any reason, even before the
+  recorded one arrived. One that matches the recorded collection in date and amount holds nothing up.
 - `held_on` and `closed_on` are the days on which the commands ran.
 - `dismiss` takes an H and digits as a row's number, and anything else is a bad command line. A number
   that's given twice is a repeat the second time.

@@ -115,6 +115,21 @@ waiting, nothing marks the mandate as lapsed. `lapse` prints `M1 waits for H3` e
 is recorded or dismissed, and a settlement that would end the mandate is refused. The lapse date doesn't
 move, so the mandate takes no collection that's dated from then on.
 
+**A collection id that's used twice needs staff.** The second submission is held. So is any settlement or
+return with that id that's dated on or after it, since it could belong to either collection:
+
+    H1 held: M1: that collection was already submitted, with another date or amount
+    H2 held: M1: another submission has that id
+
+Dismissing the submission doesn't release those rows. Find out which collection each belongs to.
+- If it's the new one, record that collection under an unused id, with `submit` and then `settle` or
+  `return`. Only then dismiss the held rows, since a waiting settlement may be holding off the lapse.
+- If it's the old one, record the row with `settle`, `return`, or `batch` without `--hold`. Those don't
+  make this check.
+
+A row that's taken before the second submission isn't caught, and goes on the old collection for good.
+That's one in an earlier file, or one of the same day that's higher up in the same file.
+
 ## Backups and damage
 The changes are in journal.0 and journal.1, and journal.count says how many records they have to
 hold. If any one file is cut short, emptied or missing, the register either opens with every
@@ -192,8 +207,11 @@ These hold for the commands:
   row's name, account and reference are stored, or compared with those already registered.
 - An import's row is new exactly when the register lacked its mandate or its `last_collected`. It gives
   that date to no other mandate, and an empty cell gives none.
-- `batch --hold` and `retry` record a row exactly when it's new, it isn't dismissed and the rules accept
-  it. Any other row changes no mandate. Telling a dismissed row from a waiting one is only tested.
+- `batch --hold` and `retry` record a row exactly when it's new, it isn't dismissed, the rules accept it,
+  and it can't belong to a held submission with a reused id. Any other row changes no mandate. Telling a
+  dismissed row from a waiting one is only tested.
+- Once a reused id's submission is held, neither of them gives the old collection a settlement or a
+  return that's dated on or after that submission.
 - `dismiss` commits nothing if one of its rows is refused.
 - `lapse` marks every active mandate whose lapse date has come and that isn't waiting for a settlement,
   and touches no other.

@@ -777,15 +777,15 @@ test "retry takes the waiting rows by date, a day's submissions first, and then 
       H7 held: M2: the mandate has no such collection
       H3 recorded
       H4 held: M1: that collection was already submitted, with another date or amount
-      H1 recorded
-      H2 recorded
+      H1 held: M1: another submission has that id
+      H2 held: M1: another submission has that id
       H5 recorded
       H6 recorded
-      5 recorded, 2 held
+      3 recorded, 4 held
 
       """
-    expect output("retry").lines().last() == "0 recorded, 2 held"
-    expect output("history M1").count("collection C1") == 3
+    expect output("retry").lines().last() == "0 recorded, 4 held"
+    expect output("history M1").count("collection C1") == 1
   })
 }
 
@@ -869,6 +869,67 @@ test "a reused id's settlement keeps its mandate waiting, until staff record it 
     _ = output("dismiss H1 H2 --reason 'recorded as C1-again'")
     expect output("lapse") == "0 marked as lapsed\n"
     expect output("history M1").starts_with("M1 is active, lapse date 2029-11-18\n")
+  })
+}
+
+test "a report is held only for a submission of its own id that's no later, and is different" {
+  event = each("settled", "returned")
+  is_dismissed = each(false, true)
+  (submission, is_held) = each(
+    ("M1,C1,submitted,6,2026-06-01", true),
+    ("M1,C1,submitted,5,2026-05-31", true),
+    ("M1,C1,submitted,5,2026-06-10", true),
+    ("M1,C1,submitted,5,2026-06-11", false),
+    ("M1,C1,submitted,5,2026-06-01", false),
+    ("M1,C2,submitted,6,2026-06-01", false),
+    ("M2,C1,submitted,6,2026-06-01", false),
+  )
+  row = "M1,C1,{event},,2026-06-10"
+  with_tool(() => {
+    // It's held before the recorded collection is even known.
+    _ = hold(submission)
+    if is_dismissed { _ = output("dismiss H1 --reason x") }
+    _ = output(registration("M1", "2026-01-01"))
+    _ = output("submit M1 C1 5 --on 2026-06-01")
+    expect hold(row).lines()[0]
+      == if is_held {
+        "H2 held: M1: another submission has that id"
+      } else {
+        "1 recorded, 0 already recorded, 0 held, 0 dismissed"
+      }
+
+    expect output("batch -", collections_header + row).starts_with("1 recorded") == is_held
+    expect hold(row) == "0 recorded, 1 already recorded, 0 held, 0 dismissed\n"
+  })
+}
+
+test "any other reason to refuse a reused id's report comes first" {
+  with_tool(() => {
+    _ = output("import -", three_old_mandates)
+    expect hold("""
+      M1,C1,submitted,5,2022-01-01
+      M1,C1,submitted,5,2022-02-01
+      M1,C1,settled,,2022-02-03
+      M1,C1,settled,,2023-01-31
+      M2,C1,submitted,5,2022-01-01
+      M2,C1,settled,,2022-01-03
+      M2,C1,returned,,2022-01-05
+      M2,C1,submitted,5,2022-03-01
+      M2,C1,settled,,2022-03-03
+      M2,C1,returned,,2022-03-05
+      M1,C1,returned,,2027-03-02
+      """)
+      == """
+        H1 held: M1: that collection was already submitted, with another date or amount
+        H2 held: M1: another submission has that id
+        H3 held: M2: that collection was already submitted, with another date or amount
+        H4 held: M2: the collection was already settled, on another date
+        H5 held: M2: the collection was already returned
+        H6 held: M1: an earlier settlement is held
+        H7 held: M1: the date is in the future
+        4 recorded, 0 already recorded, 7 held, 0 dismissed
+
+        """
   })
 }
 

@@ -12,6 +12,7 @@ import rules/dormancy { EventDate }
 import rules/effects
 import rules/held { CollectionChange, DismissalRefusal }
 import rules/register { Register }
+import rules/reused_ids { HeldSubmissions }
 import ./batch_file { Row }
 import ./failure { Failure }
 import ./options { Command, Options, RowName }
@@ -216,7 +217,10 @@ fn stage_or_hold_all(edit batch: journal.Batch, rows: [Change]) -> (List<Fate>, 
 
   spec start = batch.draft
   var fates = List<Fate>(), ended = Map<Id, Date>()
+  var submissions = HeldSubmissions.of(batch.draft.held)
   for at, row in rows {
+    invariant submissions.covers(batch.draft.held)
+    invariant spares_old_collections(start, batch.draft)
     invariant fates.size == at and accounts_for(batch.draft, rows[..at])
     invariant every id: Id {
       if is_lapsed(start, id) { is_lapsed(batch.draft, id) }
@@ -225,7 +229,7 @@ fn stage_or_hold_all(edit batch: journal.Batch, rows: [Change]) -> (List<Fate>, 
     // A lapse is final, so the list that each row adds to is right for the whole run so far.
     invariant lists_lapses(ended, start, batch.draft)
 
-    fates.push(stage_or_hold(edit batch, row, edit ended))
+    fates.push(stage_or_hold(edit batch, row, edit submissions, edit ended))
   }
 
   (fates, ended)
@@ -234,8 +238,12 @@ fn stage_or_hold_all(edit batch: journal.Batch, rows: [Change]) -> (List<Fate>, 
 fn stage_or_hold(
   edit batch: journal.Batch,
   row: CollectionChange,
+  edit submissions: HeldSubmissions,
   edit ended: Map<Id, Date>,
 ) -> Fate {
+  proved require submissions.covers(batch.draft.held)
+  claim submissions.covers(batch.draft.held)
+
   // A row is recorded exactly when it's new and the rules accept it, unless it was dismissed or may
   // belong to another submission.
   spec before = (old batch).draft
@@ -246,6 +254,7 @@ fn stage_or_hold(
     and not before.held.is_dismissed(row)
   claim (result is :recorded) == (passes and not effects.is_ambiguous(earlier, before.held, row))
 
+  claim spares_old_collections(before, batch.draft)
   claim result is :recorded or identical(batch.draft.mandates, before.mandates)
 
   // The number that's printed is that of a row that's waiting.
@@ -269,8 +278,17 @@ fn stage_or_hold(
   }
 
   if batch.draft.held.is_dismissed(row) { return :dismissed }
-  outcome = stage_noting_lapse(edit batch, row, edit ended) catch refusal {
+  outcome = {
+    // Any other reason to refuse the row comes first.
+    if submissions.is_ambiguous(batch.draft, row)
+        and batch.draft.would_take_report(row, batch.today()) {
+      fail Refusal.ambiguous_id
+    }
+
+    stage_noting_lapse(edit batch, row, edit ended)
+  } catch refusal {
     number = batch.hold(row, refusal) else return :repeat
+    submissions.note_held(row)
     return :held(number, row.mandate, refusal)
   }
 
@@ -319,12 +337,13 @@ spec fn is_lapsed(register: Register, id: Id) -> Bool {
 }
 
 // Once a reused id's submission is held, the old collection gains no settlement or return that's
-// dated from that submission on.
+// dated from that submission on, and such a row never stops being in doubt.
 spec fn spares_old_collections(before: Register, after: Register) -> Bool {
   every change: Change {
     if effects.is_ambiguous(before.mandates.get(change.mandate), before.held, change) {
-      effects.remembers(after.mandates.get(change.mandate), change)
-        == effects.remembers(before.mandates.get(change.mandate), change)
+      effects.is_ambiguous(after.mandates.get(change.mandate), after.held, change)
+        and effects.remembers(after.mandates.get(change.mandate), change)
+          == effects.remembers(before.mandates.get(change.mandate), change)
     }
   }
 }

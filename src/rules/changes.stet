@@ -70,4 +70,5 @@ pub table Refusal     | message: Str {
   not_dormant         | "the mandate's lapse date hasn't come"
   settlement_held     | "an earlier settlement is held"
   last_collected_set  | "the mandate already has another last collection"
+  ambiguous_id        | "another submission has that id"
 }

@@ -214,6 +214,24 @@ pub fn Register.has_recorded(self, change: CollectionChange) -> Bool {
   }
 }
 
+// Returns whether the change is a new settlement or return that `apply` would accept.
+pub fn Register.would_take_report(self, change: Change, today: Date) -> Bool {
+  spec earlier = @mandates.get(change.mandate)
+  claim result
+    == (change.action is :settle(_) | :mark_returned(_)
+      and effects.is_acceptable(earlier, change, today)
+      and not effects.is_premature(earlier, @held, change)
+      and not effects.remembers(earlier, change))
+
+  (:settle(id) | :mark_returned(id)) = change.action else return false
+  known = @mandates.get(change.mandate) else return false
+  collection = known.collections.get(id) else return false
+  if not (collection.submitted_on <= change.on <= today) { return false }
+  if change.action is :mark_returned(_) { return collection.returned_on is none }
+  collection.settled_on is none
+    and (collection.returned_on is not none or @awaited_row(change.mandate, change.on) is none)
+}
+
 // Returns what `apply` would make of this register, or none for a refusal or a repeat. It's for
 // claims, which can't call a method that edits.
 pub fn Register.with_change(self, change: Change, today: Date) -> Register? {

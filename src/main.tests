@@ -683,6 +683,48 @@ test "a mandate in the last version's register is given its date, and its held r
   })
 }
 
+test "a returned collection gives no time as the last collection, in whichever order it's known" {
+  (settle, give_back, import_date) =
+    ("settle M1 C1 --on 2026-11-03", "return M1 C1 --on 2026-11-10", "import dated.csv")
+  order = each(
+    [settle, give_back, import_date],
+    [settle, import_date, give_back],
+    [give_back, settle, import_date],
+    [give_back, import_date, settle],
+    [import_date, settle, give_back],
+    [import_date, give_back, settle],
+  )
+  with_tool(() => {
+    write_file("dated.csv", dated_header + "M1,Ann Lee,DE01,GYM-1,2023-12-01,2026-11-03")
+    _ = output(registration("M1", "2023-12-01"))
+    _ = output("submit M1 C1 5 --on 2026-11-01")
+    for arguments in order { expect not output(arguments).starts_with("already") }
+
+    history = output("history M1")
+    expect history.starts_with("M1 is active, lapse date 2026-12-01\n")
+    expect history.count("last collected, as imported") == 1
+    expect output(import_date) == "0 recorded, 1 already recorded\n"
+    expect run_command("submit M1 C2 5 --on 2026-12-01") == failed(1, "M1: the mandate has lapsed")
+    expect output("lapse") == "M1 lapsed on 2026-12-01\n1 marked as lapsed\n"
+  })
+}
+
+test "an earlier register keeps what a returned last collection let in, with the right lapse date" {
+  scenarios.run(main, autostart: false, () => {
+    for (path, contents) in examples.files_with_returned_imports() { write_file(path, contents) }
+    first = output("history M1")
+    expect first.starts_with("M1 is active, lapse date 2026-12-01\n")
+    expect first.contains("collection C2 submitted") and first.contains(`from "B" to "D"`)
+    expect output("history M2").starts_with("M2 is active, lapse date 2029-12-12\n")
+
+    // New changes are judged by the right date, and are replayed so.
+    expect run_command("submit M1 C3 5 --on 2026-12-10") == failed(1, "M1: the mandate has lapsed")
+    expect output("settle M1 C2 --on 2026-12-12") == "recorded: M1 is lapsed\n"
+    expect output("history M1").starts_with("M1 is lapsed\n")
+    expect output("submit M2 C3 5") == "recorded: M2 is active, lapse date 2029-12-12\n"
+  })
+}
+
 const three_old_mandates = """
   mandate,debtor,account,creditor_ref,signed
   M1,Ann Lee,DE01,GYM-1,2020-01-31

@@ -30,3 +30,26 @@ pub fn files_before_last_collected() -> List<(Text, List<u8>)> {
     ("data/journal.count", concat(["2\n"])),
   ]
 }
+
+const log_with_returned_imports = "0a323138343231333439362031200a0a343139393635323731362031"
+  + "3520849575fd7a63ecabed01195951a403e44e9bea26f619ec4cc1a85c83bc21f54413ee414341414142424d"
+  + "31191851c044bf424d3119ec4cc1a85c83bc21f54413ee414341414142424d32191851c044bf424d32600a0a"
+  + "3736333034363830332031313520849575fd7a63ecabed01195951a603e44e9bea26f6191651c2cef5424331"
+  + "19f401424d31191651c2cef542433119f401424d32191851c136e1424331424d31191851c136e1424331424d"
+  + "32191f51c1eabd424331424d31191f51c1eabd424331424d3264c27ee483e44e9bea26f6192951c136e14243"
+  + "39424d32c0f25cc1207383e44e9bea26f6193d51c2cef542433219f401424d31c1207383e44e9bea26f6193d"
+  + "51c2cef542433219f401424d32c1207383e44e9bea26f6193f51c136e1424332424d320a0a34353832323930"
+  + "33382033323820849575fd7a63ecabed01195951a103e44e9bea26f6193e51c1262e83bc21f54413eee0e041"
+  + "44424d31600a0a32353330353533363833203d3338360a"
+
+// What the last version that counted a returned `last_collected` wrote. M1 and M2 were signed on
+// 2023-12-01 and imported with 2026-11-03, on which their C1 settled. Both were returned, and both
+// mandates took a C2 on 2026-12-10. M1 was then amended. M2's C2 settled on 2026-12-12, while its
+// settlement of 2026-11-20 was held.
+pub fn files_with_returned_imports() -> List<(Text, List<u8>)> {
+  [
+    ("data/journal.0", codec.from_hex(log_with_returned_imports) else panic("the test gives hex")),
+    ("data/journal.1", concat(["\n", "-".repeat(62), "\n"])),
+    ("data/journal.count", concat(["3\n"])),
+  ]
+}

@@ -208,19 +208,23 @@ pub spec fn keeps_other_events(before: Mandate, after: Mandate, action: Action) 
   }
 }
 
-// A settlement of a collection that has been returned neither saves a mandate nor ends it.
-pub spec fn ignores_returned_money(before: Mandate, after: Mandate, action: Action) -> Bool {
-  if action is :settle(id) and before.collections.get(id)?.returned_on is not none {
-    after.dormant_since == before.dormant_since and after.status == before.status
+// A settlement of a collection that has been returned neither saves a mandate nor ends it. It takes
+// time away only if it's on the day of the imported last collection.
+pub spec fn ignores_returned_money(before: Mandate, after: Mandate, change: Change) -> Bool {
+  if change.action is :settle(id) and before.collections.get(id)?.returned_on is not none {
+    after.status == before.status
+      and after.dormant_since <= before.dormant_since
+      and (after.dormant_since == before.dormant_since or before.last_collected_on == change.on)
   }
 }
 
 // Only its own change gives a mandate a last collection. The clock then runs from that day, unless
-// it already ran from a later one.
+// it already ran from a later one, or that collection came back.
 pub spec fn imports_only_the_date(before: Mandate, after: Mandate, change: Change) -> Bool {
   if change.action is :import_last_collected and after.last_collected_on == change.on {
-    after.dormant_since
-      == if change.on > before.dormant_since { change.on } else { before.dormant_since }
+    counts =
+      change.on > before.dormant_since and not mandate.was_returned(before.collections, change.on)
+    after.dormant_since == if counts { change.on } else { before.dormant_since }
   } else {
     after.last_collected_on == before.last_collected_on
   }

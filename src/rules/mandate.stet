@@ -30,12 +30,26 @@ pub type Mandate {
   pub readonly last_collected_on: EventDate? = none,
   pub readonly dormant_since: EventDate,
 }
-  // The clock runs from the latest settlement that was imported or wasn't returned, or else from
-  // signing.
-  claim is_latest_activity(@dormant_since, @last_collected_on else @signed_on, @collections)
+  // The clock runs from the latest settlement, recorded or imported, that wasn't returned, or else
+  // from signing.
+  claim is_latest_activity(
+    @dormant_since,
+    clock_start(@signed_on, @last_collected_on, @collections),
+    @collections,
+  )
 
-  // Whatever is returned, a mandate never has less time than its imported collection gave it.
-  claim if @last_collected_on is some(on) { @signed_on <= on and on <= @dormant_since }
+  // Unless its imported collection came back, a mandate never has less time than that gave it.
+  claim if @last_collected_on is some(on) {
+    @signed_on <= on and (on <= @dormant_since or was_returned(@collections, on))
+  }
+
+  // Returned money gives no time by any route. If the clock runs from the day on which it settled,
+  // that's for the signing or for another collection.
+  claim if was_returned(@collections, @dormant_since) and @dormant_since != @signed_on {
+    any _, collection in @collections {
+      collection.returned_on is none and collection.settled_on == @dormant_since
+    }
+  }
 
   // A mandate that has ended stays as it ended, and gains no collection.
   claim every method {
@@ -55,6 +69,21 @@ pub spec fn keeps_collections(earlier: Map<Id, Collection>, later: Map<Id, Colle
       and (before.settled_on is none or after.settled_on == before.settled_on)
       and (before.returned_on is none or after.returned_on == before.returned_on)
   }
+}
+
+// A collection that settled on this day has been returned.
+pub spec fn was_returned(collections: Map<Id, Collection>, settled_on: EventDate) -> Bool {
+  any _, collection in collections {
+    collection.settled_on == settled_on and collection.returned_on is not none
+  }
+}
+
+spec fn clock_start(
+  signed_on: EventDate,
+  imported: EventDate?,
+  collections: Map<Id, Collection>,
+) -> EventDate {
+  if imported is some(on) and not was_returned(collections, on) { on } else { signed_on }
 }
 
 spec fn is_latest_activity(date: Date, start: Date, collections: Map<Id, Collection>) -> Bool {

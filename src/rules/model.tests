@@ -25,9 +25,15 @@ fn Model.submission(self, id: Id) -> Change? {
 
 fn Model.is_active(self) -> Bool { not @is_lapsed and @date_of(:cancel) is none }
 
+fn Model.was_returned(self, settled_on: Date) -> Bool {
+  @accepted.any(
+    change => change.action is :mark_returned(id) and @date_of(:settle(id)) == settled_on
+  )
+}
+
 fn Model.lapse_date(self) -> Date {
   settled = @accepted.filter(
-    change => change.action is :import_last_collected
+    change => (change.action is :import_last_collected and not @was_returned(change.on))
       or (change.action is :settle(id) and @date_of(:mark_returned(id)) is none)
   )
   since = settled.map(change => change.on).max() else @accepted[0].on

@@ -116,7 +116,7 @@ pub fn Register.apply(edit self, change: Change, today: Date) -> Outcome fails R
   claim if earlier is some(before) and @mandates.get(change.mandate) is some(after) {
     effects.keeps_to_the_clock(before, after, change)
       and effects.imports_only_the_date(before, after, change)
-      and effects.ignores_returned_money(before, after, change.action)
+      and effects.ignores_returned_money(before, after, change)
       and effects.keeps_other_details(before.details, after.details, change.action)
       and effects.dates_the_amendment(before, after, change.on)
       and effects.lists_the_amendment(before, after, change)

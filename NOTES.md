@@ -1,10 +1,7 @@
 # Notes
 
 ## Open questions about the spec
-- Should `last_collected` bring back a mandate that has already been marked as lapsed, such as the
-  one that lapsed "on 2018-03-01" after its import? The ticket has a mandate take collections once
-  it's given the date, but SPEC.md says that a lapsed one never does. Rule 4 is kept: the date is
-  recorded, and the mandate stays lapsed. To collect again, it has to be imported under a new id.
+None.
 
 ## Rules that must always hold
 1. A change that I was told is recorded, or that a report has shown me, survives any crash or power
@@ -12,10 +9,12 @@
    half of a batch.
 2. A mandate's lapse date is 36 calendar months after its latest settled collection, or after
    signing if it has none, with the day clamped to the end of the month. An imported
-   `last_collected` counts as a collection that settled on that day, however long after signing.
-3. A returned collection never gives a mandate more time, in whichever order its settlement and
-   return are reported: it doesn't count toward the lapse date.
-4. A lapsed or cancelled mandate never accepts a new collection, and never becomes active again.
+   `last_collected` counts as a collection that settled on that day, however long after signing,
+   unless the mandate has a returned collection that settled on that same day.
+3. A returned collection never gives a mandate more time, even as its `last_collected`, in whichever
+   order the import, its settlement and its return are recorded.
+4. A lapsed or cancelled mandate never accepts a new collection, and never becomes active again, not
+   even by a `last_collected`.
 5. The nightly run marks every mandate whose lapse date has come, apart from those of rule 12, and
    none before its time.
 6. A change that's refused changes no mandate, and running a job again records or holds nothing twice.
@@ -53,7 +52,8 @@
   its collection has been returned. If an earlier settlement is held, it's refused instead, but any
   other reason to refuse it comes first.
 - A returned collection can still be settled, once, with a date before, on or after the return. That's
-  in the history, and changes neither the lapse date nor the status.
+  in the history, and never changes the status. It moves the lapse date only by showing that the
+  `last_collected` was returned.
 - When a settled collection is returned, the lapse date goes back to what it would be without that
   collection. That can be in the past. The mandate then takes no collection that's dated from that day
   on, and the next nightly run marks it.
@@ -100,7 +100,9 @@
 - A `last_collected` never changes a mandate's status. One that's lapsed or cancelled is given the date
   all the same, even a date after it ended, and its row counts as recorded.
 - A `last_collected` that's before a recorded settlement is kept, and counts if that one is returned.
-  It has no id, so it can't be returned itself, even by returning a collection of the same day.
+- A collection that an earlier version let in, because of a returned `last_collected`, counts like any
+  other. If that version recorded its settlement, the mandate stays active and the clock runs from
+  that day. If it settles now, on or after the corrected lapse date, the mandate lapses.
 - A refused row of an import gives one reason: that of its registration, or else that its
   `last_collected` is in the future, is before signing, or differs from the mandate's, in that order.
 - `import` takes a file's rows in order, so a mandate's second row can give it the date.

@@ -90,6 +90,20 @@ with a misspelled name is ignored, so after an import, check that `mandates due 
 mandates that should lapse. Then `mandates retry` records any collections that were held for lack of
 the date.
 
+**The date doesn't count if that collection was returned.** That's so once the mandate has a returned
+collection that settled on that very day, in whichever order the import, the settlement and the return
+are recorded. Only the day is compared. So the date still counts if the settlement is a day off, or
+isn't recorded at all, and it stops counting for the return of another collection of the same day.
+
+**Record an earlier good collection first,** with `submit` and `settle`, before you record such a return
+or import such a date. Otherwise the lapse date goes back to 36 months after signing, a collection from
+then on is refused, and the mandate may lapse that night.
+
+An earlier version counted the date even then. Its register keeps every change and each mandate's status,
+even a collection that the wrong date let in, and takes the corrected lapse date, which `history` shows
+on every line. So record those earlier collections before you upgrade, and check `mandates due --days 0`
+before the next nightly run.
+
 ## Held rows
 With `--hold`, `batch` records the rows that the rules accept, holds those that they refuse, and exits
 with 0. A crash keeps all of the run or none, and a malformed file holds nothing. Each held row has a
@@ -136,8 +150,7 @@ hold. If any one file is cut short, emptied or missing, the register either open
 acknowledged change, or every command exits with 3, says that the journal is incomplete or damaged,
 and leaves the files alone. A crash or a power loss never causes that. A register from an earlier
 version is protected from its next recorded change on, and that version can't open it any more.
-Nor can the last version without `--hold`, once this one has recorded or held anything, or the last
-without `last_collected`, once a mandate has been given that date.
+Nor can any other earlier version, once this one has recorded, held or dismissed anything.
 
 **A complete older copy of the whole folder can't be told from a current one.** After you restore a
 backup, record what has happened since before `lapse` runs, or it may end mandates that are live.
@@ -158,17 +171,19 @@ The proofs start once a command or a file has been read, and take today's date a
 the library that writes the log, so recovery from a crash is tested and not proved.
 
 These hold for the register, whatever new changes it's given. Amendments that an earlier version
-recorded twice or out of order are still read as they were written.
+recorded twice or out of order are still read as they were written. So is what it accepted because of a
+returned `last_collected`.
 - A mandate's lapse date is 36 calendar months after its latest settled collection that hasn't been
   returned, or after signing if there's none, with the day clamped to the end of the month. An
-  imported last collection counts as one that settled, whatever is returned later.
+  imported last collection counts as one that settled, unless a returned collection settled that day.
 - Nothing but a settlement or an imported last collection makes that date later. A return that's
   accepted is kept for good, and the return of a collection that never settled doesn't move the date
   at all.
 - A mandate has a `last_collected` only if it was given one. That date is never before signing and is
   never replaced, and it neither ends a mandate nor brings one back.
 - A collection's settlement and return are accepted in either order. A settlement that's recorded after
-  the return changes neither the lapse date nor the status.
+  the return never changes the status, and never makes the lapse date later. It can make it earlier only
+  if it's on the day of the imported last collection.
 - A lapsed or cancelled mandate stays so, and gains no submitted collection. Nor does a mandate gain
   one that's dated on or after its lapse date, even if it hasn't been marked yet.
 - No mandate is marked as lapsed before its lapse date, and no change is dated in the future. Only a

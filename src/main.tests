@@ -725,6 +725,18 @@ test "an earlier register keeps what a returned last collection let in, with the
   })
 }
 
+test "an earlier good collection can be recorded only while the last collection still counts" {
+  good = "M1,C0,submitted,5,2026-10-01\nM1,C0,settled,,2026-10-05\n"
+  returned = "M1,C1,submitted,5,2026-11-01\nM1,C1,settled,,2026-11-03\nM1,C1,returned,,2026-11-20\n"
+  with_tool(() => {
+    _ = import_dated(old_row("M1", "2026-11-03") + old_row("M2", "2026-11-03"))
+    _ = hold(returned + good + returned.replace("M1", "M2"))
+    expect output("history M1").starts_with("M1 is active, lapse date 2029-10-05\n")
+    expect run_command("submit M2 C0 5 --on 2026-10-01") == failed(1, "M2: the mandate has lapsed")
+    expect output("lapse") == "M2 lapsed on 2018-03-01\n1 marked as lapsed\n"
+  })
+}
+
 const three_old_mandates = """
   mandate,debtor,account,creditor_ref,signed
   M1,Ann Lee,DE01,GYM-1,2020-01-31

@@ -248,8 +248,8 @@ fn stage_or_hold(
   // belong to another submission.
   spec before = (old batch).draft
   spec earlier = before.mandates.get(row.mandate)
-  spec passes = effects.is_acceptable(earlier, row, (old batch).today())
-    and not effects.is_premature(earlier, before.held, row)
+  spec passes = effects.is_acceptable(earlier, row, (old batch).today(), :corrected)
+    and not effects.is_premature(earlier, before.held, row, :corrected)
     and not effects.remembers(earlier, row)
     and not before.held.is_dismissed(row)
   claim (result is :recorded) == (passes and not effects.is_ambiguous(earlier, before.held, row))

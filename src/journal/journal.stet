@@ -13,6 +13,7 @@ import error
 import io
 import time { Date }
 import rules/changes { Change, Detail, Id, Outcome, Refusal }
+import rules/dormancy { Rules }
 import rules/effects
 import rules/held { CollectionChange, DismissalRefusal }
 import rules/mandate { Summary }
@@ -30,6 +31,8 @@ data Record {
   // What follows `changes`, from the first step that isn't a change on. Most records have none, and
   // a plain change takes less room and time than an entry.
   entries: List<Entry> = [],
+  // Those that accepted its changes, and so those that replay them.
+  rules: Rules = :original,
 }
 
 Record is Bytes { is_saved = true }
@@ -48,20 +51,20 @@ spec fn steps(record: Record) -> [Entry] {
 
 // The register that a record leads to, or none if one of its steps is refused or is a repeat.
 spec fn after_record(start: Register, record: Record) -> Register? {
-  changed = try after_all(start, record.changes, record.recorded_on)
-  after_entries(changed, record.entries, record.recorded_on)
+  changed = try after_all(start, record.changes, record.recorded_on, record.rules)
+  after_entries(changed, record.entries, record.recorded_on, record.rules)
 }
 
-spec fn after_all(start: Register, changes: [Change], today: Date) -> Register? {
+spec fn after_all(start: Register, changes: [Change], today: Date, rules: Rules) -> Register? {
   last = changes.last() else return start
-  before = try after_all(start, changes[..changes.size - 1], today)
-  before.with_change(last, today)
+  before = try after_all(start, changes[..changes.size - 1], today, rules)
+  before.with_change(last, today, rules)
 }
 
-spec fn after_entries(start: Register, entries: [Entry], today: Date) -> Register? {
+spec fn after_entries(start: Register, entries: [Entry], today: Date, rules: Rules) -> Register? {
   last = entries.last() else return start
-  before = try after_entries(start, entries[..entries.size - 1], today)
-  before.with_entry(last, today)
+  before = try after_entries(start, entries[..entries.size - 1], today, rules)
+  before.with_entry(last, today, rules)
 }
 
 pub data Event { change: Change, recorded_on: Date, afterwards: Summary }
@@ -90,6 +93,7 @@ pub unique type Batch {
 } must finish
   // The draft has nothing that the record wouldn't bring back.
   claim identical(after_record(@start, @record), some(@draft))
+  claim @record.rules is :corrected
   claim every method {
     identical(@start, old @start) and @record.recorded_on == old @record.recorded_on
   }
@@ -196,7 +200,7 @@ pub fn begin(folder: Path, today: Date) -> Batch fails Failure {
   Batch {
     start: proof_only(draft),
     draft,
-    record: Record { recorded_on: today, changes: [], needs_count: true },
+    record: Record { recorded_on: today, changes: [], needs_count: true, rules: :corrected },
     locked: LockedLog { log, lock, folder, records },
   }
 }
@@ -253,7 +257,7 @@ pub fn Batch.stage(edit self, change: Change) -> Outcome fails Refusal {
   spec earlier = (old @draft).mandates.get(change.mandate)
   claim succeeds
     == (effects.is_acceptable_as_new(earlier, change, @record.recorded_on)
-      and not effects.is_premature(earlier, (old @draft).held, change))
+      and not effects.is_premature(earlier, (old @draft).held, change, :corrected))
   claim if succeeds { (result is :repeat) == effects.remembers(earlier, change) }
 
   claim if succeeds {
@@ -383,7 +387,8 @@ fn replay_changes(
   record: Record,
   observe: fn(Change, Date, Register),
 ) -> Bool {
-  claim if after_all(old replayed, record.changes, record.recorded_on) is some(expected) {
+  claim if after_all(old replayed, record.changes, record.recorded_on, record.rules)
+      is some(expected) {
     result and identical(replayed, expected)
   } else {
     not result
@@ -391,11 +396,11 @@ fn replay_changes(
 
   for at, change in record.changes {
     invariant identical(
-      after_all(old replayed, record.changes[..at], record.recorded_on),
+      after_all(old replayed, record.changes[..at], record.recorded_on, record.rules),
       some(replayed),
     )
 
-    outcome = replayed.apply(change, record.recorded_on) catch _ { return false }
+    outcome = replayed.apply(change, record.recorded_on, record.rules) catch _ { return false }
     match outcome {
       :applied => observe(change, record.recorded_on, replayed)
       :redundant => {}
@@ -411,7 +416,8 @@ fn replay_entries(
   record: Record,
   observe: fn(Change, Date, Register),
 ) -> Bool {
-  claim if after_entries(old replayed, record.entries, record.recorded_on) is some(expected) {
+  claim if after_entries(old replayed, record.entries, record.recorded_on, record.rules)
+      is some(expected) {
     result and identical(replayed, expected)
   } else {
     not result
@@ -419,11 +425,11 @@ fn replay_entries(
 
   for at, entry in record.entries {
     invariant identical(
-      after_entries(old replayed, record.entries[..at], record.recorded_on),
+      after_entries(old replayed, record.entries[..at], record.recorded_on, record.rules),
       some(replayed),
     )
 
-    outcome = replayed.enter(entry, record.recorded_on) else return false
+    outcome = replayed.enter(entry, record.recorded_on, record.rules) else return false
     if outcome is :repeat { return false }
     if outcome is :applied and entry is :change(change) {
       observe(change, record.recorded_on, replayed)

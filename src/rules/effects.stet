@@ -3,29 +3,30 @@ pub module
 
 import time { Date }
 import ./changes { Action, Amendment, Change, Details, Id }
+import ./dormancy { Rules }
 import ./held { HeldRows }
 import ./mandate { DatedAmendment, Mandate }
 
 // `before` is the mandate that the change names, if there is one.
-pub spec fn is_acceptable(before: Mandate?, change: Change, today: Date) -> Bool {
+pub spec fn is_acceptable(before: Mandate?, change: Change, today: Date, rules: Rules) -> Bool {
   change.on <= today and match before {
     none => change.action is :register(_)
-    some(found) => is_allowed(found, change) or is_harmless_repeat(found, change)
+    some(found) => is_allowed(found, change, rules) or is_harmless_repeat(found, change, rules)
   }
 }
 
 pub spec fn is_acceptable_as_new(before: Mandate?, change: Change, today: Date) -> Bool {
-  is_acceptable(before, change, today)
+  is_acceptable(before, change, today, :corrected)
     and not is_replaced(before, change)
     and not is_outdated(before, change)
 }
 
 // The change would mark the mandate as lapsed, while a settlement that may save it is waiting.
-pub spec fn is_premature(before: Mandate?, rows: HeldRows, change: Change) -> Bool {
+pub spec fn is_premature(before: Mandate?, rows: HeldRows, change: Change, rules: Rules) -> Bool {
   before is some(found)
     and found.status is :active
-    and found.lapse_date() <= change.on
-    and held.has_settlement_before(rows, change.mandate, found.lapse_date())
+    and found.deadline(rules) <= change.on
+    and held.has_settlement_before(rows, change.mandate, found.deadline(rules))
     and match change.action {
       :mark_lapsed => true
       :settle(id) => found.collections.get(id) is some(collection)
@@ -53,13 +54,13 @@ spec fn is_rival(before: Mandate?, submission: Change, change: Change) -> Bool {
     and (recorded.submitted_on != submission.on or recorded.amount != amount)
 }
 
-spec fn is_allowed(before: Mandate, change: Change) -> Bool {
+spec fn is_allowed(before: Mandate, change: Change, rules: Rules) -> Bool {
   on = change.on
   match change.action {
     :register(_) => false
-    :amend(_) => is_in_force(before, on) and (before.amended_on else on) <= on
+    :amend(_) => is_in_force(before, on, rules) and (before.amended_on else on) <= on
     :cancel => before.status is :active and before.signed_on <= on
-    :submit(id, _) => is_in_force(before, on) and not before.collections.has(id)
+    :submit(id, _) => is_in_force(before, on, rules) and not before.collections.has(id)
     // Neither of these depends on the other, so they can be reported in either order.
     :settle(id) => before.collections.get(id) is some(found)
       and found.submitted_on <= on
@@ -67,22 +68,22 @@ spec fn is_allowed(before: Mandate, change: Change) -> Bool {
     :mark_returned(id) => before.collections.get(id) is some(found)
       and found.submitted_on <= on
       and found.returned_on is none
-    :mark_lapsed => before.status is :active and before.lapse_date() <= on
+    :mark_lapsed => before.status is :active and before.deadline(rules) <= on
     :import_last_collected => before.signed_on <= on and before.last_collected_on is none
   }
 }
 
 // The mandate already is as the change asks.
-spec fn is_harmless_repeat(before: Mandate, change: Change) -> Bool {
+spec fn is_harmless_repeat(before: Mandate, change: Change, rules: Rules) -> Bool {
   shows(before, change) and match change.action {
-    :amend(_) => is_in_force(before, change.on)
+    :amend(_) => is_in_force(before, change.on, rules)
     :mark_lapsed => false
     else => true
   }
 }
 
-spec fn is_in_force(found: Mandate, on: Date) -> Bool {
-  found.status is :active and found.signed_on <= on and on < found.lapse_date()
+spec fn is_in_force(found: Mandate, on: Date, rules: Rules) -> Bool {
+  found.status is :active and found.signed_on <= on and on < found.deadline(rules)
 }
 
 pub spec fn stays_ended(before: Mandate, after: Mandate) -> Bool {
@@ -232,10 +233,15 @@ pub spec fn imports_only_the_date(before: Mandate, after: Mandate, change: Chang
 
 // Only a settlement, recorded or imported, gives a mandate more time. It doesn't lapse before its
 // lapse date, and it gains no collection from that date on, whether or not it has been marked.
-pub spec fn keeps_to_the_clock(before: Mandate, after: Mandate, change: Change) -> Bool {
+pub spec fn keeps_to_the_clock(
+  before: Mandate,
+  after: Mandate,
+  change: Change,
+  rules: Rules,
+) -> Bool {
   (change.action is :settle(_) | :import_last_collected
       or after.dormant_since <= before.dormant_since)
-    and if change.on < before.lapse_date() {
+    and if change.on < before.deadline(rules) {
       before.status is :lapsed or after.status is not :lapsed
     } else {
       every id, _ in after.collections { before.collections.has(id) }

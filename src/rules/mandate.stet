@@ -3,7 +3,7 @@ pub module
 
 import time { Date }
 import ./changes { Amendment, Amount, Details, Id, Outcome, Refusal }
-import ./dormancy { EventDate }
+import ./dormancy { EventDate, Rules }
 
 pub type Status = active | lapsed | cancelled(on: EventDate)
 
@@ -73,6 +73,7 @@ pub spec fn keeps_collections(earlier: Map<Id, Collection>, later: Map<Id, Colle
 
 // A collection that settled on this day has been returned.
 pub spec fn was_returned(collections: Map<Id, Collection>, settled_on: EventDate) -> Bool {
+  opaque
   any _, collection in collections {
     collection.settled_on == settled_on and collection.returned_on is not none
   }
@@ -87,6 +88,7 @@ spec fn clock_start(
 }
 
 spec fn is_latest_activity(date: Date, start: Date, collections: Map<Id, Collection>) -> Bool {
+  opaque
   start <= date
     and (every _, collection in collections {
       if collection.returned_on is none and collection.settled_on is some(on) { on <= date }
@@ -107,6 +109,17 @@ pub fn Mandate.lapse_date(self) -> Date {
   dormancy.lapse_date(@dormant_since)
 }
 
+// Returns the lapse date that these rules judge a change by.
+pub fn Mandate.deadline(self, rules: Rules) -> Date {
+  claim if rules is :corrected { result == @lapse_date() } else { result >= @lapse_date() }
+
+  if rules is :original and @last_collected_on is some(on) and on > @dormant_since {
+    dormancy.lapse_date(on)
+  } else {
+    @lapse_date()
+  }
+}
+
 // A mandate as it stands, without its collections.
 pub data Summary { details: Details, status: Status, lapse_date: Date }
 
@@ -115,8 +128,8 @@ pub fn Mandate.summary(self) -> Summary {
 }
 
 // Returns whether the mandate is still marked as active, although its lapse date has come.
-pub fn Mandate.is_due_to_lapse(self, on: Date) -> Bool {
-  @status is :active and @lapse_date() <= on
+pub fn Mandate.is_due_to_lapse(self, on: Date, rules: Rules = :corrected) -> Bool {
+  @status is :active and @deadline(rules) <= on
 }
 
 fn Mandate.check_not_ended(self) {
@@ -128,9 +141,9 @@ fn Mandate.check_not_ended(self) {
 }
 
 // The date is tested as well as the mark, so that a missed nightly run gives nobody more time.
-fn Mandate.check_in_force(self, on: EventDate) {
+fn Mandate.check_in_force(self, on: EventDate, rules: Rules) {
   @check_not_ended()
-  if @is_due_to_lapse(on) { fail Refusal.lapsed }
+  if @is_due_to_lapse(on, rules) { fail Refusal.lapsed }
   if on < @signed_on { fail Refusal.before_signing }
 }
 
@@ -161,10 +174,15 @@ fn names_a_difference(amendment: Amendment, before: Details, after: Details) -> 
       and after.creditor_reference != before.creditor_reference)
 }
 
-pub fn Mandate.amend(edit self, amendment: Amendment, on: EventDate) -> Outcome fails Refusal {
+pub fn Mandate.amend(
+  edit self,
+  amendment: Amendment,
+  on: EventDate,
+  rules: Rules = :corrected,
+) -> Outcome fails Refusal {
   claim @dormant_since == old @dormant_since
 
-  @check_in_force(on)
+  @check_in_force(on, rules)
   dated = DatedAmendment { on, amendment }
   amended = @amended_details(amendment)
   if amended == @details {
@@ -196,10 +214,16 @@ pub fn Mandate.cancel(edit self, on: EventDate) -> Outcome fails Refusal {
   :applied
 }
 
-pub fn Mandate.submit(edit self, id: Id, amount: Amount, on: EventDate) -> Outcome fails Refusal {
+pub fn Mandate.submit(
+  edit self,
+  id: Id,
+  amount: Amount,
+  on: EventDate,
+  rules: Rules = :corrected,
+) -> Outcome fails Refusal {
   // A new collection is accepted from signing until the day before the lapse date, and only then.
   claim if not (old @collections).has(id) {
-    succeeds == (old @status is :active and @signed_on <= on and on < (old self).lapse_date())
+    succeeds == (old @status is :active and @signed_on <= on and on < (old self).deadline(rules))
   }
 
   claim @dormant_since == old @dormant_since
@@ -209,21 +233,31 @@ pub fn Mandate.submit(edit self, id: Id, amount: Amount, on: EventDate) -> Outco
     fail Refusal.collection_id_taken
   }
 
-  @check_in_force(on)
+  @check_in_force(on, rules)
   @collections[id] = Collection { amount, submitted_on: on }
   :applied
 }
 
 // A collection that's under way can settle after its mandate has ended, since the money has moved.
 // With `is_held_open`, a settlement that would end the mandate is refused.
-pub fn Mandate.settle(edit self, id: Id, on: EventDate, is_held_open: Bool = false) -> Outcome
-    fails Refusal {
+pub fn Mandate.settle(
+  edit self,
+  id: Id,
+  on: EventDate,
+  is_held_open: Bool = false,
+  rules: Rules = :corrected,
+) -> Outcome fails Refusal {
   // A settlement that comes too late doesn't save the mandate.
-  claim if succeeds and result is :applied and on >= (old self).lapse_date() {
+  claim if succeeds and result is :applied and on >= (old self).deadline(rules) {
     @status is not :active or (old @collections).get(id)?.returned_on is not none
   }
 
-  is_too_late = @is_due_to_lapse(on)
+  // Nor does one whose collection has been returned.
+  claim if (old @collections).get(id)?.returned_on is not none {
+    @dormant_since <= old @dormant_since
+  }
+
+  is_too_late = @is_due_to_lapse(on, rules)
   edit collection = @collections.get(id) else fail Refusal.unknown_collection
   if collection.settled_on == on { return :repeat }
   if collection.settled_on is not none { fail Refusal.already_settled }
@@ -236,6 +270,9 @@ pub fn Mandate.settle(edit self, id: Id, on: EventDate, is_held_open: Bool = fal
   if collection.returned_on is none {
     if on > @dormant_since { @dormant_since = on }
     if is_too_late { @status = :lapsed }
+  } else if @last_collected_on == on {
+    // This shows that the imported collection is one that came back.
+    @dormant_since = latest_activity(@signed_on, @collections)
   }
 
   :applied
@@ -255,8 +292,20 @@ pub fn Mandate.mark_returned(edit self, id: Id, on: EventDate) -> Outcome fails 
   if on < collection.submitted_on { fail Refusal.before_submission }
 
   collection.returned_on = on
-  @dormant_since = latest_activity(@last_collected_on else @signed_on, @collections)
+  start = if @last_collected_on is some(day) and not has_return_for(@collections, day) {
+    day
+  } else {
+    @signed_on
+  }
+
+  @dormant_since = latest_activity(start, @collections)
   :applied
+}
+
+fn has_return_for(collections: Map<Id, Collection>, settled_on: EventDate) -> Bool {
+  claim result == was_returned(collections, settled_on)
+
+  collections.any((_, other) => other.returned_on is not none and other.settled_on == settled_on)
 }
 
 fn latest_activity(start: EventDate, collections: Map<Id, Collection>) -> EventDate {
@@ -275,20 +324,28 @@ fn latest_activity(start: EventDate, collections: Map<Id, Collection>) -> EventD
 // The older system's earlier collections aren't known, so unlike a settlement this is never too
 // late. Like one, it doesn't bring back a mandate that has ended.
 pub fn Mandate.import_last_collected(edit self, on: EventDate) -> Outcome fails Refusal {
+  claim @dormant_since
+    == if succeeds and on > old @dormant_since and not was_returned(old @collections, on) {
+      on
+    } else {
+      old @dormant_since
+    }
+
   if on < @signed_on { fail Refusal.before_signing }
   if @last_collected_on == on { return :repeat }
   if @last_collected_on is not none { fail Refusal.last_collected_set }
 
   @last_collected_on = on
-  if on > @dormant_since { @dormant_since = on }
+  if on > @dormant_since and not has_return_for(@collections, on) { @dormant_since = on }
   :applied
 }
 
-pub fn Mandate.mark_lapsed(edit self, on: EventDate) -> Outcome fails Refusal {
-  claim succeeds == (old self).is_due_to_lapse(on)
+pub fn Mandate.mark_lapsed(edit self, on: EventDate, rules: Rules = :corrected) -> Outcome
+    fails Refusal {
+  claim succeeds == (old self).is_due_to_lapse(on, rules)
   claim if succeeds { @status is :lapsed }
 
-  if not @is_due_to_lapse(on) { fail Refusal.not_dormant }
+  if not @is_due_to_lapse(on, rules) { fail Refusal.not_dormant }
   @status = :lapsed
   :applied
 }

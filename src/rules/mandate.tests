@@ -190,3 +190,16 @@ test "an imported last collection doesn't bring back a mandate that has ended" {
   expect lapsed.submit("a", 10, day("2026-12-01")) fails :lapsed
   expect cancelled.submit("a", 10, day("2026-12-01")) fails :cancelled
 }
+
+test "only a returned collection of the very same day takes back an imported last collection" {
+  (settled_on, lapse_date) =
+    each(("2022-05-31", "2025-06-01"), ("2022-06-01", "2024-06-01"), ("2022-06-02", "2025-06-01"))
+  var mandate = signed()
+  _ = mandate.import_last_collected(day("2022-06-01"))
+  mandate.collect("good", "2021-06-01")
+  _ = mandate.submit("a", 10, day("2022-05-30"))
+  _ = mandate.mark_returned("a", day("2022-06-01"))
+  expect mandate.lapse_date() == day("2025-06-01")
+  _ = mandate.settle("a", day(settled_on))
+  expect mandate.summary() == Summary { ..signed().summary(), lapse_date: day(lapse_date) }
+}

@@ -3,6 +3,7 @@
 import random
 import time { Date }
 import ./changes { Action, Amendment, Change, Id, Outcome }
+import ./dormancy { Rules }
 import ./examples { ann, day }
 import ./register { Register }
 
@@ -13,6 +14,8 @@ type Model {
   redundant: List<Change> = [],
   waiting: List<Change> = [],
   is_lapsed: Bool = false,
+  // Those that judge the next change.
+  rules: Rules = :corrected,
 }
 
 fn Model.date_of(self, action: Action) -> Date? {
@@ -31,9 +34,10 @@ fn Model.was_returned(self, settled_on: Date) -> Bool {
   )
 }
 
-fn Model.lapse_date(self) -> Date {
+fn Model.lapse_date(self, rules: Rules = :corrected) -> Date {
   settled = @accepted.filter(
-    change => (change.action is :import_last_collected and not @was_returned(change.on))
+    change => (change.action is :import_last_collected
+        and (rules is :original or not @was_returned(change.on)))
       or (change.action is :settle(id) and @date_of(:mark_returned(id)) is none)
   )
   since = settled.map(change => change.on).max() else @accepted[0].on
@@ -61,7 +65,7 @@ fn Model.judge(self, change: Change) -> Outcome? {
   }
 
   signed_on = @accepted[0].on
-  is_in_force = @is_active() and signed_on <= on and on < @lapse_date()
+  is_in_force = @is_active() and signed_on <= on and on < @lapse_date(@rules)
   is_known = @accepted.has(change) or @redundant.has(change)
   if change.action is :amend(amendment) and is_in_force and amendment.account == @account() {
     return if is_known { :repeat } else { :redundant }
@@ -80,7 +84,7 @@ fn Model.judge(self, change: Change) -> Outcome? {
     :submit(id, _) => (is_known, is_in_force and @submission(id) is none)
     :settle(id) => (is_known, @is_first_report(change, id))
     :mark_returned(id) => (is_known, @is_first_report(change, id))
-    :mark_lapsed => (false, @is_active() and on >= @lapse_date())
+    :mark_lapsed => (false, @is_active() and on >= @lapse_date(@rules))
     :import_last_collected => (is_known, signed_on <= on and @date_of(change.action) is none)
   }
 
@@ -93,7 +97,7 @@ fn Model.judge(self, change: Change) -> Outcome? {
 }
 
 fn Model.timely_settlements(self) -> List<Change> {
-  @waiting.filter(row => row.action is :settle(_) and row.on < @lapse_date())
+  @waiting.filter(row => row.action is :settle(_) and row.on < @lapse_date(@rules))
 }
 
 fn Model.is_first_report(self, change: Change, id: Id) -> Bool {
@@ -109,7 +113,7 @@ fn Model.is_ended_by(self, change: Change) -> Bool {
     else => false
   }
 
-  can_end and @is_active() and change.on >= @lapse_date()
+  can_end and @is_active() and change.on >= @lapse_date(@rules)
 }
 
 fn Model.accept(edit self, change: Change) {
@@ -140,10 +144,15 @@ fn any_change(edit rng: random.Rng, imports_dates: Bool) -> Change {
   Change { mandate: "M{rng.below(2)}", on: day(dates[rng.below(dates.size)]), action }
 }
 
-test "the register agrees with a plain model" (seed: u64, holds_rows: Bool, imports_dates: Bool) {
+test "the register agrees with a plain model" (
+  seed: u64,
+  holds_rows: Bool,
+  imports_dates: Bool,
+  is_upgraded: Bool,
+) {
   var rng = random.new(seed), real = Register.new(), models = Map<Id, Model>()
   var ever_held = List<Change>()
-  for _ in 0..300 {
+  for step in 0..300 {
     if not ever_held.is_empty() and rng.below(3) == 0 {
       at = rng.below(ever_held.size)
       edit owner = models[ever_held[at].mandate]
@@ -155,7 +164,14 @@ test "the register agrees with a plain model" (seed: u64, holds_rows: Bool, impo
 
     change = any_change(edit rng, imports_dates)
     edit model = models.get_or_insert(change.mandate, Model {})
-    outcome = try_apply(edit real, change)
+    model.rules = if is_upgraded and step < 200 { :original } else { :corrected }
+
+    // The replay is never given an amendment that was refused, and would accept some.
+    if model.rules is :original and change.action is :amend(_) and model.judge(change) is none {
+      continue
+    }
+
+    outcome = try_apply(edit real, change, model.rules)
     expect outcome == model.judge(change)
     if outcome == :applied { model.accept(change) }
     if outcome == :redundant { model.redundant.push(change) }
@@ -186,10 +202,13 @@ test "the register agrees with a plain model" (seed: u64, holds_rows: Bool, impo
     expect real.due_by(change.on).has(change.mandate) == is_due
     awaited =
       model.timely_settlements().map(row => (ever_held.find(row) else panic("it was held")) + 1)
-    expect real.awaited_row(change.mandate, change.on) == if is_due { awaited.min() } else { none }
+    is_late = model.is_active() and model.lapse_date(model.rules) <= change.on
+    expect real.awaited_row(change.mandate, change.on, model.rules)
+      == if is_late { awaited.min() } else { none }
   }
 }
 
-fn try_apply(edit real: Register, change: Change) -> Outcome? {
+fn try_apply(edit real: Register, change: Change, rules: Rules) -> Outcome? {
+  if rules is :original { return real.enter(:change(change), today, rules) }
   real.apply_new(change, today) catch _ { none }
 }

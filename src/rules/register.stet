@@ -4,7 +4,7 @@ pub module
 
 import time { Date }
 import ./changes { Change, Detail, Details, Id, Outcome, Refusal }
-import ./dormancy { EventDate }
+import ./dormancy { EventDate, Rules }
 import ./effects
 import ./held { CollectionChange, DismissalRefusal, HeldRows }
 import ./mandate { Mandate }
@@ -75,11 +75,12 @@ pub spec fn is_accounted_for(register: Register, row: Change) -> Bool {
 
 pub fn Register.new() -> Register { Register {} }
 
-pub fn Register.apply(edit self, change: Change, today: Date) -> Outcome fails Refusal {
+pub fn Register.apply(edit self, change: Change, today: Date, rules: Rules = :corrected) -> Outcome
+    fails Refusal {
   spec earlier = (old @mandates).get(change.mandate)
   claim succeeds
-    == (effects.is_acceptable(earlier, change, today)
-      and not effects.is_premature(earlier, old @held, change))
+    == (effects.is_acceptable(earlier, change, today, rules)
+      and not effects.is_premature(earlier, old @held, change, rules))
   claim if succeeds and not effects.is_replaced(earlier, change) {
     (result is :repeat) == effects.remembers(earlier, change)
   }
@@ -114,7 +115,7 @@ pub fn Register.apply(edit self, change: Change, today: Date) -> Outcome fails R
   }
 
   claim if earlier is some(before) and @mandates.get(change.mandate) is some(after) {
-    effects.keeps_to_the_clock(before, after, change)
+    effects.keeps_to_the_clock(before, after, change, rules)
       and effects.imports_only_the_date(before, after, change)
       and effects.ignores_returned_money(before, after, change)
       and effects.keeps_other_details(before.details, after.details, change.action)
@@ -136,8 +137,8 @@ pub fn Register.apply(edit self, change: Change, today: Date) -> Outcome fails R
 
   on = change.on
   if on > today { fail Refusal.in_future }
-  is_held_open =
-    change.action is :settle(_) | :mark_lapsed and @awaited_row(change.mandate, on) is not none
+  is_held_open = change.action is :settle(_) | :mark_lapsed
+    and @awaited_row(change.mandate, on, rules) is not none
   edit found = @mandates.get(change.mandate) else {
     :register(details) = change.action else fail Refusal.unknown_mandate
     @mandates[change.mandate] = Mandate.new(details, on)
@@ -147,13 +148,13 @@ pub fn Register.apply(edit self, change: Change, today: Date) -> Outcome fails R
   outcome: Outcome = match change.action {
     :register(details) if found.details == details and found.signed_on == on => :repeat
     :register(_) => fail Refusal.mandate_id_taken
-    :amend(amendment) => found.amend(amendment, on)
+    :amend(amendment) => found.amend(amendment, on, rules)
     :cancel => found.cancel(on)
-    :submit(collection, amount) => found.submit(collection, amount, on)
-    :settle(collection) => found.settle(collection, on, is_held_open)
+    :submit(collection, amount) => found.submit(collection, amount, on, rules)
+    :settle(collection) => found.settle(collection, on, is_held_open, rules)
     :mark_returned(collection) => found.mark_returned(collection, on)
     :mark_lapsed if is_held_open => fail Refusal.settlement_held
-    :mark_lapsed => found.mark_lapsed(on)
+    :mark_lapsed => found.mark_lapsed(on, rules)
     :import_last_collected => found.import_last_collected(on)
   }
 
@@ -171,14 +172,18 @@ pub fn Register.apply(edit self, change: Change, today: Date) -> Outcome fails R
 
 // If the mandate is due to lapse by `on` and a held settlement may yet keep it alive, returns the
 // lowest number of such a row. The mandate is then held open: nothing marks it as lapsed.
-pub fn Register.awaited_row(self, id: Id, on: Date) -> Int? {
+pub fn Register.awaited_row(self, id: Id, on: Date, rules: Rules = :corrected) -> Int? {
   claim (result is not none)
     == (@mandates.get(id) is some(found)
-      and found.is_due_to_lapse(on)
-      and held.has_settlement_before(@held, id, found.lapse_date()))
+      and found.is_due_to_lapse(on, rules)
+      and held.has_settlement_before(@held, id, found.deadline(rules)))
 
   found = try @mandates.get(id)
-  if found.is_due_to_lapse(on) { @held.settlement_before(id, found.lapse_date()) } else { none }
+  if found.is_due_to_lapse(on, rules) {
+    @held.settlement_before(id, found.deadline(rules))
+  } else {
+    none
+  }
 }
 
 // Keeps a refused row waiting. Returns false, and does nothing, if it has been held before or is
@@ -219,8 +224,8 @@ pub fn Register.would_take_report(self, change: Change, today: Date) -> Bool {
   spec earlier = @mandates.get(change.mandate)
   claim result
     == (change.action is :settle(_) | :mark_returned(_)
-      and effects.is_acceptable(earlier, change, today)
-      and not effects.is_premature(earlier, @held, change)
+      and effects.is_acceptable(earlier, change, today, :corrected)
+      and not effects.is_premature(earlier, @held, change, :corrected)
       and not effects.remembers(earlier, change))
 
   (:settle(id) | :mark_returned(id)) = change.action else return false
@@ -234,25 +239,25 @@ pub fn Register.would_take_report(self, change: Change, today: Date) -> Bool {
 
 // Returns what `apply` would make of this register, or none for a refusal or a repeat. It's for
 // claims, which can't call a method that edits.
-pub fn Register.with_change(self, change: Change, today: Date) -> Register? {
+pub fn Register.with_change(self, change: Change, today: Date, rules: Rules) -> Register? {
   var changed = self
-  outcome = changed.apply(change, today) catch _ { return none }
+  outcome = changed.apply(change, today, rules) catch _ { return none }
   if outcome is :repeat { none } else { changed }
 }
 
 // Takes the step that an entry describes. Returns none if it's refused.
-pub fn Register.enter(edit self, entry: Entry, today: Date) -> Outcome? {
+pub fn Register.enter(edit self, entry: Entry, today: Date, rules: Rules) -> Outcome? {
   match entry {
-    :change(change) => @apply(change, today) catch _ { none }
+    :change(change) => @apply(change, today, rules) catch _ { none }
     :hold(change, reason) => if @hold(change, reason, today) { :applied } else { :repeat }
     :dismiss(number, note) => @dismiss(number, note, today) catch _ { none }
   }
 }
 
 // This is to `enter` what `with_change` is to `apply`.
-pub fn Register.with_entry(self, entry: Entry, today: Date) -> Register? {
+pub fn Register.with_entry(self, entry: Entry, today: Date, rules: Rules) -> Register? {
   var changed = self
-  outcome = try changed.enter(entry, today)
+  outcome = try changed.enter(entry, today, rules)
   if outcome is :repeat { none } else { changed }
 }
 
@@ -263,7 +268,7 @@ pub fn Register.apply_new(edit self, change: Change, today: Date) -> Outcome fai
   spec earlier = (old @mandates).get(change.mandate)
   claim succeeds
     == (effects.is_acceptable_as_new(earlier, change, today)
-      and not effects.is_premature(earlier, old @held, change))
+      and not effects.is_premature(earlier, old @held, change, :corrected))
 
   // Whatever has happened since a change was accepted, giving it again does nothing.
   claim if succeeds { effects.remembers(@mandates.get(change.mandate), change) }
@@ -277,7 +282,7 @@ pub fn Register.apply_new(edit self, change: Change, today: Date) -> Outcome fai
 
   // All that `apply` claims of a change's effects holds here too.
   claim if succeeds and result is not :repeat {
-    identical((old self).with_change(change, today), some(self))
+    identical((old self).with_change(change, today, :corrected), some(self))
   }
 
   if change.action is :amend(amendment) and @mandates.get(change.mandate) is some(found) {

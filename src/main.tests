@@ -647,6 +647,18 @@ test "a last collection has to be a date, and no other column is optional" {
   })
 }
 
+test "an import with a misspelled last_collected is refused, and names the column" {
+  column = each("Last_Collected", " last_collected")
+  file = dated_header.replace("last_collected", column) + old_row("M1", "2026-11-03")
+  with_tool(() => {
+    expect run_command("import -", input: file) == failed(
+      2,
+      "the file has no column named last_collected, and has the unknown column \"{column}\"",
+    )
+    expect run_command("history M1") == failed(1, "M1: there's no such mandate")
+  })
+}
+
 test "an amended mandate is given its last collection only by a row with its present details" {
   row = old_row("M1", "2026-11-03")
   with_tool(() => {

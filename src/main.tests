@@ -659,6 +659,48 @@ test "an import with a misspelled last_collected is refused, and names the colum
   })
 }
 
+test "whatever an import's columns are, it doesn't succeed and drop a date" (seed: u64) {
+  set_time_limit(120s)
+  var rng = random.new(seed)
+  var names: List<Text> = [
+    "last_collected",
+    "LAST_COLLECTED",
+    "last_collected ",
+    "last collected",
+    "last_colected",
+    "last_collected\u{a0}",
+    "letzter_einzug",
+    "Signed",
+    "",
+  ]
+  rng.shuffle(edit names)
+  var columns: List<(Text, Text)> = [
+    ("mandate", "M1"),
+    ("debtor", "Ann"),
+    ("account", "DE01"),
+    ("creditor_ref", "GYM-1"),
+    ("signed", "2015-03-01"),
+  ]
+  extras = names.first_items(rng.below(4))
+  for name in extras { columns.push((name, "2026-11-03")) }
+  rng.shuffle(edit columns)
+  file =
+    columns.map(((name, _)) => name).join(",") + "\n" + columns.map(((_, cell)) => cell).join(",")
+  with_tool(() => {
+    ended = run_command("import -", input: file)
+    history = run_command("history M1")
+    if extras.is_empty() {
+      expect history.stdout.starts_with("M1 is active, lapse date 2018-03-01\n")
+    } else if extras.has("last_collected") {
+      expect history.stdout.starts_with("M1 is active, lapse date 2029-11-03\n")
+    } else {
+      (first, _) = columns.first_where(((name, _)) => extras.has(name)) else panic("it has one")
+      expect ended.exit_code == 2 and ended.stderr.ends_with(" unknown column \"{first}\"\n")
+      expect history == failed(1, "M1: there's no such mandate")
+    }
+  })
+}
+
 test "an amended mandate is given its last collection only by a row with its present details" {
   row = old_row("M1", "2026-11-03")
   with_tool(() => {

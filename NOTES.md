@@ -105,6 +105,8 @@ None.
   that day. If it settles now, on or after the corrected lapse date, the mandate lapses.
 - A refused row of an import gives one reason: that of its registration, or else that its
   `last_collected` is in the future, is before signing, or differs from the mandate's, in that order.
+- A column's name has to match exactly, in its case and its spaces. One with no name, as after a
+  trailing comma, is unknown to `import`. `batch` ignores the columns that it doesn't know.
 - `import` takes a file's rows in order, so a mandate's second row can give it the date.
 - `due` looks 90 days ahead unless `--days` says otherwise, and includes mandates that are past their
   lapse date and not yet marked.

@@ -85,10 +85,12 @@ cell changes nothing. The date can be from the day of signing to today, and `his
 `last collected, as imported`. A mandate gets one such date, which can't be corrected.
 
 **Give the date before the next nightly run.** A mandate that's already marked as lapsed, or is
-cancelled, is given the date and counted as `recorded`, but stays ended and takes no collection. A column
-with a misspelled name is ignored, so after an import, check that `mandates due --days 0` lists only
-mandates that should lapse. Then `mandates retry` records any collections that were held for lack of
-the date.
+cancelled, is given the date and counted as `recorded`, but stays ended and takes no collection. So after
+an import, check that `mandates due --days 0` lists only mandates that should lapse. Then `mandates retry`
+records any collections that were held for lack of the date.
+
+A file without `last_collected` is refused, with exit code 2, if it has a column that `import` doesn't
+know, since that may be a misspelling. A file that has `last_collected` may have any other columns.
 
 **The date doesn't count if that collection was returned.** That's so once the mandate has a returned
 collection that settled on that very day, in whichever order the import, the settlement and the return

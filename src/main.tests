@@ -659,6 +659,14 @@ test "an import with a misspelled last_collected is refused, and names the colum
   })
 }
 
+test "a missing column is named beside an unknown one, and batch still ignores unknown ones" {
+  with_tool(() => {
+    expect run_command("import -", input: "mandate,debtor,account,creditor_ref,Signed")
+      == failed(2, `the file has no column named signed, and has the unknown column "Signed"`)
+    expect output("batch -", "branch," + collections_header) == "0 recorded, 0 already recorded\n"
+  })
+}
+
 test "whatever an import's columns are, it doesn't succeed and drop a date" (seed: u64) {
   set_time_limit(120s)
   var rng = random.new(seed)
@@ -1125,6 +1133,79 @@ test "two nights of held rows, from the first file to the last retry" {
       H1,M9,C1,submitted,8.00,2022-05-02,there's no such mandate
       H5,M3,C2,submitted,7.50,2023-03-27,the mandate has lapsed
       H6,M2,C1,settled,,2022-06-05,"the collection was already settled, on another date"
+
+      """
+  })
+}
+
+test "reused ids and returned last collections, from the import to the lapse" {
+  with_tool(() => {
+    expect output(
+      "import -",
+      """
+        mandate,debtor,account,creditor_ref,signed,last_collected,branch
+        M1,Ann Lee,DE1,GYM-1,2017-06-01,,North
+        M2,Bob Roy,DE2,GYM-2,2019-12-20,,North
+        M3,Cy Poe,DE3,GYM-3,2015-03-01,2020-11-03,South
+        M4,Di Fox,DE4,GYM-4,2017-12-01,,South
+        M5,Ed Orr,DE5,GYM-5,2015-03-01,2020-11-03,South
+        M6,Fay Ito,DE6,GYM-6,2015-03-01,2020-11-03,South
+        """,
+    ) == "6 recorded, 0 already recorded\n"
+    misspelled = dated_header.replace("last_collected", "Last_Collected")
+      + "M7,Gil Ash,DE7,GYM-7,2015-03-01,2020-11-03\n"
+    refused = run_command("import -", input: misspelled)
+    expect (refused.exit_code, refused.stdout) == (2, "")
+      and refused.stderr.contains("Last_Collected")
+
+    still_held = """
+      H2 held: M1: another submission has that id
+      H3 held: M2: that collection was already submitted, with another date or amount
+      H4 held: M2: another submission has that id
+
+      """
+    expect hold("""
+      M1,DEC,submitted,30.00,2018-12-01
+      M1,DEC,settled,,2018-12-03
+      M1,DEC,submitted,30.00,2020-12-01
+      M1,DEC,returned,,2020-12-04
+      M2,C1,submitted,10.00,2022-11-01
+      M2,C1,returned,,2022-11-05
+      M2,C1,submitted,10.00,2022-11-16
+      M2,C1,settled,,2022-11-18
+      M3,C1,submitted,5.00,2020-11-01
+      M3,C1,returned,,2020-11-03
+      M3,C1,settled,,2020-11-03
+      M4,C1,submitted,5.00,2020-11-01
+      M4,C1,settled,,2020-11-03
+      M4,C1,returned,,2020-11-10
+      M5,C0,submitted,5.00,2020-10-01
+      M5,C0,settled,,2020-10-05
+      M5,C1,submitted,5.00,2020-11-01
+      M5,C1,settled,,2020-11-03
+      M5,C1,returned,,2020-11-20
+      M6,C1,submitted,5.00,2020-11-02
+      M6,C1,settled,,2020-11-04
+      M6,C1,returned,,2020-11-20
+      """)
+      == "H1 held: M1: that collection was already submitted, with another date or amount\n"
+        + still_held
+        + "18 recorded, 0 already recorded, 4 held, 0 dismissed\n"
+    expect import_dated("""
+      M3,Cy Poe,DE3,GYM-3,2015-03-01,2020-11-03
+      M4,Di Fox,DE4,GYM-4,2017-12-01,2020-11-03
+      """)
+      == "1 recorded, 1 already recorded\n"
+    expect output("dismiss H1 --reason 'the id was used twice'") == "recorded: H1 is dismissed\n"
+    expect output("retry") == still_held + "0 recorded, 3 held\n"
+    expect output("lapse") == """
+      M1 lapsed on 2021-12-03
+      M3 lapsed on 2018-03-01
+      M4 lapsed on 2020-12-01
+      M5 lapsed on 2023-10-05
+      M6 lapsed on 2023-11-03
+      M2 waits for H4
+      5 marked as lapsed
 
       """
   })

@@ -78,14 +78,7 @@ fn read_rows<T: csv.Csv + Owned>(
   var rows = List<Row>()
   {
     var reader = csv.named_reader(text, ',')
-
-    // An empty file is what a failed download leaves, so it mustn't pass for a quiet night.
-    for name in csv.column_names<T>() {
-      if not reader.names.has(name) and not optional_columns.has(name) {
-        fail Failure.bad_input("the file has no column named {name}")
-      }
-    }
-
+    check_columns(reader.names, csv.column_names<T>(), optional_columns)
     options = csv.RecordOptions { allow_missing: optional_columns }
     while reader.next() { rows.push(to_row(reader.decode<T>(options), reader.line)) }
   } catch e {
@@ -97,4 +90,21 @@ fn read_rows<T: csv.Csv + Owned>(
   }
 
   rows
+}
+
+fn check_columns(given: [Text], known: [Text], optional: [Str]) fails Failure {
+  missing = known.filter(name => not given.has(name))
+
+  // If an optional column is missing, one that isn't known may be a misspelling of it.
+  if missing.any(name => optional.has(name))
+      and given.first_where(name => not known.has(name)) is some(unknown) {
+    fail Failure.bad_input(
+      "the file has no column named {missing[0]}, and has the unknown column \"{unknown}\""
+    )
+  }
+
+  // An empty file is what a failed download leaves, so it mustn't pass for a quiet night.
+  if missing.first_where(name => not optional.has(name)) is some(name) {
+    fail Failure.bad_input("the file has no column named {name}")
+  }
 }

@@ -64,3 +64,67 @@ chmod +x stopping/sync
 if PATH=$PWD/stopping:$PATH sh -c "$backup"; then fail 'it succeeded without a sync'; fi
 change
 expect_backup
+
+# Each program that a backup might run is wrapped, so that call number $FAULT_AT can meet $FAULT.
+mkdir "$top/faulty"
+for tool in mktemp mkdir flock cp tar sync mandates date mv rm; do
+  cat > "$top/faulty/$tool" <<END
+#!/bin/sh
+echo $tool >> calls
+if [ \$(wc -l < calls) != \$FAULT_AT ]; then exec $(command -v $tool) "\$@"; fi
+touch met
+case \$FAULT in
+  error) exit 1 ;;
+  full) ulimit -f 1; trap '' XFSZ; exec $(command -v $tool) "\$@" ;;
+  kill) $(command -v $tool) "\$@"; kill -9 \$BACKUP_PID; exit 1 ;;
+esac
+END
+  chmod +x "$top/faulty/$tool"
+done
+
+for fault in error full kill; do
+  begin "a fault of the kind $fault"
+  for at in $(seq 30); do
+    scene="$fault at call $at"
+    change
+    rm -f calls met
+    code=0
+    FAULT=$fault FAULT_AT=$at PATH=$top/faulty:$PATH \
+      sh -c "export BACKUP_PID=\$\$; $backup" > out 2>&1 || code=$?
+    check_backups
+    [ $code != 0 ] || [ $added = 1 ] || fail "it succeeded, and left $added new backups"
+    change
+    expect_backup
+    [ -e met ] || break
+  done
+done
+
+begin 'a register that is damaged, empty or missing'
+expect_backup
+mv data whole
+for setup in 'cp -a whole data; : > data/journal.0' 'mkdir data' 'ln -s nowhere data' true; do
+  sh -c "$setup"
+  if sh -c "$backup" > out 2>&1; then fail "it succeeded after: $setup"; fi
+  rm -rf data
+done
+mv whole data
+check_backups
+[ $added = 0 ] || fail 'a backup that failed was kept'
+
+begin 'backups at the same time'
+sh -c "$backup" &
+other=$!
+sh -c "$backup" && wait $other || fail 'one of them failed'
+check_backups
+[ $added = 2 ] || fail "two left $added new backups"
+
+begin 'a change during the copy'
+mkdir watching
+cat > watching/cp <<END
+#!/bin/sh
+flock --nonblock data/ true || touch was_locked
+exec $(command -v cp) "\$@"
+END
+chmod +x watching/cp
+PATH=$PWD/watching:$PATH sh -c "$backup"
+[ -e was_locked ] || fail 'nothing kept it out'

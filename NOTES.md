@@ -32,6 +32,8 @@ None.
 14. A crash keeps all of an import's mandates and dates, or none.
 15. Once a reused id's submission is held, `batch --hold` and `retry` never put its settlement or
     return on the old collection.
+16. README.md's backup command leaves a separate copy with every change that was acknowledged before
+    it began, or fails. It never spoils an earlier backup, and an interrupted one doesn't block the next.
 
 ## Other rules
 - Today is the date in the machine's time zone, or in TZ. No change may be dated after it, or before

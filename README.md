@@ -160,8 +160,15 @@ backup, record what has happened since before `lapse` runs, or it may end mandat
 To take a safe copy, hold the folder's lock so that no command writes meanwhile, and copy all of it
 to a new folder. Give the copy its real name only once it's complete and opens:
 
-    flock --shared data cp -a data backup.partial && sync &&
-      mandates --data backup.partial due > /dev/null && mv backup.partial "backup-$(date +%F)"
+    copy=$(mktemp -d backup.partial.XXXXXX) &&
+      flock --shared data/ cp -RLp data/. "$copy" && sync "$copy"/* "$copy" &&
+      mandates --data "$copy" due > /dev/null &&
+      mv -T "$copy" "backup-$(date +%F-%H%M%S)-${copy##*.}" && sync .
+
+Each run makes a folder of its own, such as `backup-2027-01-07-230000-x7Kq2b`, even if `data` is a link.
+It has every change that was acknowledged before the run began, or else the command fails. A run that
+fails or is interrupted may leave a `backup.partial.*` folder. That's no backup, and is in no later
+run's way, so delete it when none is running. The command needs `flock` and GNU coreutils.
 
 Restore the whole folder too, and never mix the files of two copies. A copy that has no journal.count
 is refused, unless its log was also cut before the first change that this version recorded. If only
@@ -245,6 +252,7 @@ These hold for the commands:
   every acknowledged one. That's tested by simulating a fault at each file operation, and by real kills.
 - That a file that's cut at any byte, emptied or missing gives the whole register or a refusal that
   changes no file, and that a crash never causes that refusal.
+- The backup command, just as it's printed above, with an error, a failed write or a kill at each step.
 - That a power loss takes back nothing that `history` or `due` has shown, even just after a crash.
 - That a run begins from all of the journal's records, and that an earlier version's journal replays.
 - Runs that overlap, reporting a damaged journal, and whether a disk failure's message is right about

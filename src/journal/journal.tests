@@ -1,5 +1,7 @@
 import file_details
+import random
 import system { FakeDisk }
+import tasks
 import rules/changes { Amendment, Change, Details, Id }
 import ./examples
 
@@ -274,4 +276,43 @@ test "the count gets the log's permissions, whoever makes it" {
   file_details.chmod("data/journal.0", mode)
   _ = staged(["M2"]).commit()
   expect file_details.metadata("data/journal.count", true)?.mode == mode
+}
+
+// Keeps the journal for `takes`, as a report on a large register does, and returns when it got it.
+fn slow_report(takes: Duration) -> MonotonicTime {
+  _lock = lock_existing("data", shared: true)
+  began = Clock.monotonic()
+  _ = tasks.sleep(takes)
+  began
+}
+
+test "however reports overlap, they run side by side, and a change waits only for earlier ones" (
+  seed: u64,
+  is_init: Bool,
+) {
+  set_time_limit(120s)
+  create("data")
+  var rng = random.new(seed)
+  loops = List.filled_by(1 + rng.below(5), _ => (10ms * rng.below(90), 100ms * (5 + rng.below(11))))
+  longest = loops.map(((_, takes)) => takes).max() else panic("there's a loop")
+  arrival = 1s + 10ms * rng.below(200)
+  start = Clock.monotonic()
+  (delays, waited) = tasks.all(
+    () => tasks.map(loops, ((offset, takes)) => {
+      _ = tasks.sleep(offset)
+      delay = slow_report(takes) - (start + offset)
+      for _ in 0..10 { _ = slow_report(takes) }
+      delay
+    }),
+    () => {
+      _ = tasks.sleep(arrival)
+      if is_init { create("data") } else { _ = staged(["M1"]).commit() }
+      Clock.monotonic() - (start + arrival)
+    },
+  )
+
+  // A run that waits looks again only every so often.
+  slack = 100ms
+  expect delays.all(delay => delay <= slack)
+  expect waited <= longest + slack
 }

@@ -34,6 +34,7 @@ None.
     return on the old collection.
 16. README.md's backup command leaves a separate copy with every change that was acknowledged before
     it began, or fails. It never spoils an earlier backup, and an interrupted one doesn't block the next.
+17. Reports that keep overlapping never keep a change waiting. They run side by side and write nothing.
 
 ## Other rules
 - Today is the date in the machine's time zone, or in TZ. No change may be dated after it, or before

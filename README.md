@@ -52,7 +52,7 @@ first was cut short or lost its output, only `history` shows them.
 After a crash, run the same command or file again. What's already recorded isn't recorded twice.
 An amendment that a later one has replaced is refused, so that it can't bring back old details.
 So is a registration whose details have been amended since.
-Runs that overlap take turns. The journal's files can be read only by the user who ran `init`.
+The journal's files can be read only by the user who ran `init`.
 
 | Exit code | Meaning |
 |-|-|
@@ -68,6 +68,19 @@ and the run that holds them takes 3 seconds and 1.9 GB.
 
 The code has three layers: src/rules (no input or output), src/journal and src/command. NOTES.md has
 the smaller rules.
+
+## Taking turns
+Reports (`history`, `due` and `held`) run side by side and write nothing. Any other command is a change,
+and has the register to itself. It waits for the reports that are already running, and later ones wait
+for it. These limits remain:
+- Changes that wait together go in no fixed order, and a round of reports can go between two of them. So
+  under a constant stream of changes, no run's wait has a bound.
+- A run that's paused, as by Ctrl-Z, while it has the register or is next in line, keeps the changes
+  waiting, and the reports behind them.
+- A backup, and a run of an earlier version, are kept apart from changes but don't wait in line. So backups
+  or such reports that keep overlapping can still keep a change waiting.
+- Don't run `mandates` on a register while you hold its lock with `flock`. Even a report would then wait
+  forever, behind any change that's waiting for you.
 
 ## Taking on an old mandate
 Give `import` the optional column `last_collected`, with the day on which the mandate's last collection
@@ -255,8 +268,8 @@ These hold for the commands:
 - The backup command, just as it's printed above, with an error, a failed write or a kill at each step.
 - That a power loss takes back nothing that `history` or `due` has shown, even just after a crash.
 - That a run begins from all of the journal's records, and that an earlier version's journal replays.
-- Runs that overlap, reporting a damaged journal, and whether a disk failure's message is right about
-  what may have been recorded.
+- Runs that overlap and how long a change waits, reporting a damaged journal, and whether a disk
+  failure's message is right about what may have been recorded.
 - That the history has every change that was acknowledged, once and in order.
 - Which reason a refusal gives.
 - That `batch` takes a file's rows in order of date, so that a settlement in time counts before a late one.

@@ -20,6 +20,7 @@ import rules/mandate { Summary }
 import rules/register { Entry, Register }
 import server/wal
 import ./count
+import ./turns
 
 const log_name = "journal"
 
@@ -450,7 +451,7 @@ fn replays_to_draft(batch: Batch, edit replayed: Register) -> Bool {
 fn lock_new(folder: Path) -> io.Lock fails Failure {
   {
     io.make_folders(folder)
-    io.lock("{folder}/")
+    turns.lock(folder, log_file(folder, 0), shared: false)
   } catch e {
     fail Failure.unavailable("{e}")
   }
@@ -462,7 +463,7 @@ fn lock_existing(folder: Path, shared: Bool) -> io.Lock fails Failure {
       or io.exists(log_file(folder, 1))
       or io.exists("{folder}/{count.file_name}")
     if not has_journal { fail Failure.no_register }
-    io.lock("{folder}/", shared: shared)
+    turns.lock(folder, log_file(folder, 0), shared)
   } catch io.Error(e) {
     fail Failure.unavailable("{e}")
   }

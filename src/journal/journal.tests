@@ -316,3 +316,25 @@ test "however reports overlap, they run side by side, and a change waits only fo
   expect delays.all(delay => delay <= slack)
   expect waited <= longest + slack
 }
+
+test "changes that wait together among reports are all recorded, each after one round at most" {
+  create("data")
+  ids: List<Id> = ["M1", "M2", "M3"]
+  start = Clock.monotonic()
+  (_, ends) = tasks.all(
+    () => tasks.map_index(3, number => {
+      _ = tasks.sleep(300ms * number)
+      for _ in 0..10 { _ = slow_report(1s) }
+    }),
+    () => tasks.map(ids, id => {
+      _ = tasks.sleep(700ms)
+      batch = staged([id])
+      _ = tasks.sleep(1s)
+      _ = batch.commit()
+      Clock.monotonic()
+    }),
+  )
+
+  expect recorded_ids().sorted() == ids
+  expect ends.all(end => end - start <= 700ms + 2.2s * ids.size)
+}

@@ -49,6 +49,11 @@ expect_last_line '0 recorded, 20000 already recorded' import dated.csv
 "$PROGRAM" due --days 1100 > out
 [ "$(grep -c "^$((year + 2))-12-31 " out)" -eq 19000 ]
 
+# Every id is used again for another amount, and is returned. None of that reaches a collection.
+sed 's/,12.50,/,99.00,/; s/,settled,/,returned,/' collections.csv > reused.csv
+expect_last_line '0 recorded, 0 already recorded, 2160000 held, 0 dismissed' batch --hold reused.csv
+[ "$(grep -c 'another submission has that id' out)" -eq 1079999 ]
+
 # The same rows are all held, since their mandates aren't registered yet, and then are recorded.
 rm -r data
 expect_last_line 'the register is ready' init

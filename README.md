@@ -64,7 +64,7 @@ The journal's files can be read only by the user who ran `init`.
 
 Every run replays the whole journal. With 10,000 mandates and ten years of monthly collections, that
 takes about a second and about 700 MB of memory. With every one of those rows held, it's about 1.2 GB,
-and the run that holds them takes 3 seconds and 1.9 GB.
+and the run that holds them takes 3 seconds and 2 GB.
 
 The code has three layers: src/rules (no input or output), src/journal and src/command. NOTES.md has
 the smaller rules.
@@ -110,9 +110,9 @@ collection that settled on that very day, in whichever order the import, the set
 are recorded. Only the day is compared. So the date still counts if the settlement is a day off, or
 isn't recorded at all, and it stops counting for the return of another collection of the same day.
 
-**Record an earlier good collection first,** with `submit` and `settle`, before you record such a return
-or import such a date. Otherwise the lapse date goes back to 36 months after signing, a collection from
-then on is refused, and the mandate may lapse that night.
+**Record an earlier good collection first,** with `submit` and `settle`, before the last of those three
+is recorded. Otherwise the lapse date can go back to 36 months after signing. A collection that's dated
+from then on is refused, and the mandate may lapse that night.
 
 An earlier version counted the date even then. Its register keeps every change and each mandate's status,
 even a collection that the wrong date let in, and takes the corrected lapse date, which `history` shows

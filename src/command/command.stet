@@ -219,8 +219,6 @@ fn stage_or_hold_all(edit batch: journal.Batch, rows: [Change]) -> (List<Fate>, 
   var fates = List<Fate>(), ended = Map<Id, Date>()
   var submissions = HeldSubmissions.of(batch.draft.held)
   for at, row in rows {
-    invariant submissions.covers(batch.draft.held)
-    invariant spares_old_collections(start, batch.draft)
     invariant fates.size == at and accounts_for(batch.draft, rows[..at])
     invariant every id: Id {
       if is_lapsed(start, id) { is_lapsed(batch.draft, id) }
@@ -228,6 +226,9 @@ fn stage_or_hold_all(edit batch: journal.Batch, rows: [Change]) -> (List<Fate>, 
 
     // A lapse is final, so the list that each row adds to is right for the whole run so far.
     invariant lists_lapses(ended, start, batch.draft)
+
+    // A row that's in doubt stays so, and so what each step spares is spared for the whole run.
+    invariant spares_old_collections(start, batch.draft)
 
     fates.push(stage_or_hold(edit batch, row, edit submissions, edit ended))
   }

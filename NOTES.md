@@ -4,37 +4,29 @@
 None.
 
 ## Rules that must always hold
-1. A change that I was told is recorded, or that a report has shown me, survives any crash or power
-   loss. After one, the register is what the changes up to some point made it, with no gap and no
-   half of a batch.
-2. A mandate's lapse date is 36 calendar months after its latest settled collection, or after
-   signing if it has none, with the day clamped to the end of the month. An imported
-   `last_collected` counts as a collection that settled on that day, however long after signing,
-   unless the mandate has a returned collection that settled on that same day.
-3. A returned collection never gives a mandate more time, even as its `last_collected`, in whichever
-   order the import, its settlement and its return are recorded.
-4. A lapsed or cancelled mandate never accepts a new collection, and never becomes active again, not
-   even by a `last_collected`.
-5. The nightly run marks every mandate whose lapse date has come, apart from those of rule 12, and
-   none before its time.
-6. A change that's refused changes no mandate, and running a job again records or holds nothing twice.
-7. An auditor sees every change to a mandate, in the order in which it was recorded.
-8. A register with one damaged file never passes for an older one. It opens with every acknowledged
-   change, or every command refuses it and leaves its files as they are. A crash alone never stops it
-   from opening.
-9. `batch` and `retry` list exactly the mandates that they ended.
-10. No row of a file run with `--hold` is lost: each is recorded, waiting or dismissed, through any
-    crash or rerun. A held row keeps its number and its first reason, and no number is used again.
-11. A held row moves no date and adds no collection until the rules accept it.
-12. No mandate is marked as lapsed while a settlement dated before its lapse date is waiting.
-13. A mandate gets at most one `last_collected`, which never changes. One that's given none lapses by
-    its signing and its recorded collections alone.
-14. A crash keeps all of an import's mandates and dates, or none.
-15. Once a reused id's submission is held, `batch --hold` and `retry` never put its settlement or
-    return on the old collection.
-16. README.md's backup command leaves a separate copy with every change that was acknowledged before
+1. After any crash or power loss the register opens, and is what the changes up to some point made it.
+   That includes every change that was acknowledged or that a report has shown. Each command is in it
+   whole or not at all, with all of its mandates, dates and held rows.
+2. A mandate's lapse date is 36 calendar months after its latest settled collection that hasn't been
+   returned, or after signing if it has none, with the day clamped to the end of the month. It can be
+   given one `last_collected`, which never changes. That counts as a settled collection, however long
+   after signing, unless a returned collection settled on the same day. The order in which the import,
+   the settlement and the return are recorded makes no difference.
+3. A lapsed or cancelled mandate never accepts a new collection, and never becomes active again.
+4. No mandate is marked as lapsed before its lapse date, or while a settlement dated before that date is
+   waiting. The nightly run marks all the others, and lists exactly the mandates that it ended.
+5. A change that's refused or held changes no mandate, and running a job again records or holds nothing
+   twice.
+6. Every row of a file that's run with `--hold` is recorded, waiting or dismissed. A held row keeps its
+   number and its first reason, and no number is used again.
+7. Once a reused id's submission is held, `batch --hold` and `retry` never put its settlement or return
+   on the old collection.
+8. An auditor sees every change to a mandate, in the order in which it was recorded.
+9. A register with one damaged file never passes for an older one. It opens with every acknowledged
+   change, or every command refuses it and leaves its files as they are.
+10. README.md's backup command leaves a separate copy with every change that was acknowledged before
     it began, or fails. It never spoils an earlier backup, and an interrupted one doesn't block the next.
-17. Reports that keep overlapping never keep a change waiting. They run side by side and write nothing.
+11. Reports that keep overlapping never keep a change waiting. They run side by side and write nothing.
 
 ## Other rules
 - Today is the date in the machine's time zone, or in TZ. No change may be dated after it, or before

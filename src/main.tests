@@ -1,4 +1,5 @@
 // These tests run the real main on a simulated machine, where today is 2027-03-01.
+import codec
 import random
 import server/scenarios {
   CommandResult, check_all_or_nothing, check_concurrent, main_host, move_clock, power_loss,
@@ -59,6 +60,24 @@ test "today is the local date" {
     today = registration("M1", "2027-03-01")
     expect run_command("TZ=HST10 {today}") == failed(1, "M1: the date is in the future")
     expect output(today) == "recorded: M1 is active, lapse date 2030-03-01\n"
+  })
+}
+
+test "a mandate's life, one command at a time" {
+  active = "recorded: M1 is active, lapse date 2027-02-28\n"
+  cancelled = "recorded: M1 is cancelled on 2026-03-03\n"
+  with_tool(() => {
+    expect output(registration("M1", "2024-02-29").replace("DE01", "DE1")) == active
+    expect output("amend M1 --account DE2 --on 2025-06-01") == active
+    file = "mandate,debtor,account,creditor_ref,signed\nM1,Ann Lee,DE3,GYM-1,2024-02-29\n"
+    expect run_command("import -", input: file) == file_refused([
+      "line 2: M1: that id is already registered, with another date or other details",
+    ])
+    expect output("submit M1 C1 12.50 --on 2026-03-02") == active
+    expect output("cancel M1 --on 2026-03-03") == cancelled
+    expect output("return M1 C1 --on 2026-03-06") == cancelled
+    expect run_command("submit M1 C2 12.50 --on 2026-03-01")
+      == failed(1, "M1: the mandate was cancelled")
   })
 }
 
@@ -630,6 +649,21 @@ test "an import names each refused row once, and then keeps no mandate and no da
     ])
     expect output("history M1") == history
     expect run_command("history M2") == failed(1, "M2: there's no such mandate")
+  })
+}
+
+test "an import's row with no last collection and another detail is refused, and isn't a repeat" {
+  (registered, other) = each(("Ann Lee", "Bob Roy"), ("DE01", "DE02"), ("GYM-1", "GYM-2"))
+  with_empty_cell = dated_header + old_row("M1", "")
+  without_column = with_empty_cell.replace(",last_collected\n", "\n").replace(",\n", "\n")
+  file = each(with_empty_cell, without_column)
+  with_tool(() => {
+    expect output("import -", file) == "1 recorded, 0 already recorded\n"
+    history = output("history M1")
+    expect run_command("import -", input: file.replace(registered, other)) == file_refused([
+      "line 2: M1: that id is already registered, with another date or other details",
+    ])
+    expect output("history M1") == history
   })
 }
 
@@ -1495,5 +1529,35 @@ test "whatever fails, an earlier version's register takes its first new change, 
   scenarios.run(main, autostart: false, () => {
     for (path, contents) in examples.earlier_version_files() { write_file(path, contents) }
     check_all_or_nothing("cancel M1", reads: ["history M1"])
+  })
+}
+
+const expected_log =
+  "0a323138343231333439362031200a0a3134303736383838373320313520852f279575fd7a63ecabedc0646a"
+    + "01198e51a303e44e9bea26f6196f40c1a85c83bc21f54413ee4547594d2d3147416e6e204c65654444453031"
+    + "424d31191851c044bf424d31196f40c1a85c83bc21f54413ee4547594d2d3147416e6e204c65654444453031"
+    + "424d32600a0a333937363837303530322031333720852f279575fd7a63ecabedc0646a01198e51a103e44e9b"
+    + "ea26f6198e51c1262e83bc21f54413eee0e04444453032424d31600a0a333134303333333239322032303420"
+    + "852f279575fd7a63ecabedc0646a01198e51a103e44e9bea26f6195651c2cef542433119f401424d3162c27e"
+    + "e483e44e9bea26f6195751c136e1424331424d39c01a2ac1207383e44e9bea26f6195851c136e1424331424d"
+    + "310a0a3733363637343636382033313020852f279575fd7a63ecabedc0646a01198e51a103e44e9bea26f619"
+    + "8e51c1eabd424331424d31600a0a333831393431353236342033363520852f279575fd7a63ecabedc0646a01"
+    + "198e516061c2ee220141780a0a333130383533393036392034303820852f279575fd7a63ecabedc0646a0119"
+    + "8e51a103e44e9bea26f6198e51c0759a424d31600a0a323538343334363538372034363120852f279575fd7a"
+    + "63ecabedc0646a01198e51a103e44e9bea26f6198e51c05a85424d32600a0a363836343230363034203d3531"
+    + "340a"
+
+// Between them, these commands write every kind of step, in both of a record's lists.
+test "the journal is written byte for byte as it always was" {
+  with_tool(() => {
+    _ = import_dated(old_row("M1", "2026-11-03") + old_row("M2", ""))
+    _ = output("amend M1 --account DE02")
+    _ = hold("M1,C1,submitted,5,2027-01-04\nM9,C1,settled,,2027-01-05\nM1,C1,settled,,2027-01-06")
+    _ = output("return M1 C1")
+    _ = output("dismiss H1 --reason x")
+    _ = output("cancel M1")
+    _ = output("lapse")
+    log = read_file_bytes("data/journal.0") else panic("the log starts in this file")
+    expect codec.hex(log[..log.find_or_end(0)]) == expected_log
   })
 }

@@ -1,5 +1,6 @@
 // Reads the CSV files that hold many changes at once. Columns are found by their names.
 import csv
+import io
 import time { Date }
 import rules/changes { Action, Amount, Change, Detail, Details, Id }
 import rules/dormancy { EventDate }
@@ -32,8 +33,8 @@ data CollectionRow {
 
 CollectionRow is csv.Csv
 
-pub fn mandates(text: Str) -> List<Row> {
-  read_rows<MandateRow>(text, ["last_collected"], (row, line) => {
+pub fn mandates(file: Path?) -> List<Row> {
+  read_rows<MandateRow>(file, ["last_collected"], (row, line) => {
     details = Details {
       debtor: row.debtor,
       account: row.account,
@@ -47,8 +48,8 @@ pub fn mandates(text: Str) -> List<Row> {
 
 // Returns the rows in order of date. Otherwise a settlement that came too late could end a mandate
 // before a later row showed that another had come in time.
-pub fn collections(text: Str) -> List<Row> {
-  var rows = read_rows<CollectionRow>(text, [], (row, line) => {
+pub fn collections(file: Path?) -> List<Row> {
+  var rows = read_rows<CollectionRow>(file, [], (row, line) => {
     action = row.action() else fail Failure.bad_input(
       "line {line}: a submitted collection needs an amount, and no other has one"
     )
@@ -71,10 +72,11 @@ fn CollectionRow.action(self) -> Action? {
 }
 
 fn read_rows<T: csv.Csv + Owned>(
-  text: Str,
+  file: Path?,
   optional_columns: [Str],
   to_row: fn(T, Int) -> Row fails Failure,
 ) -> List<Row> {
+  text = read_text(file)
   var rows = List<Row>()
   {
     var reader = csv.named_reader(text, ',')
@@ -90,6 +92,12 @@ fn read_rows<T: csv.Csv + Owned>(
   }
 
   rows
+}
+
+// Reads standard input if there's no file.
+fn read_text(file: Path?) -> Text {
+  contents = io.reader_or_stdin(file).read_all() catch e { fail Failure.bad_input("{e}") }
+  contents.into_text() else fail Failure.bad_input("the file isn't UTF-8")
 }
 
 fn check_columns(given: [Text], known: [Text], optional: [Str]) fails Failure {

@@ -4,27 +4,27 @@ pub module
 import cli
 import io
 import journal
-import system
 import time { Date }
-import zone
-import rules/changes { Action, Change, Detail, Id, Outcome, Refusal }
+import rules/changes { Change, Id, Outcome, Refusal }
 import rules/dormancy { EventDate }
 import rules/effects
-import rules/held { CollectionChange, DismissalRefusal }
+import rules/held { CollectionChange }
 import rules/register { Register }
 import rules/reused_ids { HeldSubmissions }
 import ./batch_file { Row }
+import ./dismissals
 import ./failure { Failure }
-import ./options { Command, Options, RowName }
+import ./lapses
+import ./one_change { record }
+import ./options { Command, Options }
+import ./queries
 import ./reports { Fate }
-
-// Where and when a command runs.
-type Session { folder: Path, today: EventDate }
+import ./session { Session }
 
 pub fn run() -> u8 {
   given = cli.read<Options>("mandates") catch e { return cli.report(e) }
   folder = given.folder?.path() else "data"
-  print(Session { folder, today: local_date() }.perform(given.command)) catch e {
+  print(perform(Session(folder), given.command)) catch e {
     return match e {
       Failure(problem) => problem.report()
       journal.Failure(problem) => failure.report_journal_failure(problem)
@@ -38,63 +38,39 @@ fn print(output: Str) {
   io.write_stdout(output) catch e { fail Failure.output_lost("{e}") }
 }
 
-fn read_input(file: Path?) -> Text {
-  contents = io.reader_or_stdin(file).read_all() catch e { fail Failure.bad_input("{e}") }
-  contents.into_text() else fail Failure.bad_input("the file isn't UTF-8")
-}
-
-fn local_date() -> EventDate {
-  here = zone.local(system.time_zone()) catch e { fail Failure.bad_input("{e}") }
-  EventDate.of(here.to_local(Clock.now()).date) else fail Failure.bad_input("the clock is wrong")
-}
-
-fn Session.perform(self, command: Command) -> Text {
+fn perform(session: Session, command: Command) -> Text {
   match command {
     :init => {
-      journal.create(@folder)
+      journal.create(session.folder)
       "the register is ready\n"
     }
-    :register(mandate, signing) => @record(mandate, :register(signing.details()), signing.signed)
-    :amend(mandate, amending) => @record(mandate, :amend(amending.amendment()), amending.on)
-    :cancel(mandate, dated) => @record(mandate, :cancel, dated.on)
-    :submit(mandate, id, amount, dated) => @record(mandate, :submit(id, amount), dated.on)
-    :settle(mandate, id, dated) => @record(mandate, :settle(id), dated.on)
-    :mark_returned(mandate, id, dated) => @record(mandate, :mark_returned(id), dated.on)
-    :import_mandates(file) => @record_all(batch_file.mandates(read_input(file.path())))
+    :register(mandate, signing) =>
+      record(session, mandate, :register(signing.details()), signing.signed)
+    :amend(mandate, amending) => record(session, mandate, :amend(amending.amendment()), amending.on)
+    :cancel(mandate, dated) => record(session, mandate, :cancel, dated.on)
+    :submit(mandate, id, amount, dated) => record(session, mandate, :submit(id, amount), dated.on)
+    :settle(mandate, id, dated) => record(session, mandate, :settle(id), dated.on)
+    :mark_returned(mandate, id, dated) => record(session, mandate, :mark_returned(id), dated.on)
+    :import_mandates(file) => record_all(session, batch_file.mandates(file.path()))
     :batch(file, batching) => {
-      rows = batch_file.collections(read_input(file.path()))
-      if batching.hold { @record_or_hold(rows.map(row => row.change)) } else { @record_all(rows) }
+      rows = batch_file.collections(file.path())
+      if batching.hold {
+        record_or_hold(session, rows.map(row => row.change))
+      } else {
+        record_all(session, rows)
+      }
     }
-    :retry => @retry()
-    :dismiss(names, dismissing) => @dismiss(names, dismissing.reason)
-    :held(listing) => reports.held_rows(journal.read(@folder).held, listing.all)
-    :lapse => @lapse()
-    :due(horizon) => @due(horizon.days)
-    :history(mandate) => @history(mandate)
+    :retry => retry(session)
+    :dismiss(names, dismissing) => dismissals.dismiss(session, names, dismissing.reason)
+    :lapse => lapses.mark_all(session)
+    :held(listing) => queries.held_rows(session, listing.all)
+    :due(horizon) => queries.due(session, horizon.days)
+    :history(mandate) => queries.history(session, mandate)
   }
-}
-
-fn Session.record(self, id: Id, action: Action, on: EventDate?) -> Text {
-  claim if succeeds { journal.Batch.commit returned _ }
-  claim before journal.Batch.commit(batch) {
-    batch.draft.mandates.get(id) is some(found)
-      and effects.shows(found, Change { mandate: id, on: on else @today, action })
-  }
-
-  change = Change { mandate: id, on: on else @today, action }
-  var batch = journal.begin(@folder, @today)
-  outcome = batch.stage(change) catch refusal {
-    batch.abandon()
-    fail Failure.refused("{id}: {refusal.message}")
-  }
-
-  register = batch.commit()
-  mandate = register.mandates.get(id) else panic("an accepted change has a mandate")
-  "{reports.verdict(outcome)}: {id} is {reports.standing(mandate.summary())}\n"
 }
 
 // Goes on past a refusal, so that one run reports every row that needs mending.
-fn Session.record_all(self, rows: [Row]) -> Text {
+fn record_all(session: Session, rows: [Row]) -> Text {
   // A file is one batch, which is committed only if it has every row.
   claim if succeeds { journal.Batch.commit returned _ }
   claim before journal.Batch.commit(batch) { has_all(batch, rows) }
@@ -108,7 +84,7 @@ fn Session.record_all(self, rows: [Row]) -> Text {
     }
   }
 
-  var batch = journal.begin(@folder, @today)
+  var batch = journal.begin(session.folder, session.today)
   spec start = batch.draft
   var repeats = 0, refusals = List<Text>(), ended = Map<Id, Date>()
   for at, row in rows {
@@ -179,7 +155,7 @@ fn stage_row(edit batch: journal.Batch, row: Row, edit ended: Map<Id, Date>) -> 
   if dated is :applied { dated } else { outcome }
 }
 
-fn Session.record_or_hold(self, rows: [Change]) -> Text {
+fn record_or_hold(session: Session, rows: [Change]) -> Text {
   claim if succeeds { journal.Batch.commit returned _ }
   claim before journal.Batch.commit(batch) { accounts_for(batch.draft, rows) }
   claim before reports.file_taken(ended, _) {
@@ -188,13 +164,13 @@ fn Session.record_or_hold(self, rows: [Change]) -> Text {
     }
   }
 
-  var batch = journal.begin(@folder, @today)
+  var batch = journal.begin(session.folder, session.today)
   (fates, ended) = stage_or_hold_all(edit batch, rows)
   _ = batch.commit()
   reports.file_taken(ended, fates)
 }
 
-fn Session.retry(self) -> Text {
+fn retry(session: Session) -> Text {
   claim if succeeds { journal.Batch.commit returned _ }
   claim before reports.retried(ended, _, _, _) {
     any journal.begin(_, _) returned begun {
@@ -202,7 +178,7 @@ fn Session.retry(self) -> Text {
     }
   }
 
-  var batch = journal.begin(@folder, @today)
+  var batch = journal.begin(session.folder, session.today)
   rows = batch.draft.held.to_retry()
   (fates, ended) = stage_or_hold_all(edit batch, rows)
   reports.retried(ended, rows, fates, batch.commit().held)
@@ -361,100 +337,4 @@ spec fn has_row(draft: Register, row: Row) -> Bool {
   draft.mandates.get(row.change.mandate) is some(found)
     and effects.remembers(found, row.change)
     and if row.last_collected is some(date) { found.last_collected_on is some(on) and on == date }
-}
-
-fn Session.dismiss(self, names: [RowName], note: Detail) -> Text {
-  claim if succeeds { journal.Batch.commit returned _ }
-  claim before journal.Batch.commit(_) { stage_dismissal never failed }
-
-  var batch = journal.begin(@folder, @today), text = ""
-  for name in names {
-    outcome = stage_dismissal(edit batch, name, note) catch refusal {
-      batch.abandon()
-      fail Failure.refused("{name}: {refusal.message}")
-    }
-
-    text.add("{reports.verdict(outcome)}: {name} is dismissed\n")
-  }
-
-  _ = batch.commit()
-  text
-}
-
-fn stage_dismissal(edit batch: journal.Batch, name: RowName, note: Detail) -> Outcome
-    fails DismissalRefusal {
-  number = options.row_number(name) else fail DismissalRefusal.unknown_row
-  batch.dismiss(number, note)
-}
-
-fn Session.lapse(self) -> Text {
-  claim if succeeds { journal.Batch.commit returned _ }
-  claim before journal.Batch.commit(batch) {
-    every id, found in batch.draft.mandates {
-      if found.status is :active {
-        @today < found.lapse_date()
-          or held.has_settlement_before(batch.draft.held, id, found.lapse_date())
-      }
-    }
-  }
-
-  claim before journal.Batch.stage(_, change) { change.action is :mark_lapsed }
-
-  var batch = journal.begin(@folder, @today)
-  due = stage_lapses(edit batch, @today)
-  reports.lapsed(batch.commit(), due, @today)
-}
-
-// Returns the mandates whose lapse date has come, and marks those that aren't held open.
-fn stage_lapses(edit batch: journal.Batch, today: EventDate) -> List<Id> {
-  proved require batch.today() == today
-  claim journal.Batch.stage never failed
-  claim result == (old batch).draft.due_by(today)
-  claim identical(batch.draft.held, (old batch).draft.held)
-  claim every id: Id {
-    if result.has(id) and not is_held_open((old batch).draft, id) {
-      batch.draft.mandates.get(id) is some(found) and found.status is :lapsed
-    } else {
-      identical(batch.draft.mandates.get(id), (old batch).draft.mandates.get(id))
-    }
-  }
-
-  dormant = batch.draft.due_by(today)
-  for at, id in dormant {
-    invariant identical(batch.draft.held, (old batch).draft.held)
-    invariant every other: Id {
-      if dormant[..at].has(other) and not is_held_open((old batch).draft, other) {
-        batch.draft.mandates.get(other) is some(found) and found.status is :lapsed
-      } else {
-        identical(batch.draft.mandates.get(other), (old batch).draft.mandates.get(other))
-      }
-    }
-
-    if batch.draft.awaited_row(id, today) is not none { continue }
-    _ = batch.stage(Change { mandate: id, on: today, action: :mark_lapsed }) catch _ {
-      panic("a mandate that's due can be marked")
-    }
-  }
-
-  dormant
-}
-
-spec fn is_held_open(draft: Register, id: Id) -> Bool {
-  draft.mandates.get(id) is some(found)
-    and held.has_settlement_before(draft.held, id, found.lapse_date())
-}
-
-fn Session.due(self, days: Int) -> Text {
-  last_day = @today.plus_days(days) else fail Failure.bad_input("--days goes past the year 9999")
-  register = journal.read(@folder)
-  reports.due(register, register.due_by(last_day), @today)
-}
-
-fn Session.history(self, id: Id) -> Text {
-  events = journal.history(@folder, id)
-  if events.is_empty() {
-    fail Failure.refused("{id}: {Refusal.unknown_mandate.message}")
-  }
-
-  reports.history(events)
 }

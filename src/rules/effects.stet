@@ -2,7 +2,7 @@
 pub module
 
 import time { Date }
-import ./changes { Action, Amendment, Change, Details, Id }
+import ./changes { Action, Amendment, Change, Details }
 import ./dormancy { Rules }
 import ./held { HeldRows }
 import ./mandate { DatedAmendment, Mandate }

@@ -3,8 +3,8 @@
 pub module
 
 import time { Date }
-import ./changes { Change, Detail, Details, Id, Outcome, Refusal }
-import ./dormancy { EventDate, Rules }
+import ./changes { Change, Detail, Id, Outcome, Refusal }
+import ./dormancy { Rules }
 import ./effects
 import ./held { CollectionChange, DismissalRefusal, HeldRows }
 import ./mandate { Mandate }

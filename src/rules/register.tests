@@ -1,4 +1,4 @@
-import ./changes { Amendment }
+import ./changes { Amendment, Details }
 import ./examples { ann, day }
 
 fn Register.make(edit self, mandate: Id, on: Str, action: changes.Action) -> Outcome {

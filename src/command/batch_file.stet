@@ -4,11 +4,20 @@ import io
 import time { Date }
 import rules/changes { Action, Amount, Change, Detail, Details, Id }
 import rules/dormancy { EventDate }
+import rules/held { CollectionChange }
 import ./failure { Failure }
 
-// A change, and the line of the file that asks for it. A registration may come with the day of the
-// mandate's last collection.
-pub data Row { line: Int, change: Change, last_collected: Date? = none }
+// A row of `import`'s file: a mandate to register, and perhaps the day of its last collection.
+pub data MandateLine {
+  number: Int,
+  mandate: Id,
+  details: Details,
+  signed: EventDate,
+  last_collected: Date?,
+}
+
+// A row of `batch`'s file: a submission, a settlement or a return.
+pub data CollectionLine { number: Int, change: CollectionChange }
 
 data MandateRow {
   mandate: Id,
@@ -33,32 +42,37 @@ data CollectionRow {
 
 CollectionRow is csv.Csv
 
-pub fn mandates(file: Path?) -> List<Row> {
-  read_rows<MandateRow>(file, ["last_collected"], (row, line) => {
+pub fn mandates(file: Path?) -> List<MandateLine> {
+  read_rows<MandateRow, MandateLine>(file, ["last_collected"], (row, number) => {
     details = Details {
       debtor: row.debtor,
       account: row.account,
       creditor_reference: row.creditor_ref,
     }
 
-    change = Change { mandate: row.mandate, on: row.signed, action: :register(details) }
-    Row { line, change, last_collected: row.last_collected }
+    MandateLine {
+      number,
+      mandate: row.mandate,
+      details,
+      signed: row.signed,
+      last_collected: row.last_collected,
+    }
   })
 }
 
 // Returns the rows in order of date. Otherwise a settlement that came too late could end a mandate
 // before a later row showed that another had come in time.
-pub fn collections(file: Path?) -> List<Row> {
-  var rows = read_rows<CollectionRow>(file, [], (row, line) => {
+pub fn collections(file: Path?) -> List<CollectionLine> {
+  var lines = read_rows<CollectionRow, CollectionLine>(file, [], (row, number) => {
     action = row.action() else fail Failure.bad_input(
-      "line {line}: a submitted collection needs an amount, and no other has one"
+      "line {number}: a submitted collection needs an amount, and no other has one"
     )
 
-    Row { line, change: Change { mandate: row.mandate, on: row.date, action } }
+    CollectionLine { number, change: Change { mandate: row.mandate, on: row.date, action } }
   })
 
-  rows.sort_by(row => row.change.on)
-  rows
+  lines.sort_by(line => line.change.on)
+  lines
 }
 
 // An amount on a settlement or a return is refused, since it might be meant as a part of the whole.
@@ -71,18 +85,20 @@ fn CollectionRow.action(self) -> Action? {
   }
 }
 
-fn read_rows<T: csv.Csv + Owned>(
+fn read_rows<Row: csv.Csv + Owned, Line: Owned>(
   file: Path?,
   optional_columns: [Str],
-  to_row: fn(T, Int) -> Row fails Failure,
-) -> List<Row> {
+  to_line: fn(Row, Int) -> Line fails Failure,
+) -> List<Line> {
   text = read_text(file)
-  var rows = List<Row>()
+  var lines = List<Line>()
   {
     var reader = csv.named_reader(text, ',')
-    check_columns(reader.names, csv.column_names<T>(), optional_columns)
+    check_columns(reader.names, csv.column_names<Row>(), optional_columns)
     options = csv.RecordOptions { allow_missing: optional_columns }
-    while reader.next() { rows.push(to_row(reader.decode<T>(options), reader.line)) }
+    while reader.next() {
+      lines.push(to_line(reader.decode<Row>(options), reader.line))
+    }
   } catch e {
     match e {
       csv.ParseError(problem) => fail Failure.bad_input("{problem}")
@@ -91,7 +107,7 @@ fn read_rows<T: csv.Csv + Owned>(
     }
   }
 
-  rows
+  lines
 }
 
 // Reads standard input if there's no file.

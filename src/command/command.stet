@@ -6,14 +6,14 @@ import io
 import journal
 import time { Date }
 import rules/changes { Change, Id, Outcome, Refusal }
-import rules/dormancy { EventDate }
 import rules/effects
 import rules/held { CollectionChange }
 import rules/register { Register }
 import rules/reused_ids { HeldSubmissions }
-import ./batch_file { Row }
+import ./batch_file { CollectionLine }
 import ./dismissals
-import ./failure { Failure }
+import ./failure { Failure, RefusedRow }
+import ./imports
 import ./lapses
 import ./one_change { record }
 import ./options { Command, Options }
@@ -51,13 +51,13 @@ fn perform(session: Session, command: Command) -> Text {
     :submit(mandate, id, amount, dated) => record(session, mandate, :submit(id, amount), dated.on)
     :settle(mandate, id, dated) => record(session, mandate, :settle(id), dated.on)
     :mark_returned(mandate, id, dated) => record(session, mandate, :mark_returned(id), dated.on)
-    :import_mandates(file) => record_all(session, batch_file.mandates(file.path()))
+    :import_mandates(file) => imports.record_all(session, batch_file.mandates(file.path()))
     :batch(file, batching) => {
-      rows = batch_file.collections(file.path())
+      lines = batch_file.collections(file.path())
       if batching.hold {
-        record_or_hold(session, rows.map(row => row.change))
+        record_or_hold(session, lines.map(line => line.change))
       } else {
-        record_all(session, rows)
+        record_all(session, lines)
       }
     }
     :retry => retry(session)
@@ -70,12 +70,10 @@ fn perform(session: Session, command: Command) -> Text {
 }
 
 // Goes on past a refusal, so that one run reports every row that needs mending.
-fn record_all(session: Session, rows: [Row]) -> Text {
+fn record_all(session: Session, lines: [CollectionLine]) -> Text {
   // A file is one batch, which is committed only if it has every row.
   claim if succeeds { journal.Batch.commit returned _ }
-  claim before journal.Batch.commit(batch) { has_all(batch, rows) }
-
-  // `has_all` knows a registration only by its date, so it would let a clash of details through.
+  claim before journal.Batch.commit(batch) { has_all(batch.draft, lines) }
   claim before journal.Batch.commit(_) { journal.Batch.stage never failed }
 
   claim before reports.file_recorded(ended, _, _) {
@@ -86,73 +84,31 @@ fn record_all(session: Session, rows: [Row]) -> Text {
 
   var batch = journal.begin(session.folder, session.today)
   spec start = batch.draft
-  var repeats = 0, refusals = List<Text>(), ended = Map<Id, Date>()
-  for at, row in rows {
-    invariant if refusals.is_empty() { has_all(batch, rows[..at]) }
-    invariant if refusals.is_empty() { journal.Batch.stage never failed }
+  var repeats = 0, refused = List<RefusedRow>(), ended = Map<Id, Date>()
+  for at, line in lines {
+    invariant if refused.is_empty() { has_all(batch.draft, lines[..at]) }
+    invariant if refused.is_empty() { journal.Batch.stage never failed }
     invariant every id: Id {
-      if is_lapsed(start, id) { is_lapsed(batch.draft, id) }
+      if register.is_lapsed(start, id) { register.is_lapsed(batch.draft, id) }
     }
 
     invariant lists_lapses(ended, start, batch.draft)
 
-    outcome = stage_row(edit batch, row, edit ended) catch refusal {
-      refusals.push("line {row.line}: {row.change.mandate}: {refusal.message}")
+    outcome = stage_noting_lapse(edit batch, line.change, edit ended) catch reason {
+      refused.push(RefusedRow { line: line.number, mandate: line.change.mandate, reason })
       continue
     }
 
     if outcome is not :applied { repeats += 1 }
   }
 
-  if not refusals.is_empty() {
+  if not refused.is_empty() {
     batch.abandon()
-    fail Failure.rows_refused(refusals)
+    fail Failure.rows_refused(refused)
   }
 
   _ = batch.commit()
-  reports.file_recorded(ended, rows.size - repeats, repeats)
-}
-
-// A row that gives its mandate a last collection is two changes, and is new if either of them is.
-fn stage_row(edit batch: journal.Batch, row: Row, edit ended: Map<Id, Date>) -> Outcome
-    fails Refusal {
-  spec before = (old batch).draft
-  claim if succeeds {
-    has_row(batch.draft, row) and journal.Batch.stage never failed
-  }
-
-  claim if succeeds and row.change.action is :register(_) {
-    (result is :applied) == not has_row(before, row)
-  }
-
-  claim every other: Row {
-    if has_row(before, other) { has_row(batch.draft, other) }
-  }
-
-  claim every id: Id {
-    if is_lapsed(before, id) { is_lapsed(batch.draft, id) }
-  }
-
-  claim every id: Id {
-    ended.has(id)
-      == ((old ended).has(id) or (is_lapsed(batch.draft, id) and not is_lapsed(before, id)))
-  }
-
-  // A row with no date gives none, and leaves alone one that was given before.
-  claim every id: Id {
-    if row.change.action is not :import_last_collected
-        and (row.last_collected is none or id != row.change.mandate) {
-      batch.draft.mandates.get(id)?.last_collected_on == before.mandates.get(id)?.last_collected_on
-    }
-  }
-
-  outcome = stage_noting_lapse(edit batch, row.change, edit ended)
-  date = row.last_collected else return outcome
-
-  // Today is an EventDate, so a date that's too late to be one hasn't come.
-  on = EventDate.of(date) else fail Refusal.in_future
-  dated = batch.stage(Change { mandate: row.change.mandate, on, action: :import_last_collected })
-  if dated is :applied { dated } else { outcome }
+  reports.file_recorded(ended, lines.size - repeats, repeats)
 }
 
 fn record_or_hold(session: Session, rows: [Change]) -> Text {
@@ -197,7 +153,7 @@ fn stage_or_hold_all(edit batch: journal.Batch, rows: [Change]) -> (List<Fate>, 
   for at, row in rows {
     invariant fates.size == at and accounts_for(batch.draft, rows[..at])
     invariant every id: Id {
-      if is_lapsed(start, id) { is_lapsed(batch.draft, id) }
+      if register.is_lapsed(start, id) { register.is_lapsed(batch.draft, id) }
     }
 
     // A lapse is final, so the list that each row adds to is right for the whole run so far.
@@ -246,12 +202,13 @@ fn stage_or_hold(
   }
 
   claim every id: Id {
-    if is_lapsed(before, id) { is_lapsed(batch.draft, id) }
+    if register.is_lapsed(before, id) { register.is_lapsed(batch.draft, id) }
   }
 
   claim every id: Id {
     ended.has(id)
-      == ((old ended).has(id) or (is_lapsed(batch.draft, id) and not is_lapsed(before, id)))
+      == ((old ended).has(id)
+        or (register.is_lapsed(batch.draft, id) and not register.is_lapsed(before, id)))
   }
 
   if batch.draft.held.is_dismissed(row) { return :dismissed }
@@ -276,11 +233,17 @@ fn stage_or_hold(
 // That has to be read first, since a late settlement moves it.
 fn stage_noting_lapse(
   edit batch: journal.Batch,
-  change: Change,
+  change: CollectionChange,
   edit ended: Map<Id, Date>,
 ) -> Outcome fails Refusal {
-  claim if is_lapsed(batch.draft, change.mandate)
-      and not is_lapsed((old batch).draft, change.mandate) {
+  // A collection gives no mandate a last collection.
+  claim every id: Id {
+    batch.draft.mandates.get(id)?.last_collected_on
+      == (old batch).draft.mandates.get(id)?.last_collected_on
+  }
+
+  claim if register.is_lapsed(batch.draft, change.mandate)
+      and not register.is_lapsed((old batch).draft, change.mandate) {
     (old batch).draft.mandates.get(change.mandate) is some(before)
       and ended.get(change.mandate) == before.lapse_date()
   } else {
@@ -305,12 +268,8 @@ fn stage_noting_lapse(
 
 spec fn lists_lapses(ended: Map<Id, Date>, before: Register, after: Register) -> Bool {
   every id: Id {
-    ended.has(id) == (is_lapsed(after, id) and not is_lapsed(before, id))
+    ended.has(id) == (register.is_lapsed(after, id) and not register.is_lapsed(before, id))
   }
-}
-
-spec fn is_lapsed(register: Register, id: Id) -> Bool {
-  register.mandates.get(id) is some(found) and found.status is :lapsed
 }
 
 // Once a reused id's submission is held, the old collection gains no settlement or return that's
@@ -329,12 +288,8 @@ spec fn accounts_for(draft: Register, rows: [Change]) -> Bool {
   every row in rows { register.is_accounted_for(draft, row) }
 }
 
-spec fn has_all(batch: journal.Batch, rows: [Row]) -> Bool {
-  every row in rows { has_row(batch.draft, row) }
-}
-
-spec fn has_row(draft: Register, row: Row) -> Bool {
-  draft.mandates.get(row.change.mandate) is some(found)
-    and effects.remembers(found, row.change)
-    and if row.last_collected is some(date) { found.last_collected_on is some(on) and on == date }
+spec fn has_all(draft: Register, lines: [CollectionLine]) -> Bool {
+  every line in lines {
+    effects.remembers(draft.mandates.get(line.change.mandate), line.change)
+  }
 }

@@ -2,14 +2,24 @@
 import io
 import journal
 import system
+import rules/changes { Id, Refusal }
 
-pub type Failure = refused(Text) | rows_refused(List<Text>) | bad_input(Text) | output_lost(Text)
+pub type Failure =
+  | refused(Text)
+  | rows_refused(List<RefusedRow>)
+  | bad_input(Text)
+  | output_lost(Text)
+
+pub data RefusedRow { line: Int, mandate: Id, reason: Refusal }
 
 pub fn Failure.report(self) -> u8 {
   match self {
     :refused(message) => report(1, message)
-    :rows_refused(messages) => {
-      for message in messages { _ = report(1, message) }
+    :rows_refused(rows) => {
+      for row in rows {
+        _ = report(1, "line {row.line}: {row.mandate}: {row.reason.message}")
+      }
+
       report(1, "nothing in the file was recorded")
     }
     :bad_input(message) => report(2, message)

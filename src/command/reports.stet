@@ -36,7 +36,11 @@ pub fn lapsed(register: Register, due: [Id], today: Date) -> Text {
 }
 
 pub fn file_recorded(ended: Map<Id, Date>, recorded: Int, repeats: Int) -> Text {
-  lapse_lines(ended) + "{recorded} recorded, {repeats} already recorded\n"
+  lapse_lines(ended) + counts(recorded, repeats)
+}
+
+pub fn counts(recorded: Int, repeats: Int) -> Text {
+  "{recorded} recorded, {repeats} already recorded\n"
 }
 
 // What a run that holds refused rows did with one row.

@@ -73,6 +73,10 @@ pub spec fn is_accounted_for(register: Register, row: Change) -> Bool {
     or (register.held.rows.get(row) is some(found) and found.state is :waiting | :dismissed(_, _))
 }
 
+pub spec fn is_lapsed(register: Register, id: Id) -> Bool {
+  register.mandates.get(id) is some(found) and found.status is :lapsed
+}
+
 pub fn Register.new() -> Register { Register {} }
 
 pub fn Register.apply(edit self, change: Change, today: Date, rules: Rules = :corrected) -> Outcome

@@ -5,7 +5,7 @@ import server/scenarios {
   CommandResult, check_all_or_nothing, check_concurrent, main_host, move_clock, power_loss,
   read_file_bytes, run_command, start_command, write_file,
 }
-import ./journal/examples
+import ./journal/old_registers
 
 with scenarios
 
@@ -769,9 +769,9 @@ test "a mandate that has ended is given its last collection, and still takes no 
   })
 }
 
-test "a mandate in the last version's register is given its date, and its held rows then pass" {
+test "a mandate from before last_collected is given its date, and its held rows then pass" {
   scenarios.run(main, autostart: false, () => {
-    for (path, contents) in examples.files_before_last_collected() { write_file(path, contents) }
+    for (path, contents) in old_registers.before_last_collected() { write_file(path, contents) }
     expect output("held").lines()[1] == "H1,M1,C1,submitted,30.00,2026-12-01,the mandate has lapsed"
     expect import_dated(old_row("M1", "2026-11-03")) == "1 recorded, 0 already recorded\n"
     expect output("retry") == "H1 recorded\nH2 recorded\n2 recorded, 0 held\n"
@@ -805,9 +805,9 @@ test "a returned collection gives no time as the last collection, in whichever o
   })
 }
 
-test "an earlier register keeps what a returned last collection let in, with the right lapse date" {
+test "a register from before the correction keeps what was let in, with the right lapse date" {
   scenarios.run(main, autostart: false, () => {
-    for (path, contents) in examples.files_with_returned_imports() { write_file(path, contents) }
+    for (path, contents) in old_registers.before_the_correction() { write_file(path, contents) }
     first = output("history M1")
     expect first.starts_with("M1 is active, lapse date 2026-12-01\n")
     expect first.contains("collection C2 submitted") and first.contains(`from "B" to "D"`)
@@ -1256,22 +1256,22 @@ fn with_two_mandates(scene: fn()) {
 
 const histories: List<Text> = ["history M1", "history M2"]
 
-table Work | arguments: Str {
-  amend    | "amend M1 --account DE02"
-  cancel   | "cancel M1"
-  batch    | "batch night.csv"
-  lapse    | "lapse"
-}
-
 test "whatever fails, a command's changes are all kept or all lost" {
   set_time_limit(120s)
-  work = each(Work.all)
-  with_two_mandates(() => check_all_or_nothing(work.arguments, reads: histories))
+  command = each("amend M1 --account DE02", "cancel M1", "batch night.csv", "lapse")
+  with_two_mandates(() => check_all_or_nothing(command, reads: histories))
 }
 
 test "two commands at once act as if one ran after the other" {
   set_time_limit(120s)
-  commands: List<Text> = ["history M1", "init"] + Work.all.map(work => "{work.arguments}")
+  commands = [
+    "history M1",
+    "init",
+    "amend M1 --account DE02",
+    "cancel M1",
+    "batch night.csv",
+    "lapse",
+  ]
   first = each(commands)
   second = each(commands)
   with_two_mandates(() => check_concurrent(first, second, reads: histories))
@@ -1289,27 +1289,30 @@ fn with_held_rows(scene: fn()) {
   })
 }
 
-const hold_mixed = "batch --hold mixed.csv"
-const hold_refused = "batch --hold refused.csv"
-const dismiss_both = "dismiss H1 H2 --reason x"
 const held_and_histories: List<Text> = ["held --all", "history M1", "history M2"]
 
 test "whatever fails, a run keeps all that it recorded, held and closed, or none of it" {
   set_time_limit(120s)
-  command = each(hold_mixed, hold_refused, "retry", dismiss_both, "settle M2 C1 --on 2027-02-03")
+  command = each(
+    "batch --hold mixed.csv",
+    "batch --hold refused.csv",
+    "retry",
+    "dismiss H1 H2 --reason x",
+    "settle M2 C1 --on 2027-02-03",
+  )
   with_held_rows(() => check_all_or_nothing(command, reads: held_and_histories))
 }
 
 test "two commands at once never share a number, close a row twice or end a mandate that waits" {
   set_time_limit(120s)
   (first, second) = each(
-    (hold_mixed, hold_refused),
-    (hold_mixed, hold_mixed),
-    (hold_mixed, "retry"),
-    (hold_mixed, "held"),
-    ("retry", dismiss_both),
-    (dismiss_both, "retry"),
-    ("lapse", dismiss_both),
+    ("batch --hold mixed.csv", "batch --hold refused.csv"),
+    ("batch --hold mixed.csv", "batch --hold mixed.csv"),
+    ("batch --hold mixed.csv", "retry"),
+    ("batch --hold mixed.csv", "held"),
+    ("retry", "dismiss H1 H2 --reason x"),
+    ("dismiss H1 H2 --reason x", "retry"),
+    ("lapse", "dismiss H1 H2 --reason x"),
     ("retry", "lapse"),
   )
   with_held_rows(() => check_concurrent(first, second, reads: held_and_histories))
@@ -1524,10 +1527,10 @@ test "whatever failed on the way, a change that was acknowledged can't be cut of
   })
 }
 
-test "whatever fails, an earlier version's register takes its first new change, or none of it" {
+test "whatever fails, a register from before the count takes its first new change, or none of it" {
   set_time_limit(120s)
   scenarios.run(main, autostart: false, () => {
-    for (path, contents) in examples.earlier_version_files() { write_file(path, contents) }
+    for (path, contents) in old_registers.before_the_count() { write_file(path, contents) }
     check_all_or_nothing("cancel M1", reads: ["history M1"])
   })
 }

@@ -3,7 +3,7 @@ import random
 import system { FakeDisk }
 import tasks
 import rules/changes { Amendment, Change, Details, Id }
-import ./examples
+import ./old_registers
 
 with Fs, Disk, FileInfo, FileControl = FakeDisk.new()
 
@@ -167,23 +167,23 @@ test "a record that can't be read, or that breaks the rules, stops the replay" {
   expect create("data") fails :damaged(_)
 }
 
-fn restore_earlier_version() {
-  for (path, contents) in examples.earlier_version_files() { Fs.files[path] = contents }
+fn restore_before_the_count() {
+  for (path, contents) in old_registers.before_the_count() { Fs.files[path] = contents }
 }
 
-test "a register that an earlier version wrote still opens" {
-  restore_earlier_version()
+test "a register from before the count still opens" {
+  restore_before_the_count()
   expect history("data", "M1").size == 3
   create("data")
   expect staged([]).commit().mandates["M1"].lapse_date() == Date { year: 2025, month: 12, day: 3 }
 }
 
-type Past = plain | earlier_version | recovered
+type Past = plain | before_the_count | recovered
 
 // Makes a register in which M1, M2 and M3 have been acknowledged.
 fn acknowledge_three(past: Past) {
-  if past is :earlier_version {
-    restore_earlier_version()
+  if past is :before_the_count {
+    restore_before_the_count()
   } else {
     create("data")
     _ = staged(["M1"]).commit()
@@ -271,7 +271,7 @@ test "a count that's missing is refused, until someone vouches for the log with 
 }
 
 test "the count gets the log's permissions, whoever makes it" {
-  restore_earlier_version()
+  restore_before_the_count()
   mode = each(0o600, 0o660)
   file_details.chmod("data/journal.0", mode)
   _ = staged(["M2"]).commit()

@@ -1,19 +1,25 @@
-// Values that the journal's tests share with the command's.
+// The files of registers that earlier versions wrote, oldest first. Each is named for the first
+// thing that its version lacked.
 import codec
 
-const earlier_log = "0a323138343231333439362031200a0a333037323937373135332031352082fd7a63ec1959"
-  + "51a103e44e9bea26f6197447c1a85c83bc21f54413ee414341414142424d310a0a3238353532323335303820"
-  + "36392082fd7a63ec195951a103e44e9bea26f6197f4bc2cef542433119f401424d310a0a3337333431373030"
-  + "3233203131362082fd7a63ec195951a103e44e9bea26f619814bc136e1424331424d310a0a34313838373639"
-  + "303837203d3136310a"
-
-// What a version that kept no count wrote for M1: its registration, and a settled collection.
-pub fn earlier_version_files() -> List<(Text, List<u8>)> {
-  [
-    ("data/journal.0", codec.from_hex(earlier_log) else panic("the test gives hex")),
+fn files(log_in_hex: Str, count: Int?) -> List<(Text, List<u8>)> {
+  var all: List<(Text, List<u8>)> = [
+    ("data/journal.0", codec.from_hex(log_in_hex) else panic("the test gives hex")),
     ("data/journal.1", concat(["\n", "-".repeat(62), "\n"])),
   ]
+  if count is some(records) { all.push(("data/journal.count", concat(["{records}\n"]))) }
+  all
 }
+
+const log_before_the_count =
+  "0a323138343231333439362031200a0a333037323937373135332031352082fd7a63ec195951a103e44e9bea"
+    + "26f6197447c1a85c83bc21f54413ee414341414142424d310a0a323835353232333530382036392082fd7a63"
+    + "ec195951a103e44e9bea26f6197f4bc2cef542433119f401424d310a0a333733343137303032332031313620"
+    + "82fd7a63ec195951a103e44e9bea26f619814bc136e1424331424d310a0a34313838373639303837203d3136"
+    + "310a"
+
+// What a version that kept no count wrote for M1: its registration, and a settled collection.
+pub fn before_the_count() -> List<(Text, List<u8>)> { files(log_before_the_count, count: none) }
 
 const log_before_last_collected = "0a323138343231333439362031200a0a3331313734363332353420313520"
   + "849575fd7a63ecabed01195951a103e44e9bea26f6196f40c1a85c83bc21f54413ee4547594d2d3147416e6e"
@@ -23,15 +29,11 @@ const log_before_last_collected = "0a323138343231333439362031200a0a3331313734363
 
 // What the last version without `last_collected` wrote for M1, which was signed on 2015-03-01: its
 // registration, and the held submission and settlement of a collection in December 2026.
-pub fn files_before_last_collected() -> List<(Text, List<u8>)> {
-  [
-    ("data/journal.0", codec.from_hex(log_before_last_collected) else panic("the test gives hex")),
-    ("data/journal.1", concat(["\n", "-".repeat(62), "\n"])),
-    ("data/journal.count", concat(["2\n"])),
-  ]
+pub fn before_last_collected() -> List<(Text, List<u8>)> {
+  files(log_before_last_collected, count: 2)
 }
 
-const log_with_returned_imports = "0a323138343231333439362031200a0a343139393635323731362031"
+const log_before_the_correction = "0a323138343231333439362031200a0a343139393635323731362031"
   + "3520849575fd7a63ecabed01195951a403e44e9bea26f619ec4cc1a85c83bc21f54413ee414341414142424d"
   + "31191851c044bf424d3119ec4cc1a85c83bc21f54413ee414341414142424d32191851c044bf424d32600a0a"
   + "3736333034363830332031313520849575fd7a63ecabed01195951a603e44e9bea26f6191651c2cef5424331"
@@ -46,10 +48,6 @@ const log_with_returned_imports = "0a323138343231333439362031200a0a3431393936353
 // 2023-12-01 and imported with 2026-11-03, on which their C1 settled. Both were returned, and both
 // mandates took a C2 on 2026-12-10. M1 was then amended. M2's C2 settled on 2026-12-12, while its
 // settlement of 2026-11-20 was held.
-pub fn files_with_returned_imports() -> List<(Text, List<u8>)> {
-  [
-    ("data/journal.0", codec.from_hex(log_with_returned_imports) else panic("the test gives hex")),
-    ("data/journal.1", concat(["\n", "-".repeat(62), "\n"])),
-    ("data/journal.count", concat(["3\n"])),
-  ]
+pub fn before_the_correction() -> List<(Text, List<u8>)> {
+  files(log_before_the_correction, count: 3)
 }

@@ -3,350 +3,17 @@ import codec
 import random
 import server/scenarios {
   CommandResult, check_all_or_nothing, check_concurrent, main_host, move_clock, power_loss,
-  read_file_bytes, run_command, start_command, write_file,
+  read_file_bytes, run_command, write_file,
 }
-import ./journal/old_registers
+import /src/journal/old_registers
+import ./scenes/samples {
+  collections_header, dated_header, held_and_histories, histories, hold, import_dated, old_row,
+  one_night, registration, three_old_mandates, two_mandates, with_dated_files, with_held_rows,
+  with_two_mandates,
+}
+import ./scenes/tool { failed, file_refused, output, register_files, with_machine, with_tool }
 
 with scenarios
-
-// Runs a scene on a machine that has an empty register.
-fn with_tool(scene: fn()) {
-  scenarios.run(main, autostart: false, () => {
-    expect run_command("init").stdout == "the register is ready\n"
-    scene()
-  })
-}
-
-fn registration(id: Str, signed: Str) -> Text {
-  "register {id} --debtor 'Ann Lee' --account DE01 --creditor-ref GYM-1 --signed {signed}"
-}
-
-// Returns the output of a command that has to succeed.
-fn output(arguments: Str, input: Str = "") -> Text {
-  ended = run_command(arguments, input: input)
-  expect (ended.exit_code, ended.stderr) == (0, "")
-  ended.stdout
-}
-
-fn failed(exit_code: Int, message: Str) -> CommandResult {
-  CommandResult { exit_code, stderr: "mandates: {message}\n" }
-}
-
-test "a mandate is registered once" {
-  with_tool(() => {
-    expect output(registration("M1", "2024-02-29"))
-      == "recorded: M1 is active, lapse date 2027-02-28\n"
-    expect output(registration("M1", "2024-02-29"))
-      == "already recorded: M1 is active, lapse date 2027-02-28\n"
-    expect run_command(registration("M1", "2024-03-01"))
-      == failed(1, "M1: that id is already registered, with another date or other details")
-  })
-}
-
-test "only init makes a register, and it leaves an existing one alone" {
-  with_tool(() => {
-    elsewhere = "--data other {registration("M1", "2026-01-01")}"
-    expect run_command(elsewhere)
-      == failed(2, "there's no register in that folder, so check --data or run init")
-    expect run_command("--data other init").exit_code == 0
-    expect output(elsewhere).starts_with("recorded")
-    expect output("--data other init") == "the register is ready\n"
-    expect output(elsewhere).starts_with("already recorded")
-  })
-}
-
-test "today is the local date" {
-  with_tool(() => {
-    today = registration("M1", "2027-03-01")
-    expect run_command("TZ=HST10 {today}") == failed(1, "M1: the date is in the future")
-    expect output(today) == "recorded: M1 is active, lapse date 2030-03-01\n"
-  })
-}
-
-test "a mandate's life, one command at a time" {
-  active = "recorded: M1 is active, lapse date 2027-02-28\n"
-  cancelled = "recorded: M1 is cancelled on 2026-03-03\n"
-  with_tool(() => {
-    expect output(registration("M1", "2024-02-29").replace("DE01", "DE1")) == active
-    expect output("amend M1 --account DE2 --on 2025-06-01") == active
-    file = "mandate,debtor,account,creditor_ref,signed\nM1,Ann Lee,DE3,GYM-1,2024-02-29\n"
-    expect run_command("import -", input: file) == file_refused([
-      "line 2: M1: that id is already registered, with another date or other details",
-    ])
-    expect output("submit M1 C1 12.50 --on 2026-03-02") == active
-    expect output("cancel M1 --on 2026-03-03") == cancelled
-    expect output("return M1 C1 --on 2026-03-06") == cancelled
-    expect run_command("submit M1 C2 12.50 --on 2026-03-01")
-      == failed(1, "M1: the mandate was cancelled")
-  })
-}
-
-test "a malformed id, name or date is a usage error" {
-  with_tool(() => {
-    expect run_command(registration("'M 1'", "2026-01-01")).exit_code == 2
-    expect run_command(registration("''", "2026-01-01")).exit_code == 2
-    expect run_command(registration("M1", "2026-02-30")).exit_code == 2
-    expect run_command(registration("M1", "9999-01-01")).exit_code == 2
-    for name in [" ", "Ann\nLee"] {
-      expect run_command(registration("M1", "2026-01-01").replace("Ann Lee", name)).exit_code == 2
-    }
-  })
-}
-
-test "a change is recorded even if its acknowledgment is lost" {
-  with_tool(() => {
-    process = start_command(registration("M1", "2026-01-01"))
-    process.close_output()
-    expect process.wait_for_exit(1m) == 4
-    expect output(registration("M1", "2026-01-01")).starts_with("already recorded")
-  })
-}
-
-test "a settlement moves the lapse date, and its return moves it back" {
-  with_tool(() => {
-    _ = output(registration("M1", "2025-01-31"))
-    expect output("submit M1 C1 12.50 --on 2027-02-01")
-      == "recorded: M1 is active, lapse date 2028-01-31\n"
-    expect output("settle M1 C1 --on 2027-02-03")
-      == "recorded: M1 is active, lapse date 2030-02-03\n"
-    expect output("return M1 C1") == "recorded: M1 is active, lapse date 2028-01-31\n"
-    expect run_command("settle M1 C2") == failed(1, "M1: the mandate has no such collection")
-    expect run_command("settle M2 C1") == failed(1, "M2: there's no such mandate")
-  })
-}
-
-test "a cancelled or dormant mandate takes no collection" {
-  with_tool(() => {
-    _ = output(registration("M1", "2025-01-31"))
-    expect output("amend M1 --account DE02").starts_with("recorded")
-    expect output("cancel M1") == "recorded: M1 is cancelled on 2027-03-01\n"
-    expect run_command("submit M1 C1 5") == failed(1, "M1: the mandate was cancelled")
-
-    _ = output(registration("M2", "2024-03-01"))
-    expect run_command("submit M2 C1 5") == failed(1, "M2: the mandate has lapsed")
-  })
-}
-
-test "an amount is positive and exact, and an amendment names something" {
-  with_tool(() => {
-    _ = output(registration("M1", "2025-01-31"))
-    for amount in ["0", "-1", "1.005", "ten", "99999999999999999999"] {
-      expect run_command("submit M1 C1 {amount}").exit_code == 2
-    }
-
-    expect run_command("amend M1")
-      == failed(2, "give --debtor, --account or --creditor-ref (see --help)")
-  })
-}
-
-fn amendment(account: Str) -> Text { "amend M1 --account {account} --on 2026-06-01" }
-
-const replaced = "M1: that amendment was already given for that day, and a later one replaced it"
-
-test "amendments that are run again record nothing twice, and leave the latest in force" {
-  // The mandate is registered with DE01, so in that case the first amendment changes nothing.
-  first = each("DE02", "DE01")
-  with_tool(() => {
-    _ = output(registration("M1", "2026-01-01"))
-    _ = output(amendment(first))
-    expect output(amendment("DE03")).starts_with("recorded")
-    history = output("history M1")
-    expect history.lines()[1].contains(`account "DE03"`)
-
-    expect run_command(amendment(first)) == failed(1, replaced)
-    expect output(amendment("DE03")).starts_with("already recorded")
-    expect output("history M1") == history
-  })
-}
-
-test "an amendment that changes nothing counts as already recorded, and isn't in the history" {
-  with_tool(() => {
-    _ = output(registration("M1", "2026-01-01"))
-    _ = output("amend M1 --account DE02")
-    history = output("history M1")
-    move_clock(24h)
-    expect output("amend M1 --account DE02").starts_with("already recorded")
-    expect output("history M1") == history
-  })
-}
-
-// The customer moved to DE02 on June 1 and back to DE01 on June 10, and the letters were swapped.
-test "an old letter that's entered late can't undo a newer one that changed nothing" {
-  with_tool(() => {
-    _ = output(registration("M1", "2026-01-01"))
-    _ = output("amend M1 --account DE01 --on 2026-06-10")
-    expect run_command("amend M1 --account DE02 --on 2026-06-01").exit_code == 1
-    expect output("history M1").lines()[1].contains(`account "DE01"`)
-  })
-}
-
-test "a mandate can go back to an account, by an amendment that differs in its date or its details" {
-  difference = each("--on 2026-06-02", "--on 2026-06-01 --debtor 'Ann Lee'")
-  with_tool(() => {
-    _ = output(registration("M1", "2026-01-01"))
-    for account in ["DE02", "DE03"] { _ = output(amendment(account)) }
-    expect output("amend M1 --account DE02 {difference}").starts_with("recorded")
-    expect output("history M1").lines()[1].contains(`account "DE02"`)
-  })
-}
-
-test "the history has each of a mandate's changes, and what each amendment replaced" {
-  with_tool(() => {
-    for arguments in [
-      registration("M1", "2024-02-29"),
-      registration("M2", "2025-01-01"),
-      "submit M1 C1 12.5 --on 2026-05-01",
-      "settle M1 C1 --on 2026-05-04",
-      "settle M1 C1 --on 2026-05-04",
-      "amend M1 --account DE02 --creditor-ref 'GYM \"2\"' --debtor 'Ann Lee' --on 2026-05-10",
-      "return M1 C1 --on 2026-06-01",
-      "cancel M1 --on 2026-06-02",
-    ] {
-      _ = output(arguments)
-    }
-
-    expect output("history M1") == """
-      M1 is cancelled on 2026-06-02
-      debtor "Ann Lee", account "DE02", creditor reference "GYM \"\"2\"\"\"
-
-      DATE        RECORDED    AFTERWARDS                     EVENT
-      2024-02-29  2027-03-01  active, lapse date 2027-02-28  signed: debtor "Ann Lee", account "DE01", creditor reference "GYM-1"
-      2026-05-01  2027-03-01  active, lapse date 2027-02-28  collection C1 submitted, for 12.50
-      2026-05-04  2027-03-01  active, lapse date 2029-05-04  collection C1 settled
-      2026-05-10  2027-03-01  active, lapse date 2029-05-04  amended: account from "DE01" to "DE02", creditor reference from "GYM-1" to "GYM \"\"2\"\"\"
-      2026-06-01  2027-03-01  active, lapse date 2027-02-28  collection C1 returned
-      2026-06-02  2027-03-01  cancelled on 2026-06-02        cancelled
-
-      """
-    expect run_command("history M3") == failed(1, "M3: there's no such mandate")
-  })
-}
-
-// A command, and how the history's line for it begins and ends if it's recorded.
-data Step { mandate: Text, arguments: Text, on: Text, event: Text }
-
-fn any_step(edit rng: random.Rng) -> Step {
-  mandate = "M{rng.below(2)}"
-  on = "2026-06-0{1 + rng.below(2)}"
-  id = "C{rng.below(2)}"
-  value = "V{rng.below(2)}"
-  (verb, rest, event) = match rng.below(20) {
-    0 => ("cancel", "", "cancelled")
-    1..=3 => ("amend", "--debtor {value}", " to \"{value}\"")
-    4..=8 => ("amend", "--account {value}", " to \"{value}\"")
-    9..=13 => ("submit", "{id} 5", "collection {id} submitted, for 5.00")
-    14..=17 => ("settle", "{id}", "collection {id} settled")
-    else => ("return", "{id}", "collection {id} returned")
-  }
-
-  Step { mandate, arguments: "{verb} {mandate} {rest} --on {on}", on, event }
-}
-
-test "the history has just what was acknowledged, in order, even if the job is run again" (
-  seed: u64,
-) {
-  set_time_limit(120s)
-  var rng = random.new(seed), accepted = List<Step>(), recorded = List<Step>()
-  with_tool(() => {
-    for id in ["M0", "M1"] {
-      _ = output(registration(id, "2026-01-01").replace("DE01", "V0"))
-    }
-
-    move_clock(24h)
-    for _ in 0..20 {
-      step = any_step(edit rng)
-      ended = run_command(step.arguments)
-      expect ended.exit_code is 0 | 1
-      if ended.exit_code == 0 { accepted.push(step) }
-      if ended.stdout.starts_with("recorded") { recorded.push(step) }
-    }
-
-    for step in accepted {
-      again = run_command(step.arguments)
-      expect again.stdout.starts_with("already recorded")
-        or (again.exit_code == 1 and step.arguments.starts_with("amend"))
-    }
-
-    for id in ["M0", "M1"] {
-      history = output("history {id}")
-      all_lines = history.lines()
-      (signing, lines) = (all_lines[4], all_lines[5..])
-      expect signing.starts_with("2026-01-01  2027-03-01")
-      steps = recorded.filter(step => step.mandate == id)
-      expect lines.size == steps.size
-      for at, step in steps {
-        expect lines[at].starts_with("{step.on}  2027-03-02") and lines[at].ends_with(step.event)
-      }
-    }
-  })
-}
-
-test "each option of amend replaces its own detail" {
-  (option, details) = each(
-    ("--debtor", `debtor "new", account "DE01", creditor reference "GYM-1"`),
-    ("--account", `debtor "Ann Lee", account "new", creditor reference "GYM-1"`),
-    ("--creditor-ref", `debtor "Ann Lee", account "DE01", creditor reference "new"`),
-  )
-  with_tool(() => {
-    _ = output(registration("M1", "2026-01-01"))
-    _ = output("amend M1 {option} new")
-    expect output("history M1").lines()[1] == details
-  })
-}
-
-test "the nightly run marks a mandate on its lapse date, once, and not before" {
-  with_tool(() => {
-    _ = output(registration("past", "2024-02-29"))
-    _ = output(registration("today", "2024-03-01"))
-    _ = output(registration("tomorrow", "2024-03-02"))
-    _ = output(registration("cancelled", "2020-01-01"))
-    _ = output("cancel cancelled")
-    expect output("lapse")
-      == "past lapsed on 2027-02-28\ntoday lapsed on 2027-03-01\n2 marked as lapsed\n"
-    expect output("lapse") == "0 marked as lapsed\n"
-    expect run_command("submit today C1 5 --on 2027-02-01")
-      == failed(1, "today: the mandate has lapsed")
-
-    move_clock(24h)
-    expect output("lapse") == "tomorrow lapsed on 2027-03-02\n1 marked as lapsed\n"
-    expect output("history tomorrow").lines().last()
-      == "2027-03-02  2027-03-02  lapsed                         marked as lapsed"
-  })
-}
-
-test "due lists the active mandates that are near their lapse date, the most urgent first" {
-  with_tool(() => {
-    expect output("due") == "no mandates are near their lapse date\n"
-    _ = output(registration("day-91", "2024-05-31"))
-    _ = output(registration("day-90", "2024-05-30"))
-    _ = output(registration("unmarked", "2024-02-27"))
-    _ = output(registration("cancelled", "2024-04-01"))
-    _ = output("cancel cancelled")
-    expect output("due") == """
-      LAPSE DATE  DAYS LEFT  MANDATE   CREDITOR REFERENCE  DEBTOR
-      2027-02-27         -2  unmarked  GYM-1               Ann Lee
-      2027-05-30         90  day-90    GYM-1               Ann Lee
-
-      """
-    expect output("due --days 91").contains("day-91")
-    expect run_command("due --days 9000000") == failed(2, "--days goes past the year 9999")
-
-    _ = output("lapse")
-    expect output("due --days 89") == "no mandates are near their lapse date\n"
-  })
-}
-
-const two_mandates = """
-  mandate,debtor,account,creditor_ref,signed
-  M1,"Lee, Ann",DE01,GYM-1,2025-01-01
-  M2,Zoë Roy,FR02,GYM-2,2024-03-01
-  """
-
-const collections_header = "mandate,collection,event,amount,date\n"
-
-const one_night = collections_header
-  + "M1,C1,submitted,12.50,2027-02-01\nM1,C1,settled,,2027-02-03\n"
-  + "M1,C2,submitted,8,2027-02-10\nM1,C2,settled,,2027-02-12\nM1,C2,returned,,2027-02-20\n"
 
 test "a file is recorded once, however often it's run" {
   with_tool(() => {
@@ -393,133 +60,6 @@ test "a file with refused rows names each of them, and records nothing" {
   })
 }
 
-test "a settlement in time saves a mandate, wherever it is in the file" {
-  with_tool(() => {
-    _ = output("import -", two_mandates)
-    newest_first = collections_header
-      + "M2,late,settled,,2027-03-01\nM2,timely,settled,,2027-02-28\n"
-      + "M2,late,submitted,5,2027-02-26\nM2,timely,submitted,5,2027-02-25\n"
-    expect output("batch -", newest_first) == "4 recorded, 0 already recorded\n"
-    expect output("history M2").starts_with("M2 is active, lapse date 2030-03-01\n")
-  })
-}
-
-test "a settlement that's reported after its return is recorded, and doesn't stop the file" {
-  with_tool(() => {
-    _ = output(registration("M1", "2025-01-31"))
-    returned = "M1,C1,submitted,10.00,2026-04-01\nM1,C1,returned,,2026-04-08\n"
-    expect output("batch -", collections_header + returned) == "2 recorded, 0 already recorded\n"
-    settled = "M1,C1,settled,,2026-04-03\nM1,C2,submitted,10.00,2026-04-09\n"
-    expect output("batch -", collections_header + settled) == "2 recorded, 0 already recorded\n"
-
-    expect output("history M1").lines()[7]
-      == "2026-04-03  2027-03-01  active, lapse date 2028-01-31  collection C1 settled"
-    expect output("settle M1 C1 --on 2026-04-03")
-      == "already recorded: M1 is active, lapse date 2028-01-31\n"
-    expect run_command("settle M1 C1 --on 2026-04-04")
-      == failed(1, "M1: the collection was already settled, on another date")
-  })
-}
-
-test "a returned collection settles on any day from its submission to today, and to no effect" {
-  on = each("2023-01-25", "2023-01-30", "2023-01-31", "2027-03-01")
-  with_tool(() => {
-    _ = output(registration("M4", "2020-01-31"))
-    _ = output("submit M4 C1 9 --on 2023-01-25")
-    _ = output("return M4 C1 --on 2023-01-30")
-    expect run_command("settle M4 C1 --on 2023-01-24")
-      == failed(1, "M4: the date is before the collection was submitted")
-    expect run_command("settle M4 C1 --on 2027-03-02") == failed(1, "M4: the date is in the future")
-    expect output("settle M4 C1 --on {on}") == "recorded: M4 is active, lapse date 2023-01-31\n"
-    expect output("lapse") == "M4 lapsed on 2023-01-31\n1 marked as lapsed\n"
-  })
-}
-
-test "a file names each mandate that it ends, but not if it's refused or run again" {
-  night = collections_header + """
-    M2,C1,submitted,5.00,2023-01-30
-    M2,C2,submitted,5.00,2023-01-30
-    M2,C1,settled,,2023-03-05
-    M2,C2,settled,,2023-03-06
-    M3,C1,submitted,7.00,2023-02-27
-    M3,C1,settled,,2023-02-28
-    M4,C1,submitted,9.00,2023-01-25
-    M4,C1,returned,,2023-01-30
-    M4,C1,settled,,2023-02-02
-    """
-  with_tool(() => {
-    for (id, signed) in [("M2", "2020-01-31"), ("M3", "2020-02-29"), ("M4", "2020-01-31")] {
-      _ = output(registration(id, signed))
-    }
-
-    refused = run_command("batch -", input: night + "\nM9,C1,settled,,2023-04-01")
-    expect (refused.exit_code, refused.stdout) == (1, "")
-    expect output("batch -", night)
-      == "M3 lapsed on 2023-02-28\nM2 lapsed on 2023-01-31\n9 recorded, 0 already recorded\n"
-    expect output("batch -", night) == "0 recorded, 9 already recorded\n"
-  })
-}
-
-// Returns some of the settlements and returns of a mandate's three collections, which were
-// submitted on 2021-01-01. The dates are near its first lapse date, and near one that a settlement
-// can give it.
-fn any_reports(edit rng: random.Rng, mandate: Str) -> List<Text> {
-  dates = ["2021-06-01", "2023-01-30", "2023-01-31", "2023-02-01", "2024-06-01", "2026-01-30"]
-  var rows = List<Text>()
-  for collection in ["C1", "C2", "C3"] {
-    for event in ["settled", "returned"] {
-      if rng.below(2) == 0 {
-        rows.push("{mandate},{collection},{event},,{dates[rng.below(dates.size)]}\n")
-      }
-    }
-  }
-
-  rows
-}
-
-// Returns the row that the history says ended the mandate, and its lapse date just before that.
-fn ending_in_history(mandate: Str) -> (Text, Text)? {
-  history = output("history {mandate}")
-  events = history.lines()[4..].map(line => line.words().list())
-  at = try events.find_where(words => words[2] == "lapsed")
-  [on, _, _, "collection", collection, event] = events[at] else return none
-  ("{mandate},{collection},{event},,{on}\n", events[at - 1][5])
-}
-
-test "batch lists just the mandates that the history says it ended, in the order of its rows" (
-  seed: u64,
-) {
-  set_time_limit(120s)
-  ids = ["M1", "M2", "M3", "M4"]
-  var rng = random.new(seed), submissions: Text = collections_header, rows = List<Text>()
-  for id in ids {
-    for collection in 1..=3 {
-      submissions.add("{id},C{collection},submitted,5,2021-01-01\n")
-    }
-
-    rows.append(any_reports(edit rng, id))
-  }
-
-  rng.shuffle(edit rows)
-  with_tool(() => {
-    for id in ids { _ = output(registration(id, "2020-01-31")) }
-    _ = output("batch -", submissions)
-    if rng.below(2) == 0 { _ = output("cancel M4") }
-    if rng.below(8) == 0 { _ = output("lapse") }
-
-    printed = output("batch -", collections_header + rows.join(""))
-    var expected = ""
-    endings = ids.filter_map(id => ending_in_history(id))
-    for row in rows.sorted_by(row => row.last_bytes(11)) {
-      for (ending_row, lapse_date) in endings {
-        if ending_row == row { expected.add("{row[..2]} lapsed on {lapse_date}\n") }
-      }
-    }
-
-    expect printed == expected + "{rows.size} recorded, 0 already recorded\n"
-  })
-}
-
 test "a file that's missing, empty or malformed records nothing" {
   with_tool(() => {
     _ = output("import -", two_mandates)
@@ -541,20 +81,6 @@ test "a file that's missing, empty or malformed records nothing" {
 
     expect output("batch -", one_night) == "5 recorded, 0 already recorded\n"
   })
-}
-
-const dated_header = "mandate,debtor,account,creditor_ref,signed,last_collected\n"
-
-fn import_dated(rows: Str) -> Text { output("import -", dated_header + rows) }
-
-// A row for a mandate that was signed on 2015-03-01.
-fn old_row(id: Str, last_collected: Str) -> Text {
-  "{id},Ann Lee,DE01,GYM-1,2015-03-01,{last_collected}\n"
-}
-
-fn file_refused(messages: [Str]) -> CommandResult {
-  lines = messages.map(message => "mandates: {message}\n").join("")
-  CommandResult { exit_code: 1, stderr: lines + "mandates: nothing in the file was recorded\n" }
 }
 
 test "old mandates are taken on with their last collections, from the import to the lapse" {
@@ -770,7 +296,7 @@ test "a mandate that has ended is given its last collection, and still takes no 
 }
 
 test "a mandate from before last_collected is given its date, and its held rows then pass" {
-  scenarios.run(main, autostart: false, () => {
+  with_machine(() => {
     for (path, contents) in old_registers.before_last_collected() { write_file(path, contents) }
     expect output("held").lines()[1] == "H1,M1,C1,submitted,30.00,2026-12-01,the mandate has lapsed"
     expect import_dated(old_row("M1", "2026-11-03")) == "1 recorded, 0 already recorded\n"
@@ -806,7 +332,7 @@ test "a returned collection gives no time as the last collection, in whichever o
 }
 
 test "a register from before the correction keeps what was let in, with the right lapse date" {
-  scenarios.run(main, autostart: false, () => {
+  with_machine(() => {
     for (path, contents) in old_registers.before_the_correction() { write_file(path, contents) }
     first = output("history M1")
     expect first.starts_with("M1 is active, lapse date 2026-12-01\n")
@@ -832,15 +358,6 @@ test "an earlier good collection can be recorded only while the last collection 
     expect output("lapse") == "M2 lapsed on 2018-03-01\n1 marked as lapsed\n"
   })
 }
-
-const three_old_mandates = """
-  mandate,debtor,account,creditor_ref,signed
-  M1,Ann Lee,DE01,GYM-1,2020-01-31
-  M2,Bob Roy,DE02,GYM-2,2020-01-31
-  M3,Cy Ito,DE03,GYM-3,2020-02-29
-  """
-
-fn hold(rows: Str) -> Text { output("batch --hold -", collections_header + rows) }
 
 test "--hold records the rows that pass, and a rerun holds the others under the same numbers" {
   rows = "M2,C1,submitted,5,2027-03-01\nM9,C1,settled,,2027-02-11\nM9,C1,settled,,2027-02-11\n"
@@ -1245,17 +762,6 @@ test "reused ids and returned last collections, from the import to the lapse" {
   })
 }
 
-// Runs a scene on a register in which M1 is active, and M2 is due to lapse.
-fn with_two_mandates(scene: fn()) {
-  with_tool(() => {
-    write_file("night.csv", one_night)
-    _ = output("import -", two_mandates)
-    scene()
-  })
-}
-
-const histories: List<Text> = ["history M1", "history M2"]
-
 test "whatever fails, a command's changes are all kept or all lost" {
   set_time_limit(120s)
   command = each("amend M1 --account DE02", "cancel M1", "batch night.csv", "lapse")
@@ -1276,20 +782,6 @@ test "two commands at once act as if one ran after the other" {
   second = each(commands)
   with_two_mandates(() => check_concurrent(first, second, reads: histories))
 }
-
-// Runs a scene on a register in which M2 waits for H1, which a retry would record, and H2 never
-// passes.
-fn with_held_rows(scene: fn()) {
-  with_two_mandates(() => {
-    _ = hold("M2,C1,settled,,2027-02-03\nM9,C1,settled,,2027-02-04")
-    _ = output("submit M2 C1 5 --on 2027-02-01")
-    write_file("mixed.csv", one_night + "M9,C1,settled,,2027-02-04\nM8,C1,settled,,2027-02-05")
-    write_file("refused.csv", collections_header + "M7,C1,settled,,2027-02-05")
-    scene()
-  })
-}
-
-const held_and_histories: List<Text> = ["held --all", "history M1", "history M2"]
 
 test "whatever fails, a run keeps all that it recorded, held and closed, or none of it" {
   set_time_limit(120s)
@@ -1316,20 +808,6 @@ test "two commands at once never share a number, close a row twice or end a mand
     ("retry", "lapse"),
   )
   with_held_rows(() => check_concurrent(first, second, reads: held_and_histories))
-}
-
-// Runs a scene on a register in which M1 is due to lapse. dated.csv would give it a last
-// collection, and register M2 with one. other.csv has another date for M1.
-fn with_dated_files(scene: fn()) {
-  with_tool(() => {
-    _ = import_dated(old_row("M1", ""))
-    write_file(
-      "dated.csv",
-      dated_header + old_row("M1", "2026-11-03") + old_row("M2", "2026-11-04"),
-    )
-    write_file("other.csv", dated_header + old_row("M1", "2026-11-05"))
-    scene()
-  })
 }
 
 test "whatever fails, an import keeps all of its mandates and dates or none, and none twice" {
@@ -1359,7 +837,7 @@ test "a held row can't be cut off the journal unnoticed" {
 }
 
 test "whatever fails, init can be run again" {
-  scenarios.run(main, autostart: false, () => {
+  with_machine(() => {
     simulate(() => { _ = run_command("init") })
     expect run_command("due") == CommandResult { stdout: "no mandates are near their lapse date\n" }
       or register_files().is_empty()
@@ -1460,8 +938,6 @@ test "damage in the middle of the journal is reported, and not skipped" {
   })
 }
 
-fn register_files() -> Map<Text, List<u8>> { main_host().edit_disk(disk => copy disk.files) }
-
 fn expect_every_command_to_refuse_the_journal() {
   before = register_files()
   for (arguments, input) in [
@@ -1529,7 +1005,7 @@ test "whatever failed on the way, a change that was acknowledged can't be cut of
 
 test "whatever fails, a register from before the count takes its first new change, or none of it" {
   set_time_limit(120s)
-  scenarios.run(main, autostart: false, () => {
+  with_machine(() => {
     for (path, contents) in old_registers.before_the_count() { write_file(path, contents) }
     check_all_or_nothing("cancel M1", reads: ["history M1"])
   })

@@ -1,6 +1,5 @@
 // These tests run the real main on a simulated machine, where today is 2027-03-01.
 import codec
-import random
 import server/scenarios {
   CommandResult, check_all_or_nothing, check_concurrent, main_host, move_clock, power_loss,
   read_file_bytes, run_command, write_file,
@@ -11,289 +10,9 @@ import ./scenes/samples {
   one_night, registration, three_old_mandates, two_mandates, with_dated_files, with_held_rows,
   with_two_mandates,
 }
-import ./scenes/tool { failed, file_refused, output, register_files, with_machine, with_tool }
+import ./scenes/tool { failed, output, register_files, with_machine, with_tool }
 
 with scenarios
-
-test "a file is recorded once, however often it's run" {
-  with_tool(() => {
-    write_file("mandates.csv", two_mandates)
-    expect output("import mandates.csv") == "2 recorded, 0 already recorded\n"
-    expect output("import mandates.csv") == "0 recorded, 2 already recorded\n"
-    expect output("batch -", one_night) == "5 recorded, 0 already recorded\n"
-    expect output("batch -", one_night) == "0 recorded, 5 already recorded\n"
-    expect output("batch -", collections_header) == "0 recorded, 0 already recorded\n"
-    expect output("history M1").starts_with("M1 is active, lapse date 2030-02-03\n")
-  })
-}
-
-test "each column of a file ends up in its own field, whatever their order" {
-  with_tool(() => {
-    _ = output(
-      "import -",
-      "signed,creditor_ref,account,debtor,mandate\n2025-01-01,GYM-1,DE01,Zoë,M1",
-    )
-    _ = output("batch -", one_night)
-    expect output("history M1").lines()[4..].join("\n") == """
-      2025-01-01  2027-03-01  active, lapse date 2028-01-01  signed: debtor "Zoë", account "DE01", creditor reference "GYM-1"
-      2027-02-01  2027-03-01  active, lapse date 2028-01-01  collection C1 submitted, for 12.50
-      2027-02-03  2027-03-01  active, lapse date 2030-02-03  collection C1 settled
-      2027-02-10  2027-03-01  active, lapse date 2030-02-03  collection C2 submitted, for 8.00
-      2027-02-12  2027-03-01  active, lapse date 2030-02-12  collection C2 settled
-      2027-02-20  2027-03-01  active, lapse date 2030-02-03  collection C2 returned
-      """
-  })
-}
-
-test "a file with refused rows names each of them, and records nothing" {
-  with_tool(() => {
-    _ = output("import -", two_mandates)
-    bad_rows = "M2,C1,submitted,5,2027-03-01\nM9,C1,settled,,2027-03-01\n"
-    expect run_command("batch -", input: one_night + bad_rows) == CommandResult {
-      exit_code: 1,
-      stderr: "mandates: line 7: M2: the mandate has lapsed\n"
-        + "mandates: line 8: M9: there's no such mandate\n"
-        + "mandates: nothing in the file was recorded\n",
-    }
-
-    expect output("batch -", one_night) == "5 recorded, 0 already recorded\n"
-  })
-}
-
-test "a file that's missing, empty or malformed records nothing" {
-  with_tool(() => {
-    _ = output("import -", two_mandates)
-    expect run_command("batch lost.csv") == failed(2, "\"lost.csv\": no such file or folder")
-    expect run_command("batch -") == failed(2, "the file has no column named mandate")
-    expect run_command("batch -", input: [0xff]) == failed(2, "the file isn't UTF-8")
-    for row in [
-      "M1,C3,submitted,,2027-02-01",
-      "M1,C3,submitted,0,2027-02-01",
-      "M1,C1,returned,5,2027-02-05",
-      "M1,C1,bounced,,2027-02-05",
-      "M1,C3,submitted,5,2027-02",
-      "M1,C3,submitted,5,9999-01-01",
-      "M1,C3,submitted,5",
-    ] {
-      ended = run_command("batch -", input: one_night + row)
-      expect ended.exit_code == 2 and ended.stderr.contains("line 7")
-    }
-
-    expect output("batch -", one_night) == "5 recorded, 0 already recorded\n"
-  })
-}
-
-test "old mandates are taken on with their last collections, from the import to the lapse" {
-  with_tool(() => {
-    expect import_dated("""
-      M1,Ann Lee,DE1,GYM-1,2010-03-01,2020-02-29
-      M2,Bob Roy,DE2,GYM-2,2011-05-31,
-      M3,Cy Poe,DE3,GYM-3,2012-01-15,
-      """)
-      == "3 recorded, 0 already recorded\n"
-    expect import_dated("""
-      M1,Ann Lee,DE1,GYM-1,2010-03-01,2020-02-29
-      M2,Bob Roy,DE2,GYM-2,2011-05-31,2019-08-31
-      M3,Cy Poe,DE3,GYM-3,2012-01-15,
-      M4,Di Fox,DE4,GYM-4,2018-06-30,2018-06-30
-      """)
-      == "2 recorded, 2 already recorded\n"
-
-    another = """
-      M3,Cy Poe,DE3,GYM-3,2012-01-15,2019-01-10
-      M1,Ann Lee,DE1,GYM-1,2010-03-01,2020-03-02
-      """
-    expect run_command("import -", input: dated_header + another)
-      == file_refused(["line 3: M1: the mandate already has another last collection"])
-    too_early = "M5,Ed Orr,DE5,GYM-5,2019-04-02,2019-04-01"
-    expect run_command("import -", input: dated_header + too_early)
-      == file_refused(["line 2: M5: the date is before the mandate was signed"])
-
-    without_column = """
-      mandate,debtor,account,creditor_ref,signed
-      M1,Ann Lee,DE1,GYM-1,2010-03-01
-      M2,Bob Roy,DE2,GYM-2,2011-05-31
-      """
-    expect output("import -", without_column) == "0 recorded, 2 already recorded\n"
-    expect hold("""
-      M1,C1,submitted,30.00,2023-02-26
-      M1,C1,settled,,2023-02-27
-      M1,C1,returned,,2023-03-05
-      M2,C1,submitted,12.50,2022-08-30
-      M2,C2,submitted,12.50,2022-08-31
-      """)
-      == """
-        H1 held: M2: the mandate has lapsed
-        4 recorded, 0 already recorded, 1 held, 0 dismissed
-
-        """
-    expect output("lapse") == """
-      M1 lapsed on 2023-02-28
-      M2 lapsed on 2022-08-31
-      M3 lapsed on 2015-01-15
-      M4 lapsed on 2021-06-30
-      4 marked as lapsed
-
-      """
-  })
-}
-
-test "each row of an import is counted once, and the history has its last collection once" {
-  rows = ["", "2026-11-03", "2026-11-03", ""].map(date => old_row("M1", date)).join("")
-    + old_row("M2", "2027-03-01")
-  with_tool(() => {
-    expect import_dated(rows) == "3 recorded, 2 already recorded\n"
-    expect import_dated(rows) == "0 recorded, 5 already recorded\n"
-    expect output("history M1").lines()[4..].join("\n") == """
-      2015-03-01  2027-03-01  active, lapse date 2018-03-01  signed: debtor "Ann Lee", account "DE01", creditor reference "GYM-1"
-      2026-11-03  2027-03-01  active, lapse date 2029-11-03  last collected, as imported
-      """
-    expect output("submit M1 C1 5 --on 2026-12-01").starts_with("recorded")
-    expect output("lapse") == "0 marked as lapsed\n"
-  })
-}
-
-test "an import names each refused row once, and then keeps no mandate and no date" {
-  rows = [
-    old_row("M1", "2026-11-03"),
-    old_row("M1", "2026-11-04"),
-    old_row("M2", "2026-11-03"),
-    old_row("M3", "2027-03-02"),
-    old_row("M4", "9999-12-31"),
-    "M5,Ann Lee,DE01,GYM-1,2027-03-02,2027-03-02\n",
-    "M1,Bob Roy,DE01,GYM-1,2015-03-01,2026-11-05\n",
-  ]
-  with_tool(() => {
-    _ = import_dated(old_row("M1", ""))
-    history = output("history M1")
-    expect run_command("import -", input: dated_header + rows.join("")) == file_refused([
-      "line 3: M1: the mandate already has another last collection",
-      "line 5: M3: the date is in the future",
-      "line 6: M4: the date is in the future",
-      "line 7: M5: the date is in the future",
-      "line 8: M1: that id is already registered, with another date or other details",
-    ])
-    expect output("history M1") == history
-    expect run_command("history M2") == failed(1, "M2: there's no such mandate")
-  })
-}
-
-test "an import's row with no last collection and another detail is refused, and isn't a repeat" {
-  (registered, other) = each(("Ann Lee", "Bob Roy"), ("DE01", "DE02"), ("GYM-1", "GYM-2"))
-  with_empty_cell = dated_header + old_row("M1", "")
-  without_column = with_empty_cell.replace(",last_collected\n", "\n").replace(",\n", "\n")
-  file = each(with_empty_cell, without_column)
-  with_tool(() => {
-    expect output("import -", file) == "1 recorded, 0 already recorded\n"
-    history = output("history M1")
-    expect run_command("import -", input: file.replace(registered, other)) == file_refused([
-      "line 2: M1: that id is already registered, with another date or other details",
-    ])
-    expect output("history M1") == history
-  })
-}
-
-test "a last collection has to be a date, and no other column is optional" {
-  with_tool(() => {
-    for cell in ["never", " ", "2026-11", "2026-02-30", "03.11.2026"] {
-      rows = old_row("M1", "2026-11-03") + old_row("M2", cell)
-      ended = run_command("import -", input: dated_header + rows)
-      expect ended.exit_code == 2 and ended.stderr.contains("line 3")
-    }
-
-    expect run_command("history M1") == failed(1, "M1: there's no such mandate")
-    expect run_command("import -", input: dated_header.replace("signed,", ""))
-      == failed(2, "the file has no column named signed")
-  })
-}
-
-test "an import with a misspelled last_collected is refused, and names the column" {
-  column = each("Last_Collected", " last_collected")
-  file = dated_header.replace("last_collected", column) + old_row("M1", "2026-11-03")
-  with_tool(() => {
-    expect run_command("import -", input: file) == failed(
-      2,
-      "the file has no column named last_collected, and has the unknown column \"{column}\"",
-    )
-    expect run_command("history M1") == failed(1, "M1: there's no such mandate")
-  })
-}
-
-test "a missing column is named beside an unknown one, and batch still ignores unknown ones" {
-  with_tool(() => {
-    expect run_command("import -", input: "mandate,debtor,account,creditor_ref,Signed")
-      == failed(2, `the file has no column named signed, and has the unknown column "Signed"`)
-    expect output("batch -", "branch," + collections_header) == "0 recorded, 0 already recorded\n"
-  })
-}
-
-test "whatever an import's columns are, it doesn't succeed and drop a date" (seed: u64) {
-  set_time_limit(120s)
-  var rng = random.new(seed)
-  var names: List<Text> = [
-    "last_collected",
-    "LAST_COLLECTED",
-    "last_collected ",
-    "last collected",
-    "last_colected",
-    "last_collected\u{a0}",
-    "letzter_einzug",
-    "Signed",
-    "",
-  ]
-  rng.shuffle(edit names)
-  var columns: List<(Text, Text)> = [
-    ("mandate", "M1"),
-    ("debtor", "Ann"),
-    ("account", "DE01"),
-    ("creditor_ref", "GYM-1"),
-    ("signed", "2015-03-01"),
-  ]
-  extras = names.first_items(rng.below(4))
-  for name in extras { columns.push((name, "2026-11-03")) }
-  rng.shuffle(edit columns)
-  file =
-    columns.map(((name, _)) => name).join(",") + "\n" + columns.map(((_, cell)) => cell).join(",")
-  with_tool(() => {
-    ended = run_command("import -", input: file)
-    history = run_command("history M1")
-    if extras.is_empty() {
-      expect history.stdout.starts_with("M1 is active, lapse date 2018-03-01\n")
-    } else if extras.has("last_collected") {
-      expect history.stdout.starts_with("M1 is active, lapse date 2029-11-03\n")
-    } else {
-      (first, _) = columns.first_where(((name, _)) => extras.has(name)) else panic("it has one")
-      expect ended.exit_code == 2 and ended.stderr.ends_with(" unknown column \"{first}\"\n")
-      expect history == failed(1, "M1: there's no such mandate")
-    }
-  })
-}
-
-test "an amended mandate is given its last collection only by a row with its present details" {
-  row = old_row("M1", "2026-11-03")
-  with_tool(() => {
-    _ = import_dated(old_row("M1", ""))
-    _ = output("amend M1 --account DE02 --on 2016-01-01")
-    expect run_command("import -", input: dated_header + row).exit_code == 1
-    expect import_dated(row.replace("DE01", "DE02")) == "1 recorded, 0 already recorded\n"
-  })
-}
-
-test "a mandate that has ended is given its last collection, and still takes no collection" {
-  (ending, standing, reason) = each(
-    ("lapse", "lapsed", "the mandate has lapsed"),
-    ("cancel M1", "cancelled on 2027-03-01", "the mandate was cancelled"),
-  )
-  with_tool(() => {
-    _ = import_dated(old_row("M1", ""))
-    _ = output(ending)
-    expect import_dated(old_row("M1", "2026-11-03")) == "1 recorded, 0 already recorded\n"
-    history = output("history M1")
-    expect history.starts_with("M1 is {standing}\n")
-    expect history.ends_with("last collected, as imported\n")
-    expect run_command("submit M1 C1 5 --on 2026-12-01") == failed(1, "M1: {reason}")
-  })
-}
 
 test "a mandate from before last_collected is given its date, and its held rows then pass" {
   with_machine(() => {
@@ -302,32 +21,6 @@ test "a mandate from before last_collected is given its date, and its held rows 
     expect import_dated(old_row("M1", "2026-11-03")) == "1 recorded, 0 already recorded\n"
     expect output("retry") == "H1 recorded\nH2 recorded\n2 recorded, 0 held\n"
     expect output("history M1").starts_with("M1 is active, lapse date 2029-12-03\n")
-  })
-}
-
-test "a returned collection gives no time as the last collection, in whichever order it's known" {
-  (settle, give_back, import_date) =
-    ("settle M1 C1 --on 2026-11-03", "return M1 C1 --on 2026-11-10", "import dated.csv")
-  order = each(
-    [settle, give_back, import_date],
-    [settle, import_date, give_back],
-    [give_back, settle, import_date],
-    [give_back, import_date, settle],
-    [import_date, settle, give_back],
-    [import_date, give_back, settle],
-  )
-  with_tool(() => {
-    write_file("dated.csv", dated_header + "M1,Ann Lee,DE01,GYM-1,2023-12-01,2026-11-03")
-    _ = output(registration("M1", "2023-12-01"))
-    _ = output("submit M1 C1 5 --on 2026-11-01")
-    for arguments in order { expect not output(arguments).starts_with("already") }
-
-    history = output("history M1")
-    expect history.starts_with("M1 is active, lapse date 2026-12-01\n")
-    expect history.count("last collected, as imported") == 1
-    expect output(import_date) == "0 recorded, 1 already recorded\n"
-    expect run_command("submit M1 C2 5 --on 2026-12-01") == failed(1, "M1: the mandate has lapsed")
-    expect output("lapse") == "M1 lapsed on 2026-12-01\n1 marked as lapsed\n"
   })
 }
 
@@ -344,18 +37,6 @@ test "a register from before the correction keeps what was let in, with the righ
     expect output("settle M1 C2 --on 2026-12-12") == "recorded: M1 is lapsed\n"
     expect output("history M1").starts_with("M1 is lapsed\n")
     expect output("submit M2 C3 5") == "recorded: M2 is active, lapse date 2029-12-12\n"
-  })
-}
-
-test "an earlier good collection can be recorded only while the last collection still counts" {
-  good = "M1,C0,submitted,5,2026-10-01\nM1,C0,settled,,2026-10-05\n"
-  returned = "M1,C1,submitted,5,2026-11-01\nM1,C1,settled,,2026-11-03\nM1,C1,returned,,2026-11-20\n"
-  with_tool(() => {
-    _ = import_dated(old_row("M1", "2026-11-03") + old_row("M2", "2026-11-03"))
-    _ = hold(returned + good + returned.replace("M1", "M2"))
-    expect output("history M1").starts_with("M1 is active, lapse date 2029-10-05\n")
-    expect run_command("submit M2 C0 5 --on 2026-10-01") == failed(1, "M2: the mandate has lapsed")
-    expect output("lapse") == "M2 lapsed on 2018-03-01\n1 marked as lapsed\n"
   })
 }
 

@@ -3,7 +3,7 @@
 set -e
 export TZ=UTC
 year=$(date +%Y)
-first=$((year - 10))
+. "$(dirname "$0")/large_files.sh"
 
 expect_last_line() {
   expected=$1
@@ -12,18 +12,8 @@ expect_last_line() {
   [ "$(tail -n 1 out)" = "$expected" ] || { echo "$*: got $(tail -n 1 out)"; exit 1; }
 }
 
-awk -v first=$first 'BEGIN {
-  print "mandate,debtor,account,creditor_ref,signed"
-  for (i = 0; i < 10000; i++) printf "M%d,Customer %d,DE%020d,GYM-1,%d-01-01\n", i, i, i, first
-}' > mandates.csv
-
-awk -v first=$first 'BEGIN {
-  print "mandate,collection,event,amount,date"
-  for (y = first; y < first + 10; y++) for (m = 1; m <= 12; m++) for (i = 0; i < 9000; i++) {
-    printf "M%d,C%d-%d,submitted,12.50,%d-%02d-02\n", i, y, m, y, m
-    printf "M%d,C%d-%d,settled,,%d-%02d-05\n", i, y, m, y, m
-  }
-}' > collections.csv
+mandates_file 10000 > mandates.csv
+collections_file 9000 > collections.csv
 
 expect_last_line 'the register is ready' init
 expect_last_line '10000 recorded, 0 already recorded' import mandates.csv
@@ -37,13 +27,7 @@ expect_last_line "recorded: M7 is active, lapse date $((year + 2))-11-05" return
 [ "$(grep -c ' collection ' out)" -eq 241 ]
 
 # The mandates' file is run again with a last collection for each, and with as many new mandates.
-awk -v first=$first -v last=$((year - 1))-12-31 'BEGIN {
-  print "mandate,debtor,account,creditor_ref,signed,last_collected"
-  for (i = 0; i < 20000; i++) {
-    printf "M%d,Customer %d,DE%020d,GYM-1,%d-01-01,%s\n", i, i, i, first, last
-  }
-}' > dated.csv
-
+mandates_file 20000 $((year - 1))-12-31 > dated.csv
 expect_last_line '20000 recorded, 0 already recorded' import dated.csv
 expect_last_line '0 recorded, 20000 already recorded' import dated.csv
 "$PROGRAM" due --days 1100 > out

@@ -2,20 +2,11 @@
 # Cancels a mandate among three loops of `history`, on 10,000 mandates with ten years of collections.
 set -eu
 export TZ=UTC
-first=$(($(date +%Y) - 10))
+. "$(dirname "$0")/large_files.sh"
 
 "$PROGRAM" init > out 2>&1
-awk -v first=$first 'BEGIN {
-  print "mandate,debtor,account,creditor_ref,signed"
-  for (i = 0; i < 10000; i++) printf "M%d,Ann,DE01,GYM,%d-01-01\n", i, first
-}' | "$PROGRAM" import - > out
-awk -v first=$first 'BEGIN {
-  print "mandate,collection,event,amount,date"
-  for (y = first; y < first + 10; y++) for (m = 1; m <= 12; m++) for (i = 0; i < 10000; i++) {
-    printf "M%d,C%d-%d,submitted,12.50,%d-%02d-02\n", i, y, m, y, m
-    printf "M%d,C%d-%d,settled,,%d-%02d-05\n", i, y, m, y, m
-  }
-}' | "$PROGRAM" batch - > out
+mandates_file 10000 | "$PROGRAM" import - > out
+collections_file 10000 | "$PROGRAM" batch - > out
 
 # Counts the reports that began after the cancellation and went ahead of it. That doesn't depend on
 # the machine's speed, as a time would.

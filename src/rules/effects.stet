@@ -3,6 +3,7 @@ pub module
 
 import time { Date }
 import ./changes { Action, Amendment, Change, Details }
+import ./clock
 import ./dormancy { Rules }
 import ./held { HeldRows }
 import ./mandate { DatedAmendment, Mandate }
@@ -224,7 +225,7 @@ pub spec fn ignores_returned_money(before: Mandate, after: Mandate, change: Chan
 pub spec fn imports_only_the_date(before: Mandate, after: Mandate, change: Change) -> Bool {
   if change.action is :import_last_collected and after.last_collected_on == change.on {
     counts =
-      change.on > before.dormant_since and not mandate.was_returned(before.collections, change.on)
+      change.on > before.dormant_since and not clock.was_returned(before.collections, change.on)
     after.dormant_since == if counts { change.on } else { before.dormant_since }
   } else {
     after.last_collected_on == before.last_collected_on

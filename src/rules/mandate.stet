@@ -3,17 +3,11 @@ pub module
 
 import time { Date }
 import ./changes { Amendment, Amount, Details, Id, Outcome, Refusal }
+import ./clock
+import ./collection { Collection }
 import ./dormancy { EventDate, Rules }
 
 pub type Status = active | lapsed | cancelled(on: EventDate)
-
-// A collection can have both later dates, which may be reported in either order.
-pub data Collection {
-  amount: Amount,
-  submitted_on: EventDate,
-  settled_on: EventDate? = none,
-  returned_on: EventDate? = none,
-}
 
 pub data DatedAmendment { on: EventDate, amendment: Amendment }
 
@@ -32,20 +26,20 @@ pub type Mandate {
 }
   // The clock runs from the latest settlement, recorded or imported, that wasn't returned, or else
   // from signing.
-  claim is_latest_activity(
+  claim clock.is_latest_activity(
     @dormant_since,
-    clock_start(@signed_on, @last_collected_on, @collections),
+    clock.start(@signed_on, @last_collected_on, @collections),
     @collections,
   )
 
   // Unless its imported collection came back, a mandate never has less time than that gave it.
   claim if @last_collected_on is some(on) {
-    @signed_on <= on and (on <= @dormant_since or was_returned(@collections, on))
+    @signed_on <= on and (on <= @dormant_since or clock.was_returned(@collections, on))
   }
 
   // Returned money gives no time by any route. If the clock runs from the day on which it settled,
   // that's for the signing or for another collection.
-  claim if was_returned(@collections, @dormant_since) and @dormant_since != @signed_on {
+  claim if clock.was_returned(@collections, @dormant_since) and @dormant_since != @signed_on {
     any _, collection in @collections {
       collection.returned_on is none and collection.settled_on == @dormant_since
     }
@@ -58,45 +52,7 @@ pub type Mandate {
     }
   }
 
-  claim every method { keeps_collections(old @collections, @collections) }
-
-// No collection is forgotten, and nothing that's recorded about one is overwritten.
-pub spec fn keeps_collections(earlier: Map<Id, Collection>, later: Map<Id, Collection>) -> Bool {
-  every id, before in earlier {
-    later.get(id) is some(after)
-      and after.amount == before.amount
-      and after.submitted_on == before.submitted_on
-      and (before.settled_on is none or after.settled_on == before.settled_on)
-      and (before.returned_on is none or after.returned_on == before.returned_on)
-  }
-}
-
-// A collection that settled on this day has been returned.
-pub spec fn was_returned(collections: Map<Id, Collection>, settled_on: EventDate) -> Bool {
-  opaque
-  any _, collection in collections {
-    collection.settled_on == settled_on and collection.returned_on is not none
-  }
-}
-
-spec fn clock_start(
-  signed_on: EventDate,
-  imported: EventDate?,
-  collections: Map<Id, Collection>,
-) -> EventDate {
-  if imported is some(on) and not was_returned(collections, on) { on } else { signed_on }
-}
-
-spec fn is_latest_activity(date: Date, start: Date, collections: Map<Id, Collection>) -> Bool {
-  opaque
-  start <= date
-    and (every _, collection in collections {
-      if collection.returned_on is none and collection.settled_on is some(on) { on <= date }
-    })
-    and (date == start or any _, collection in collections {
-      collection.returned_on is none and collection.settled_on == date
-    })
-}
+  claim every method { collection.keeps_collections(old @collections, @collections) }
 
 pub fn Mandate.new(details: Details, signed_on: EventDate) -> Mandate {
   Mandate { details, signed_on, dormant_since: signed_on }
@@ -267,14 +223,9 @@ pub fn Mandate.settle(
   }
 
   collection.settled_on = on
-  if collection.returned_on is none {
-    if on > @dormant_since { @dormant_since = on }
-    if is_too_late { @status = :lapsed }
-  } else if @last_collected_on == on {
-    // This shows that the imported collection is one that came back.
-    @dormant_since = latest_activity(@signed_on, @collections)
-  }
-
+  if is_too_late and collection.returned_on is none { @status = :lapsed }
+  @dormant_since = clock.shortcut(@dormant_since, collection)
+    else clock.latest_activity(@signed_on, @last_collected_on, @collections)
   :applied
 }
 
@@ -292,40 +243,16 @@ pub fn Mandate.mark_returned(edit self, id: Id, on: EventDate) -> Outcome fails 
   if on < collection.submitted_on { fail Refusal.before_submission }
 
   collection.returned_on = on
-  start = if @last_collected_on is some(day) and not has_return_for(@collections, day) {
-    day
-  } else {
-    @signed_on
-  }
-
-  @dormant_since = latest_activity(start, @collections)
+  @dormant_since = clock.shortcut(@dormant_since, collection)
+    else clock.latest_activity(@signed_on, @last_collected_on, @collections)
   :applied
-}
-
-fn has_return_for(collections: Map<Id, Collection>, settled_on: EventDate) -> Bool {
-  claim result == was_returned(collections, settled_on)
-
-  collections.any((_, other) => other.returned_on is not none and other.settled_on == settled_on)
-}
-
-fn latest_activity(start: EventDate, collections: Map<Id, Collection>) -> EventDate {
-  claim is_latest_activity(result, start, collections)
-
-  var latest = start
-  for _, collection in collections {
-    if collection.returned_on is none and collection.settled_on is some(on) and on > latest {
-      latest = on
-    }
-  }
-
-  latest
 }
 
 // The older system's earlier collections aren't known, so unlike a settlement this is never too
 // late. Like one, it doesn't bring back a mandate that has ended.
 pub fn Mandate.import_last_collected(edit self, on: EventDate) -> Outcome fails Refusal {
   claim @dormant_since
-    == if succeeds and on > old @dormant_since and not was_returned(old @collections, on) {
+    == if succeeds and on > old @dormant_since and not clock.was_returned(old @collections, on) {
       on
     } else {
       old @dormant_since
@@ -336,7 +263,7 @@ pub fn Mandate.import_last_collected(edit self, on: EventDate) -> Outcome fails 
   if @last_collected_on is not none { fail Refusal.last_collected_set }
 
   @last_collected_on = on
-  if on > @dormant_since and not has_return_for(@collections, on) { @dormant_since = on }
+  @dormant_since = clock.latest_activity(@signed_on, @last_collected_on, @collections)
   :applied
 }
 

@@ -4,6 +4,7 @@ pub module
 
 import time { Date }
 import ./changes { Change, Detail, Id, Outcome, Refusal }
+import ./collection
 import ./dormancy { Rules }
 import ./effects
 import ./held { CollectionChange, DismissalRefusal, HeldRows }
@@ -27,7 +28,7 @@ pub type Register {
         and after.signed_on == before.signed_on
         and (before.last_collected_on is none
           or after.last_collected_on == before.last_collected_on)
-        and mandate.keeps_collections(before.collections, after.collections)
+        and collection.keeps_collections(before.collections, after.collections)
     }
   }
 

@@ -1,7 +1,7 @@
 // One collection on a mandate.
 pub module
 
-import ./changes { Amount, Id }
+import ./changes { Amount, Id, Outcome, Refusal }
 import ./dormancy { EventDate }
 
 // A collection can have both later dates, which may be reported in either order.
@@ -10,6 +10,22 @@ pub data Collection {
   submitted_on: EventDate,
   settled_on: EventDate? = none,
   returned_on: EventDate? = none,
+}
+
+// Returns what would come of recording a settlement on this day.
+internal fn Collection.judge_settlement(self, on: EventDate) -> Outcome fails Refusal {
+  if @settled_on == on { return :repeat }
+  if @settled_on is not none { fail Refusal.already_settled }
+  if on < @submitted_on { fail Refusal.before_submission }
+  :applied
+}
+
+// Returns what would come of recording a return on this day.
+internal fn Collection.judge_return(self, on: EventDate) -> Outcome fails Refusal {
+  if @returned_on == on { return :repeat }
+  if @returned_on is not none { fail Refusal.already_returned }
+  if on < @submitted_on { fail Refusal.before_submission }
+  :applied
 }
 
 // No collection is forgotten, and nothing that's recorded about one is overwritten.

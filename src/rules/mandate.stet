@@ -2,7 +2,7 @@
 pub module
 
 import time { Date }
-import ./changes { Amendment, Amount, Details, Id, Outcome, Refusal }
+import ./changes { Amendment, Amount, Change, Details, Id, Outcome, Refusal }
 import ./clock
 import ./collection { Collection }
 import ./dormancy { EventDate, Rules }
@@ -84,23 +84,89 @@ pub fn Mandate.summary(self) -> Summary {
 }
 
 // Returns whether the mandate is still marked as active, although its lapse date has come.
-pub fn Mandate.is_due_to_lapse(self, on: Date, rules: Rules = :corrected) -> Bool {
-  @status is :active and @deadline(rules) <= on
+pub fn Mandate.is_due_to_lapse(self, on: Date) -> Bool {
+  @status is :active and @lapse_date() <= on
 }
 
-fn Mandate.check_not_ended(self) {
-  match @status {
-    :active => {}
-    :lapsed => fail Refusal.lapsed
-    :cancelled(_) => fail Refusal.cancelled
+// All that the lapse date decides is here. `lapses_on` is that date, except in the replay of an old
+// journal, where it may be later.
+internal fn Mandate.apply(edit self, change: Change, lapses_on: Date) -> Outcome fails Refusal {
+  proved require lapses_on >= @lapse_date()
+
+  // A new collection is accepted from signing until the day before the lapse date, and only then.
+  claim if change.action is :submit(id, _) and not (old @collections).has(id) {
+    succeeds == (old @status is :active and @signed_on <= change.on and change.on < lapses_on)
+  }
+
+  // A settlement that comes too late doesn't save the mandate.
+  claim if change.action is :settle(id) and succeeds and result is :applied {
+    change.on < lapses_on
+      or @status is not :active
+      or (old @collections).get(id)?.returned_on is not none
+  }
+
+  claim if change.action is :mark_lapsed {
+    succeeds == (old @status is :active and lapses_on <= change.on)
+      and if succeeds { @status is :lapsed }
+  }
+
+  on = change.on
+  is_ending = @would_lapse(change, lapses_on)
+
+  // The date is tested as well as the mark, so that a missed nightly run gives nobody more time.
+  is_too_late = @status is :active and lapses_on <= on
+  outcome: Outcome = match change.action {
+    :register(details) if @details == details and @signed_on == on => :repeat
+    :register(_) => fail Refusal.mandate_id_taken
+    :amend(_) if is_too_late => fail Refusal.lapsed
+    :amend(amendment) => @amend(amendment, on)
+    :cancel => @cancel(on)
+    :submit(id, _) if is_too_late and not @collections.has(id) => fail Refusal.lapsed
+    :submit(id, amount) => @submit(id, amount, on)
+    :settle(id) => @settle(id, on)
+    :mark_returned(id) => @mark_returned(id, on)
+    :mark_lapsed if is_ending => :applied
+    :mark_lapsed => fail Refusal.not_dormant
+    :import_last_collected => @import_last_collected(on)
+  }
+
+  if is_ending { @status = :lapsed }
+  outcome
+}
+
+// Returns whether `apply` would mark the mandate as lapsed. A settlement that comes too late does
+// so at once, unless its collection has been returned.
+internal fn Mandate.would_lapse(self, change: Change, lapses_on: Date) -> Bool {
+  @status is :active and lapses_on <= change.on and match change.action {
+    :mark_lapsed => true
+    :settle(id) => @would_settle_or_return(change) and @collections[id].returned_on is none
+    else => false
   }
 }
 
-// The date is tested as well as the mark, so that a missed nightly run gives nobody more time.
-fn Mandate.check_in_force(self, on: EventDate, rules: Rules) {
-  @check_not_ended()
-  if @is_due_to_lapse(on, rules) { fail Refusal.lapsed }
-  if on < @signed_on { fail Refusal.before_signing }
+// Returns whether the change is a new settlement or return that `apply` would accept.
+internal fn Mandate.would_settle_or_return(self, change: Change) -> Bool {
+  (:settle(id) | :mark_returned(id)) = change.action else return false
+  collection = @collections.get(id) else return false
+  outcome = {
+    if change.action is :settle(_) {
+      collection.judge_settlement(change.on)
+    } else {
+      collection.judge_return(change.on)
+    }
+  } catch _ {
+    return false
+  }
+
+  outcome is :applied
+}
+
+fn Mandate.check_open(self, on: EventDate) {
+  match @status {
+    :active => if on < @signed_on { fail Refusal.before_signing }
+    :lapsed => fail Refusal.lapsed
+    :cancelled(_) => fail Refusal.cancelled
+  }
 }
 
 fn Mandate.amended_details(self, amendment: Amendment) -> Details {
@@ -130,15 +196,10 @@ fn names_a_difference(amendment: Amendment, before: Details, after: Details) -> 
       and after.creditor_reference != before.creditor_reference)
 }
 
-pub fn Mandate.amend(
-  edit self,
-  amendment: Amendment,
-  on: EventDate,
-  rules: Rules = :corrected,
-) -> Outcome fails Refusal {
+fn Mandate.amend(edit self, amendment: Amendment, on: EventDate) -> Outcome fails Refusal {
   claim @dormant_since == old @dormant_since
 
-  @check_in_force(on, rules)
+  @check_open(on)
   dated = DatedAmendment { on, amendment }
   amended = @amended_details(amendment)
   if amended == @details {
@@ -158,30 +219,18 @@ pub fn Mandate.amend(
 
 // The lapse date isn't tested here. Until the mandate is marked, a settlement that's reported late
 // can still move that date, and the customer's cancellation has to stand if it does.
-pub fn Mandate.cancel(edit self, on: EventDate) -> Outcome fails Refusal {
+fn Mandate.cancel(edit self, on: EventDate) -> Outcome fails Refusal {
   claim if old @status is :active and @signed_on <= on { succeeds }
   claim if succeeds { @status == :cancelled(on) }
 
   if @status == :cancelled(on) { return :repeat }
-  @check_not_ended()
-  if on < @signed_on { fail Refusal.before_signing }
+  @check_open(on)
 
   @status = :cancelled(on)
   :applied
 }
 
-pub fn Mandate.submit(
-  edit self,
-  id: Id,
-  amount: Amount,
-  on: EventDate,
-  rules: Rules = :corrected,
-) -> Outcome fails Refusal {
-  // A new collection is accepted from signing until the day before the lapse date, and only then.
-  claim if not (old @collections).has(id) {
-    succeeds == (old @status is :active and @signed_on <= on and on < (old self).deadline(rules))
-  }
-
+fn Mandate.submit(edit self, id: Id, amount: Amount, on: EventDate) -> Outcome fails Refusal {
   claim @dormant_since == old @dormant_since
 
   if @collections.get(id) is some(known) {
@@ -189,47 +238,28 @@ pub fn Mandate.submit(
     fail Refusal.collection_id_taken
   }
 
-  @check_in_force(on, rules)
+  @check_open(on)
   @collections[id] = Collection { amount, submitted_on: on }
   :applied
 }
 
 // A collection that's under way can settle after its mandate has ended, since the money has moved.
-// With `is_held_open`, a settlement that would end the mandate is refused.
-pub fn Mandate.settle(
-  edit self,
-  id: Id,
-  on: EventDate,
-  is_held_open: Bool = false,
-  rules: Rules = :corrected,
-) -> Outcome fails Refusal {
-  // A settlement that comes too late doesn't save the mandate.
-  claim if succeeds and result is :applied and on >= (old self).deadline(rules) {
-    @status is not :active or (old @collections).get(id)?.returned_on is not none
-  }
-
-  // Nor does one whose collection has been returned.
+fn Mandate.settle(edit self, id: Id, on: EventDate) -> Outcome fails Refusal {
+  // A settlement whose collection has been returned gives no time.
   claim if (old @collections).get(id)?.returned_on is not none {
     @dormant_since <= old @dormant_since
   }
 
-  is_too_late = @is_due_to_lapse(on, rules)
   edit collection = @collections.get(id) else fail Refusal.unknown_collection
-  if collection.settled_on == on { return :repeat }
-  if collection.settled_on is not none { fail Refusal.already_settled }
-  if on < collection.submitted_on { fail Refusal.before_submission }
-  if is_held_open and is_too_late and collection.returned_on is none {
-    fail Refusal.settlement_held
-  }
+  if collection.judge_settlement(on) is :repeat { return :repeat }
 
   collection.settled_on = on
-  if is_too_late and collection.returned_on is none { @status = :lapsed }
   @dormant_since = clock.shortcut(@dormant_since, collection)
     else clock.latest_activity(@signed_on, @last_collected_on, @collections)
   :applied
 }
 
-pub fn Mandate.mark_returned(edit self, id: Id, on: EventDate) -> Outcome fails Refusal {
+fn Mandate.mark_returned(edit self, id: Id, on: EventDate) -> Outcome fails Refusal {
   // A return never gives the mandate more time, and it only takes back what its own settlement
   // gave.
   claim @dormant_since <= old @dormant_since
@@ -238,9 +268,7 @@ pub fn Mandate.mark_returned(edit self, id: Id, on: EventDate) -> Outcome fails 
   }
 
   edit collection = @collections.get(id) else fail Refusal.unknown_collection
-  if collection.returned_on == on { return :repeat }
-  if collection.returned_on is not none { fail Refusal.already_returned }
-  if on < collection.submitted_on { fail Refusal.before_submission }
+  if collection.judge_return(on) is :repeat { return :repeat }
 
   collection.returned_on = on
   @dormant_since = clock.shortcut(@dormant_since, collection)
@@ -250,7 +278,7 @@ pub fn Mandate.mark_returned(edit self, id: Id, on: EventDate) -> Outcome fails 
 
 // The older system's earlier collections aren't known, so unlike a settlement this is never too
 // late. Like one, it doesn't bring back a mandate that has ended.
-pub fn Mandate.import_last_collected(edit self, on: EventDate) -> Outcome fails Refusal {
+fn Mandate.import_last_collected(edit self, on: EventDate) -> Outcome fails Refusal {
   claim @dormant_since
     == if succeeds and on > old @dormant_since and not clock.was_returned(old @collections, on) {
       on
@@ -264,15 +292,5 @@ pub fn Mandate.import_last_collected(edit self, on: EventDate) -> Outcome fails 
 
   @last_collected_on = on
   @dormant_since = clock.latest_activity(@signed_on, @last_collected_on, @collections)
-  :applied
-}
-
-pub fn Mandate.mark_lapsed(edit self, on: EventDate, rules: Rules = :corrected) -> Outcome
-    fails Refusal {
-  claim succeeds == (old self).is_due_to_lapse(on, rules)
-  claim if succeeds { @status is :lapsed }
-
-  if not @is_due_to_lapse(on, rules) { fail Refusal.not_dormant }
-  @status = :lapsed
   :applied
 }

@@ -202,9 +202,13 @@ test "the register agrees with a plain model" (
     expect real.due_by(change.on).has(change.mandate) == is_due
     awaited =
       model.timely_settlements().map(row => (ever_held.find(row) else panic("it was held")) + 1)
-    is_late = model.is_active() and model.lapse_date(model.rules) <= change.on
-    expect real.awaited_row(change.mandate, change.on, model.rules)
-      == if is_late { awaited.min() } else { none }
+    lapses_on = found.deadline(model.rules)
+    expect lapses_on == model.lapse_date(model.rules)
+    expect real.held.settlement_before(change.mandate, lapses_on) == awaited.min()
+    if model.rules is :corrected {
+      expect real.awaited_row(change.mandate, change.on)
+        == if is_due { awaited.min() } else { none }
+    }
   }
 }
 

@@ -140,29 +140,20 @@ pub fn Register.apply(edit self, change: Change, today: Date, rules: Rules = :co
       and after.collections.is_empty()
   }
 
-  on = change.on
-  if on > today { fail Refusal.in_future }
-  is_held_open = change.action is :settle(_) | :mark_lapsed
-    and @awaited_row(change.mandate, on, rules) is not none
+  if change.on > today { fail Refusal.in_future }
   edit found = @mandates.get(change.mandate) else {
     :register(details) = change.action else fail Refusal.unknown_mandate
-    @mandates[change.mandate] = Mandate.new(details, on)
+    @mandates[change.mandate] = Mandate.new(details, change.on)
     return :applied
   }
 
-  outcome: Outcome = match change.action {
-    :register(details) if found.details == details and found.signed_on == on => :repeat
-    :register(_) => fail Refusal.mandate_id_taken
-    :amend(amendment) => found.amend(amendment, on, rules)
-    :cancel => found.cancel(on)
-    :submit(collection, amount) => found.submit(collection, amount, on, rules)
-    :settle(collection) => found.settle(collection, on, is_held_open, rules)
-    :mark_returned(collection) => found.mark_returned(collection, on)
-    :mark_lapsed if is_held_open => fail Refusal.settlement_held
-    :mark_lapsed => found.mark_lapsed(on, rules)
-    :import_last_collected => found.import_last_collected(on)
+  lapses_on = found.deadline(rules)
+  if found.would_lapse(change, lapses_on)
+      and @held.settlement_before(change.mandate, lapses_on) is not none {
+    fail Refusal.settlement_held
   }
 
+  outcome = found.apply(change, lapses_on)
   prove effects.remembers(@mandates.get(change.mandate), change)
   prove every past: Change {
     if effects.is_about_a_collection(past) and (past != change or outcome is not :applied) {
@@ -177,18 +168,14 @@ pub fn Register.apply(edit self, change: Change, today: Date, rules: Rules = :co
 
 // If the mandate is due to lapse by `on` and a held settlement may yet keep it alive, returns the
 // lowest number of such a row. The mandate is then held open: nothing marks it as lapsed.
-pub fn Register.awaited_row(self, id: Id, on: Date, rules: Rules = :corrected) -> Int? {
+pub fn Register.awaited_row(self, id: Id, on: Date) -> Int? {
   claim (result is not none)
     == (@mandates.get(id) is some(found)
-      and found.is_due_to_lapse(on, rules)
-      and held.has_settlement_before(@held, id, found.deadline(rules)))
+      and found.is_due_to_lapse(on)
+      and held.has_settlement_before(@held, id, found.lapse_date()))
 
   found = try @mandates.get(id)
-  if found.is_due_to_lapse(on, rules) {
-    @held.settlement_before(id, found.deadline(rules))
-  } else {
-    none
-  }
+  if found.is_due_to_lapse(on) { @held.settlement_before(id, found.lapse_date()) } else { none }
 }
 
 // Keeps a refused row waiting. Returns false, and does nothing, if it has been held before or is

@@ -1,8 +1,9 @@
 // The commands `batch`, `batch --hold` and `retry`, which record many collections at once.
 import journal
-import rules/changes { Change, Refusal }
+import rules/changes { Change }
 import rules/effects
 import rules/held { CollectionChange }
+import rules/hold_reasons
 import rules/register { Register }
 import rules/reused_ids { HeldSubmissions }
 import ./batch_file { CollectionLine }
@@ -95,7 +96,7 @@ fn stage_or_hold(edit run: Run, row: CollectionChange, edit submissions: HeldSub
   spec before = (old run).batch.draft
   spec earlier = before.mandates.get(row.mandate)
   spec passes = effects.is_acceptable(earlier, row, (old run).batch.today(), :corrected)
-    and not effects.is_premature(earlier, before.held, row, :corrected)
+    and not effects.ends_while_awaiting(earlier, before.held, row, :corrected)
     and not effects.remembers(earlier, row)
     and not before.held.is_dismissed(row)
   claim (result is :recorded) == (passes and not effects.is_ambiguous(earlier, before.held, row))
@@ -117,12 +118,7 @@ fn stage_or_hold(edit run: Run, row: CollectionChange, edit submissions: HeldSub
 
   if run.batch.draft.held.is_dismissed(row) { return :dismissed }
   outcome = {
-    // Any other reason to refuse the row comes first.
-    if submissions.is_ambiguous(run.batch.draft, row)
-        and run.batch.draft.would_take_report(row, run.batch.today()) {
-      fail Refusal.ambiguous_id
-    }
-
+    hold_reasons.check_id_not_reused(run.batch.draft, submissions, row, run.batch.today())
     run.stage(row)
   } catch refusal {
     number = run.hold(row, refusal) else return :repeat

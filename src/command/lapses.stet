@@ -13,7 +13,7 @@ pub fn mark_all(session: Session) -> Text {
     every id, found in batch.draft.mandates {
       if found.status is :active {
         session.today < found.lapse_date()
-          or held.has_settlement_before(batch.draft.held, id, found.lapse_date())
+          or held.awaits_settlement(batch.draft.held, id, found.lapse_date())
       }
     }
   }
@@ -25,14 +25,14 @@ pub fn mark_all(session: Session) -> Text {
   reports.lapsed(batch.commit(), due, session.today)
 }
 
-// Returns the mandates whose lapse date has come, and marks those that aren't held open.
+// Returns the mandates whose lapse date has come, and marks those that await no settlement.
 fn stage_lapses(edit batch: journal.Batch, today: EventDate) -> List<Id> {
   proved require batch.today() == today
   claim journal.Batch.stage never failed
   claim result == (old batch).draft.due_by(today)
   claim identical(batch.draft.held, (old batch).draft.held)
   claim every id: Id {
-    if result.has(id) and not is_held_open((old batch).draft, id) {
+    if result.has(id) and not awaits_settlement((old batch).draft, id) {
       batch.draft.mandates.get(id) is some(found) and found.status is :lapsed
     } else {
       identical(batch.draft.mandates.get(id), (old batch).draft.mandates.get(id))
@@ -43,14 +43,14 @@ fn stage_lapses(edit batch: journal.Batch, today: EventDate) -> List<Id> {
   for at, id in dormant {
     invariant identical(batch.draft.held, (old batch).draft.held)
     invariant every other: Id {
-      if dormant[..at].has(other) and not is_held_open((old batch).draft, other) {
+      if dormant[..at].has(other) and not awaits_settlement((old batch).draft, other) {
         batch.draft.mandates.get(other) is some(found) and found.status is :lapsed
       } else {
         identical(batch.draft.mandates.get(other), (old batch).draft.mandates.get(other))
       }
     }
 
-    if batch.draft.awaited_row(id, today) is not none { continue }
+    if batch.draft.awaited_settlement(id, today) is not none { continue }
     _ = batch.stage(Change { mandate: id, on: today, action: :mark_lapsed }) catch _ {
       panic("a mandate that's due can be marked")
     }
@@ -59,7 +59,7 @@ fn stage_lapses(edit batch: journal.Batch, today: EventDate) -> List<Id> {
   dormant
 }
 
-spec fn is_held_open(draft: Register, id: Id) -> Bool {
+spec fn awaits_settlement(draft: Register, id: Id) -> Bool {
   draft.mandates.get(id) is some(found)
-    and held.has_settlement_before(draft.held, id, found.lapse_date())
+    and held.awaits_settlement(draft.held, id, found.lapse_date())
 }

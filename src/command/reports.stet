@@ -20,11 +20,11 @@ pub fn standing(mandate: Summary) -> Text {
   }
 }
 
-// `due` has the mandates that were due to lapse. Each is now either marked or held open.
+// `due` has the mandates that were due to lapse. Each is now marked, or awaits a settlement.
 pub fn lapsed(register: Register, due: [Id], today: Date) -> Text {
   var text = "", waits = "", marked = 0
   for id in due {
-    if register.awaited_row(id, today) is some(number) {
+    if register.awaited_settlement(id, today) is some(number) {
       waits.add("{id} waits for H{number}\n")
     } else {
       text.add(lapse_line(id, register.mandates[id].lapse_date()))

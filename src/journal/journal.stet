@@ -258,7 +258,7 @@ pub fn Batch.stage(edit self, change: Change) -> Outcome fails Refusal {
   spec earlier = (old @draft).mandates.get(change.mandate)
   claim succeeds
     == (effects.is_acceptable_as_new(earlier, change, @record.recorded_on)
-      and not effects.is_premature(earlier, (old @draft).held, change, :corrected))
+      and not effects.ends_while_awaiting(earlier, (old @draft).held, change, :corrected))
   claim if succeeds { (result is :repeat) == effects.remembers(earlier, change) }
 
   claim if succeeds {

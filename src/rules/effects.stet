@@ -23,11 +23,16 @@ pub spec fn is_acceptable_as_new(before: Mandate?, change: Change, today: Date) 
 }
 
 // The change would mark the mandate as lapsed, while a settlement that may save it is waiting.
-pub spec fn is_premature(before: Mandate?, rows: HeldRows, change: Change, rules: Rules) -> Bool {
+pub spec fn ends_while_awaiting(
+  before: Mandate?,
+  rows: HeldRows,
+  change: Change,
+  rules: Rules,
+) -> Bool {
   before is some(found)
     and found.status is :active
     and found.deadline(rules) <= change.on
-    and held.has_settlement_before(rows, change.mandate, found.deadline(rules))
+    and held.awaits_settlement(rows, change.mandate, found.deadline(rules))
     and match change.action {
       :mark_lapsed => true
       :settle(id) => found.collections.get(id) is some(collection)

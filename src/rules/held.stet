@@ -65,7 +65,7 @@ spec fn is_awaited(change: Change, row: HeldRow, mandate: Id, date: Date) -> Boo
 }
 
 // A settlement of this mandate that's dated before `date` is waiting.
-pub spec fn has_settlement_before(held: HeldRows, mandate: Id, date: Date) -> Bool {
+pub spec fn awaits_settlement(held: HeldRows, mandate: Id, date: Date) -> Bool {
   any change, row in held.rows { is_awaited(change, row, mandate, date) }
 }
 
@@ -117,8 +117,8 @@ pub fn HeldRows.is_dismissed(self, change: Change) -> Bool {
 }
 
 // Returns the lowest number of this mandate's waiting settlements that are dated before `date`.
-pub fn HeldRows.settlement_before(self, mandate: Id, date: Date) -> Int? {
-  claim (result is not none) == has_settlement_before(self, mandate, date)
+pub fn HeldRows.awaited_settlement(self, mandate: Id, date: Date) -> Int? {
+  claim (result is not none) == awaits_settlement(self, mandate, date)
   claim if result is some(number) {
     1 <= number <= @rows.size
       and is_awaited(@rows.key_at(number - 1), @rows.value_at(number - 1), mandate, date)

@@ -88,7 +88,7 @@ test "a settlement on the lapse date is too late, even before the mandate is mar
   expect mandate.status == :lapsed
 }
 
-test "a report that's given again is a repeat, and one that contradicts it is refused" {
+test "a change that's given again is a repeat, and one that contradicts it is refused" {
   var mandate = signed()
   mandate.collect("a", "2021-06-01")
   expect mandate.make(day("2021-06-02"), :settle("a")) fails :already_settled

@@ -82,8 +82,8 @@ fn Model.judge(self, change: Change) -> Outcome? {
     )
     :cancel => (is_known, @is_active() and signed_on <= on)
     :submit(id, _) => (is_known, is_in_force and @submission(id) is none)
-    :settle(id) => (is_known, @is_first_report(change, id))
-    :mark_returned(id) => (is_known, @is_first_report(change, id))
+    :settle(id) => (is_known, @is_first_of_its_kind(change, id))
+    :mark_returned(id) => (is_known, @is_first_of_its_kind(change, id))
     :mark_lapsed => (false, @is_active() and on >= @lapse_date(@rules))
     :import_last_collected => (is_known, signed_on <= on and @date_of(change.action) is none)
   }
@@ -100,7 +100,7 @@ fn Model.timely_settlements(self) -> List<Change> {
   @waiting.filter(row => row.action is :settle(_) and row.on < @lapse_date(@rules))
 }
 
-fn Model.is_first_report(self, change: Change, id: Id) -> Bool {
+fn Model.is_first_of_its_kind(self, change: Change, id: Id) -> Bool {
   @submission(id) is some(submitted)
     and submitted.on <= change.on
     and @date_of(change.action) is none
@@ -204,9 +204,9 @@ test "the register agrees with a plain model" (
       model.timely_settlements().map(row => (ever_held.find(row) else panic("it was held")) + 1)
     lapses_on = found.deadline(model.rules)
     expect lapses_on == model.lapse_date(model.rules)
-    expect real.held.settlement_before(change.mandate, lapses_on) == awaited.min()
+    expect real.held.awaited_settlement(change.mandate, lapses_on) == awaited.min()
     if model.rules is :corrected {
-      expect real.awaited_row(change.mandate, change.on)
+      expect real.awaited_settlement(change.mandate, change.on)
         == if is_due { awaited.min() } else { none }
     }
   }

@@ -8,6 +8,7 @@ import ./collection
 import ./dormancy { Rules }
 import ./effects
 import ./held { CollectionChange, DismissalRefusal, HeldRows }
+import ./hold_reasons
 import ./mandate { Mandate }
 
 pub type Register {
@@ -55,8 +56,7 @@ pub type Register {
   // No mandate is marked as lapsed while a settlement dated before its lapse date is waiting.
   claim every method {
     every id, before in old @mandates {
-      if before.status is :active
-          and held.has_settlement_before(old @held, id, before.lapse_date()) {
+      if before.status is :active and held.awaits_settlement(old @held, id, before.lapse_date()) {
         @mandates.get(id) is some(after) and after.status is not :lapsed
       }
     }
@@ -85,7 +85,7 @@ pub fn Register.apply(edit self, change: Change, today: Date, rules: Rules = :co
   spec earlier = (old @mandates).get(change.mandate)
   claim succeeds
     == (effects.is_acceptable(earlier, change, today, rules)
-      and not effects.is_premature(earlier, old @held, change, rules))
+      and not effects.ends_while_awaiting(earlier, old @held, change, rules))
   claim if succeeds and not effects.is_replaced(earlier, change) {
     (result is :repeat) == effects.remembers(earlier, change)
   }
@@ -148,11 +148,7 @@ pub fn Register.apply(edit self, change: Change, today: Date, rules: Rules = :co
   }
 
   lapses_on = found.deadline(rules)
-  if found.would_lapse(change, lapses_on)
-      and @held.settlement_before(change.mandate, lapses_on) is not none {
-    fail Refusal.settlement_held
-  }
-
+  hold_reasons.check_no_settlement_awaited(found, @held, change, lapses_on)
   outcome = found.apply(change, lapses_on)
   prove effects.remembers(@mandates.get(change.mandate), change)
   prove every past: Change {
@@ -167,15 +163,15 @@ pub fn Register.apply(edit self, change: Change, today: Date, rules: Rules = :co
 }
 
 // If the mandate is due to lapse by `on` and a held settlement may yet keep it alive, returns the
-// lowest number of such a row. The mandate is then held open: nothing marks it as lapsed.
-pub fn Register.awaited_row(self, id: Id, on: Date) -> Int? {
+// lowest number of such a row.
+pub fn Register.awaited_settlement(self, id: Id, on: Date) -> Int? {
   claim (result is not none)
     == (@mandates.get(id) is some(found)
       and found.is_due_to_lapse(on)
-      and held.has_settlement_before(@held, id, found.lapse_date()))
+      and held.awaits_settlement(@held, id, found.lapse_date()))
 
   found = try @mandates.get(id)
-  if found.is_due_to_lapse(on) { @held.settlement_before(id, found.lapse_date()) } else { none }
+  if found.is_due_to_lapse(on) { @held.awaited_settlement(id, found.lapse_date()) } else { none }
 }
 
 // Keeps a refused row waiting. Returns false, and does nothing, if it has been held before or is
@@ -211,24 +207,6 @@ pub fn Register.has_recorded(self, change: CollectionChange) -> Bool {
   }
 }
 
-// Returns whether the change is a new settlement or return that `apply` would accept.
-pub fn Register.would_take_report(self, change: Change, today: Date) -> Bool {
-  spec earlier = @mandates.get(change.mandate)
-  claim result
-    == (change.action is :settle(_) | :mark_returned(_)
-      and effects.is_acceptable(earlier, change, today, :corrected)
-      and not effects.is_premature(earlier, @held, change, :corrected)
-      and not effects.remembers(earlier, change))
-
-  (:settle(id) | :mark_returned(id)) = change.action else return false
-  known = @mandates.get(change.mandate) else return false
-  collection = known.collections.get(id) else return false
-  if not (collection.submitted_on <= change.on <= today) { return false }
-  if change.action is :mark_returned(_) { return collection.returned_on is none }
-  collection.settled_on is none
-    and (collection.returned_on is not none or @awaited_row(change.mandate, change.on) is none)
-}
-
 // Returns what `apply` would make of this register, or none for a refusal or a repeat. It's for
 // claims, which can't call a method that edits.
 pub fn Register.with_change(self, change: Change, today: Date, rules: Rules) -> Register? {
@@ -260,7 +238,7 @@ pub fn Register.apply_new(edit self, change: Change, today: Date) -> Outcome fai
   spec earlier = (old @mandates).get(change.mandate)
   claim succeeds
     == (effects.is_acceptable_as_new(earlier, change, today)
-      and not effects.is_premature(earlier, old @held, change, :corrected))
+      and not effects.ends_while_awaiting(earlier, old @held, change, :corrected))
 
   // Whatever has happened since a change was accepted, giving it again does nothing.
   claim if succeeds { effects.remembers(@mandates.get(change.mandate), change) }

@@ -127,12 +127,12 @@ test "a mandate waits for the lowest number among its own settlements before its
     row("M1", "2023-01-30", :submit("a", 11)),
     row("M1", "2023-01-30", :mark_returned("c")),
   ]
-  expect with_held(others).awaited_row("M1", day("2027-03-01")) is none
+  expect with_held(others).awaited_settlement("M1", day("2027-03-01")) is none
 
   timely = [row("M1", "2023-01-30", :settle("c")), row("M1", "2019-01-01", :settle("c"))]
   register = with_held(others[..] + timely)
-  expect register.awaited_row("M1", day("2023-01-31")) == 5
-  expect register.awaited_row("M1", day("2023-01-30")) is none
+  expect register.awaited_settlement("M1", day("2023-01-31")) == 5
+  expect register.awaited_settlement("M1", day("2023-01-30")) is none
 }
 
 test "a held settlement is compared with the lapse date as it stands" {

@@ -87,7 +87,7 @@ test "a file names each mandate that it ends, but not if it's refused or run aga
 // Returns some of the settlements and returns of a mandate's three collections, which were
 // submitted on 2021-01-01. The dates are near its first lapse date, and near one that a settlement
 // can give it.
-fn any_reports(edit rng: random.Rng, mandate: Str) -> List<Text> {
+fn any_rows(edit rng: random.Rng, mandate: Str) -> List<Text> {
   dates = ["2021-06-01", "2023-01-30", "2023-01-31", "2023-02-01", "2024-06-01", "2026-01-30"]
   var rows = List<Text>()
   for collection in ["C1", "C2", "C3"] {
@@ -121,7 +121,7 @@ test "batch lists just the mandates that the history says it ended, in the order
       submissions.add("{id},C{collection},submitted,5,2021-01-01\n")
     }
 
-    rows.append(any_reports(edit rng, id))
+    rows.append(any_rows(edit rng, id))
   }
 
   rng.shuffle(edit rows)

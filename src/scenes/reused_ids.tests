@@ -49,7 +49,7 @@ test "a reused id's settlement keeps its mandate waiting, until staff record it 
   })
 }
 
-test "a report is held only for a submission of its own id that's no later, and is different" {
+test "a row is held only for a submission of its own id that's no later, and is different" {
   event = each("settled", "returned")
   is_dismissed = each(false, true)
   (submission, is_held) = each(
@@ -80,7 +80,7 @@ test "a report is held only for a submission of its own id that's no later, and 
   })
 }
 
-test "any other reason to refuse a reused id's report comes first" {
+test "any other reason to refuse a reused id's settlement or return comes first" {
   with_tool(() => {
     _ = output("import -", three_old_mandates)
     expect hold("""

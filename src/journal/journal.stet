@@ -8,65 +8,22 @@
 // So a crash can leave the log ahead of its count, but only damage can leave it behind.
 pub module
 
-import bytes { Bytes }
+import bytes
 import error
 import io
 import time { Date }
 import rules/changes { Change, Detail, Id, Outcome, Refusal }
-import rules/dormancy { Rules }
 import rules/effects
 import rules/held { CollectionChange, DismissalRefusal }
 import rules/mandate { Summary }
 import rules/register { Entry, Register }
 import server/wal
 import ./count
+import ./record { Record }
+import ./replay { after_record, replay }
 import ./turns
 
 const log_name = "journal"
-
-data Record {
-  recorded_on: Date,
-  changes: List<Change>,
-  // The folder had a count when this was appended. Earlier versions kept none.
-  needs_count: Bool = false,
-  // What follows `changes`, from the first step that isn't a change on. Most records have none, and
-  // a plain change takes less room and time than an entry.
-  entries: List<Entry> = [],
-  // Those that accepted its changes, and so those that replay them.
-  rules: Rules = :original,
-}
-
-Record is Bytes { is_saved = true }
-
-claim every record: Record { bytes.try_decode<Record>(bytes.encode(record)) == record }
-
-fn Record.is_empty(self) -> Bool {
-  claim result == (steps(self).size == 0)
-
-  @changes.is_empty() and @entries.is_empty()
-}
-
-spec fn steps(record: Record) -> [Entry] {
-  record.changes.map(change => Entry.change(change)) + record.entries
-}
-
-// The register that a record leads to, or none if one of its steps is refused or is a repeat.
-spec fn after_record(start: Register, record: Record) -> Register? {
-  changed = try after_all(start, record.changes, record.recorded_on, record.rules)
-  after_entries(changed, record.entries, record.recorded_on, record.rules)
-}
-
-spec fn after_all(start: Register, changes: [Change], today: Date, rules: Rules) -> Register? {
-  last = changes.last() else return start
-  before = try after_all(start, changes[..changes.size - 1], today, rules)
-  before.with_change(last, today, rules)
-}
-
-spec fn after_entries(start: Register, entries: [Entry], today: Date, rules: Rules) -> Register? {
-  last = entries.last() else return start
-  before = try after_entries(start, entries[..entries.size - 1], today, rules)
-  before.with_entry(last, today, rules)
-}
 
 pub data Event { change: Change, recorded_on: Date, afterwards: Summary }
 
@@ -201,7 +158,7 @@ pub fn begin(folder: Path, today: Date) -> Batch fails Failure {
   Batch {
     start: proof_only(draft),
     draft,
-    record: Record { recorded_on: today, changes: [], needs_count: true, rules: :corrected },
+    record: Record.new(today),
     locked: LockedLog { log, lock, folder, records },
   }
 }
@@ -292,21 +249,15 @@ pub fn Batch.stage(edit self, change: Change) -> Outcome fails Refusal {
       or identical(@draft.mandates.get(other), (old @draft).mandates.get(other))
   }
 
-  claim steps(@record)
+  claim @record.steps()
     == if succeeds and result is not :repeat {
-      steps(old @record) + [Entry.change(change)]
+      (old @record).steps() + [Entry.change(change)]
     } else {
-      steps(old @record)
+      (old @record).steps()
     }
 
   outcome = @draft.apply_new(change, @record.recorded_on)
-  if outcome is :repeat { return outcome }
-  if @record.entries.is_empty() {
-    @record.changes.push(change)
-  } else {
-    @record.entries.push(:change(change))
-  }
-
+  if outcome is not :repeat { @record.add(:change(change)) }
   outcome
 }
 
@@ -320,16 +271,14 @@ pub fn Batch.hold(edit self, change: CollectionChange, reason: Refusal) -> Int? 
   }
 
   if @draft.has_recorded(change) { return none }
-  if @draft.hold(change, reason, @record.recorded_on) {
-    @record.entries.push(:hold(change, reason))
-  }
+  if @draft.hold(change, reason, @record.recorded_on) { @record.add(:hold(change, reason)) }
 
   @draft.held.number_of(change)
 }
 
 pub fn Batch.dismiss(edit self, number: Int, note: Detail) -> Outcome fails DismissalRefusal {
   outcome = @draft.dismiss(number, note, @record.recorded_on)
-  if outcome is not :repeat { @record.entries.push(:dismiss(number, note)) }
+  if outcome is not :repeat { @record.add(:dismiss(number, note)) }
   outcome
 }
 
@@ -367,77 +316,6 @@ pub fn Batch.commit(take self) -> Register fails Failure {
 pub fn Batch.abandon(take self) {
   Batch { draft: _, record: _, locked, start: _ } = take self
   _ = take locked
-}
-
-// Returns false unless every step in the record applies, as it did when it was staged.
-// `observe` is given each change, the day on which it was recorded, and the register just after it.
-fn replay(edit replayed: Register, saved: [u8], observe: fn(Change, Date, Register)) -> Bool {
-  claim if bytes.try_decode<Record>(saved) is some(record)
-      and after_record(old replayed, record) is some(expected) {
-    result and identical(replayed, expected)
-  } else {
-    not result
-  }
-
-  record = bytes.try_decode<Record>(saved) else return false
-  replay_changes(edit replayed, record, observe) and replay_entries(edit replayed, record, observe)
-}
-
-fn replay_changes(
-  edit replayed: Register,
-  record: Record,
-  observe: fn(Change, Date, Register),
-) -> Bool {
-  claim if after_all(old replayed, record.changes, record.recorded_on, record.rules)
-      is some(expected) {
-    result and identical(replayed, expected)
-  } else {
-    not result
-  }
-
-  for at, change in record.changes {
-    invariant identical(
-      after_all(old replayed, record.changes[..at], record.recorded_on, record.rules),
-      some(replayed),
-    )
-
-    outcome = replayed.apply(change, record.recorded_on, record.rules) catch _ { return false }
-    match outcome {
-      :applied => observe(change, record.recorded_on, replayed)
-      :redundant => {}
-      :repeat => return false
-    }
-  }
-
-  true
-}
-
-fn replay_entries(
-  edit replayed: Register,
-  record: Record,
-  observe: fn(Change, Date, Register),
-) -> Bool {
-  claim if after_entries(old replayed, record.entries, record.recorded_on, record.rules)
-      is some(expected) {
-    result and identical(replayed, expected)
-  } else {
-    not result
-  }
-
-  for at, entry in record.entries {
-    invariant identical(
-      after_entries(old replayed, record.entries[..at], record.recorded_on, record.rules),
-      some(replayed),
-    )
-
-    outcome = replayed.enter(entry, record.recorded_on, record.rules) else return false
-    if outcome is :repeat { return false }
-    if outcome is :applied and entry is :change(change) {
-      observe(change, record.recorded_on, replayed)
-    }
-  }
-
-  true
 }
 
 // Replaying the bytes that `commit` appends, on the register that the batch began with, succeeds

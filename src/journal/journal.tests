@@ -123,9 +123,7 @@ test "a journal in which an earlier version recorded an amendment twice still re
   })
 
   var log = wal.open_blocking("data", log_name, _ => true)
-  for change in changes {
-    log.append(bytes.encode(Record { recorded_on: today, changes: [change] }))
-  }
+  for change in changes { log.append(record.saved(today, [change])) }
 
   _ = take log
 
@@ -142,7 +140,7 @@ test "a journal in which an earlier version recorded an outdated amendment still
   ]
 
   var log = wal.open_blocking("data", log_name, _ => true)
-  log.append(bytes.encode(Record { recorded_on: next_day, changes }))
+  log.append(record.saved(next_day, changes))
   _ = take log
 
   expect read("data").mandates["M1"].details.account == "DE02"
@@ -150,13 +148,12 @@ test "a journal in which an earlier version recorded an outdated amendment still
 
 test "a record that can't be read, or that breaks the rules, stops the replay" {
   cancellation = Change { mandate: "M9", on: today, action: :cancel }
-  breaks_rules = bytes.encode(Record { recorded_on: today, changes: [cancellation] })
+  breaks_rules = record.saved(today, [cancellation])
   twice = List.filled(2, registration("M1"))
-  repeats = bytes.encode(Record { recorded_on: today, changes: twice })
+  repeats = record.saved(today, twice)
   hold = Entry.hold(submission("M1"), :unknown_mandate)
-  holds_twice = bytes.encode(Record { recorded_on: today, changes: [], entries: [hold, hold] })
-  breaks_rules_later =
-    bytes.encode(Record { recorded_on: today, changes: [], entries: [hold, :change(cancellation)] })
+  holds_twice = record.saved(today, [], [hold, hold])
+  breaks_rules_later = record.saved(today, [], [hold, :change(cancellation)])
   var log = wal.open_blocking("data", log_name, _ => true)
   log.append(
     each(breaks_rules, repeats, holds_twice, breaks_rules_later, copy "not a record".bytes)

@@ -207,14 +207,6 @@ pub fn Register.has_recorded(self, change: CollectionChange) -> Bool {
   }
 }
 
-// Returns what `apply` would make of this register, or none for a refusal or a repeat. It's for
-// claims, which can't call a method that edits.
-pub fn Register.with_change(self, change: Change, today: Date, rules: Rules) -> Register? {
-  var changed = self
-  outcome = changed.apply(change, today, rules) catch _ { return none }
-  if outcome is :repeat { none } else { changed }
-}
-
 // Takes the step that an entry describes. Returns none if it's refused.
 pub fn Register.enter(edit self, entry: Entry, today: Date, rules: Rules) -> Outcome? {
   match entry {
@@ -224,7 +216,8 @@ pub fn Register.enter(edit self, entry: Entry, today: Date, rules: Rules) -> Out
   }
 }
 
-// This is to `enter` what `with_change` is to `apply`.
+// Returns what `enter` would make of this register, or none for a refusal or a repeat. It's for
+// claims, which can't call a method that edits.
 pub fn Register.with_entry(self, entry: Entry, today: Date, rules: Rules) -> Register? {
   var changed = self
   outcome = try changed.enter(entry, today, rules)
@@ -252,7 +245,7 @@ pub fn Register.apply_new(edit self, change: Change, today: Date) -> Outcome fai
 
   // All that `apply` claims of a change's effects holds here too.
   claim if succeeds and result is not :repeat {
-    identical((old self).with_change(change, today, :corrected), some(self))
+    identical((old self).with_entry(:change(change), today, :corrected), some(self))
   }
 
   if change.action is :amend(amendment) and @mandates.get(change.mandate) is some(found) {

@@ -95,8 +95,7 @@ fn stage_or_hold(edit run: Run, row: CollectionChange, edit submissions: HeldSub
   // belong to another submission.
   spec before = (old run).batch.draft
   spec earlier = before.mandates.get(row.mandate)
-  spec passes = effects.is_acceptable(earlier, row, (old run).batch.today(), :corrected)
-    and not effects.ends_while_awaiting(earlier, before.held, row, :corrected)
+  spec passes = effects.is_acceptable(earlier, before.held, row, (old run).batch.today())
     and not effects.remembers(earlier, row)
     and not before.held.is_dismissed(row)
   claim (result is :recorded) == (passes and not effects.is_ambiguous(earlier, before.held, row))

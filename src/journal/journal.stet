@@ -16,6 +16,7 @@ import rules/changes { Change, Detail, Id, Outcome, Refusal }
 import rules/effects
 import rules/held { CollectionChange, DismissalRefusal }
 import rules/mandate { Summary }
+import rules/old_journals
 import rules/register { Entry, Register }
 import server/wal
 import ./count
@@ -51,7 +52,7 @@ pub unique type Batch {
 } must finish
   // The draft has nothing that the record wouldn't bring back.
   claim identical(after_record(@start, @record), some(@draft))
-  claim @record.rules is :corrected
+  claim @record.rules == old_journals.current_rules
   claim every method {
     identical(@start, old @start) and @record.recorded_on == old @record.recorded_on
   }
@@ -213,9 +214,7 @@ pub fn Batch.today(self) -> Date { @record.recorded_on }
 pub fn Batch.stage(edit self, change: Change) -> Outcome fails Refusal {
   // A batch accepts what the register does, and knows a repeat as it does.
   spec earlier = (old @draft).mandates.get(change.mandate)
-  claim succeeds
-    == (effects.is_acceptable_as_new(earlier, change, @record.recorded_on)
-      and not effects.ends_while_awaiting(earlier, (old @draft).held, change, :corrected))
+  claim succeeds == effects.is_acceptable(earlier, (old @draft).held, change, @record.recorded_on)
   claim if succeeds { (result is :repeat) == effects.remembers(earlier, change) }
 
   claim if succeeds {
@@ -256,7 +255,7 @@ pub fn Batch.stage(edit self, change: Change) -> Outcome fails Refusal {
       (old @record).steps()
     }
 
-  outcome = @draft.apply_new(change, @record.recorded_on)
+  outcome = @draft.apply(change, @record.recorded_on)
   if outcome is not :repeat { @record.add(:change(change)) }
   outcome
 }

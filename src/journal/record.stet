@@ -2,7 +2,7 @@
 import bytes { Bytes }
 import time { Date }
 import rules/changes { Change }
-import rules/dormancy { Rules }
+import rules/old_journals { Rules, current_rules }
 import rules/register { Entry }
 
 // A record is a list of steps. It's stored as two lists, which no other module sees.
@@ -29,7 +29,7 @@ internal spec fn Record.steps(self) -> [Entry] {
 }
 
 internal fn Record.new(today: Date) -> Record {
-  Record { recorded_on: today, changes: [], needs_count: true, rules: :corrected }
+  Record { recorded_on: today, changes: [], needs_count: true, rules: current_rules }
 }
 
 internal fn Record.size(self) -> Int {

@@ -2,7 +2,7 @@
 import bytes
 import time { Date }
 import rules/changes { Change }
-import rules/dormancy { Rules }
+import rules/old_journals { Rules }
 import rules/register { Entry, Register }
 import ./record { Record }
 
@@ -14,7 +14,7 @@ internal spec fn after_record(start: Register, record: Record) -> Register? {
 spec fn after_steps(start: Register, steps: [Entry], today: Date, rules: Rules) -> Register? {
   last = steps.last() else return start
   before = try after_steps(start, steps[..steps.size - 1], today, rules)
-  before.with_entry(last, today, rules)
+  before.after(last, today, rules)
 }
 
 // Returns false unless every step in the record applies, as it did when it was staged.
@@ -39,7 +39,7 @@ internal fn replay(
     )
 
     step = record.step(at)
-    outcome = replayed.enter(step, record.recorded_on, record.rules) else return false
+    outcome = replayed.replay(step, record.recorded_on, record.rules) else return false
     if outcome is :repeat { return false }
     if outcome is :applied and step is :change(change) {
       observe(change, record.recorded_on, replayed)

@@ -9,10 +9,6 @@ const dormant_months = 36
 // than this would have no lapse date.
 pub type EventDate = Date where it.year <= 9996, "has to be before the year 9997"
 
-// The rules that a change is judged by. Under the original ones, an imported last collection
-// counted even if it was returned. They're kept only so that what they accepted still replays.
-pub type Rules = original | corrected
-
 // Returns the day on which a mandate lapses if it has been dormant from `since` on.
 pub fn lapse_date(since: EventDate) -> Date {
   claim result.year == since.year + 3 and result.month == since.month

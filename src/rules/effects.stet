@@ -4,38 +4,38 @@ pub module
 import time { Date }
 import ./changes { Action, Amendment, Change, Details }
 import ./clock
-import ./dormancy { Rules }
 import ./held { HeldRows }
 import ./mandate { DatedAmendment, Mandate }
 
-// `before` is the mandate that the change names, if there is one.
-pub spec fn is_acceptable(before: Mandate?, change: Change, today: Date, rules: Rules) -> Bool {
+// Today's rules accept the change. `before` is the mandate that it names, if there is one.
+pub spec fn is_acceptable(before: Mandate?, rows: HeldRows, change: Change, today: Date) -> Bool {
   change.on <= today and match before {
     none => change.action is :register(_)
-    some(found) => is_allowed(found, change, rules) or is_harmless_repeat(found, change, rules)
+    some(found) => takes(found, rows, change, found.lapse_date())
+      and not is_replaced(before, change)
+      and not is_outdated(before, change)
   }
 }
 
-pub spec fn is_acceptable_as_new(before: Mandate?, change: Change, today: Date) -> Bool {
-  is_acceptable(before, change, today, :corrected)
-    and not is_replaced(before, change)
-    and not is_outdated(before, change)
+// A mandate with this lapse date takes the change, if the order of its amendments is left aside.
+internal spec fn takes(before: Mandate, rows: HeldRows, change: Change, lapses_on: Date) -> Bool {
+  (is_allowed(before, change, lapses_on) or is_harmless_repeat(before, change, lapses_on))
+    and not ends_while_awaiting(before, rows, change, lapses_on)
 }
 
 // The change would mark the mandate as lapsed, while a settlement that may save it is waiting.
-pub spec fn ends_while_awaiting(
-  before: Mandate?,
+spec fn ends_while_awaiting(
+  before: Mandate,
   rows: HeldRows,
   change: Change,
-  rules: Rules,
+  lapses_on: Date,
 ) -> Bool {
-  before is some(found)
-    and found.status is :active
-    and found.deadline(rules) <= change.on
-    and held.awaits_settlement(rows, change.mandate, found.deadline(rules))
+  before.status is :active
+    and lapses_on <= change.on
+    and held.awaits_settlement(rows, change.mandate, lapses_on)
     and match change.action {
       :mark_lapsed => true
-      :settle(id) => found.collections.get(id) is some(collection)
+      :settle(id) => before.collections.get(id) is some(collection)
         and collection.settled_on is none
         and collection.returned_on is none
       else => false
@@ -60,13 +60,13 @@ spec fn is_rival(before: Mandate?, submission: Change, change: Change) -> Bool {
     and (recorded.submitted_on != submission.on or recorded.amount != amount)
 }
 
-spec fn is_allowed(before: Mandate, change: Change, rules: Rules) -> Bool {
+spec fn is_allowed(before: Mandate, change: Change, lapses_on: Date) -> Bool {
   on = change.on
   match change.action {
     :register(_) => false
-    :amend(_) => is_in_force(before, on, rules) and (before.amended_on else on) <= on
+    :amend(_) => is_in_force(before, on, lapses_on) and (before.amended_on else on) <= on
     :cancel => before.status is :active and before.signed_on <= on
-    :submit(id, _) => is_in_force(before, on, rules) and not before.collections.has(id)
+    :submit(id, _) => is_in_force(before, on, lapses_on) and not before.collections.has(id)
     // Neither of these depends on the other, so they can be reported in either order.
     :settle(id) => before.collections.get(id) is some(found)
       and found.submitted_on <= on
@@ -74,22 +74,22 @@ spec fn is_allowed(before: Mandate, change: Change, rules: Rules) -> Bool {
     :mark_returned(id) => before.collections.get(id) is some(found)
       and found.submitted_on <= on
       and found.returned_on is none
-    :mark_lapsed => before.status is :active and before.deadline(rules) <= on
+    :mark_lapsed => before.status is :active and lapses_on <= on
     :import_last_collected => before.signed_on <= on and before.last_collected_on is none
   }
 }
 
 // The mandate already is as the change asks.
-spec fn is_harmless_repeat(before: Mandate, change: Change, rules: Rules) -> Bool {
+spec fn is_harmless_repeat(before: Mandate, change: Change, lapses_on: Date) -> Bool {
   shows(before, change) and match change.action {
-    :amend(_) => is_in_force(before, change.on, rules)
+    :amend(_) => is_in_force(before, change.on, lapses_on)
     :mark_lapsed => false
     else => true
   }
 }
 
-spec fn is_in_force(found: Mandate, on: Date, rules: Rules) -> Bool {
-  found.status is :active and found.signed_on <= on and on < found.deadline(rules)
+spec fn is_in_force(found: Mandate, on: Date, lapses_on: Date) -> Bool {
+  found.status is :active and found.signed_on <= on and on < lapses_on
 }
 
 pub spec fn stays_ended(before: Mandate, after: Mandate) -> Bool {
@@ -243,11 +243,11 @@ pub spec fn keeps_to_the_clock(
   before: Mandate,
   after: Mandate,
   change: Change,
-  rules: Rules,
+  lapses_on: Date,
 ) -> Bool {
   (change.action is :settle(_) | :import_last_collected
       or after.dormant_since <= before.dormant_since)
-    and if change.on < before.deadline(rules) {
+    and if change.on < lapses_on {
       before.status is :lapsed or after.status is not :lapsed
     } else {
       every id, _ in after.collections { before.collections.has(id) }

@@ -45,8 +45,7 @@ fn would_settle_or_return(register: Register, change: Change, today: Date) -> Bo
   spec earlier = register.mandates.get(change.mandate)
   claim result
     == (change.action is :settle(_) | :mark_returned(_)
-      and effects.is_acceptable(earlier, change, today, :corrected)
-      and not effects.ends_while_awaiting(earlier, register.held, change, :corrected)
+      and effects.is_acceptable(earlier, register.held, change, today)
       and not effects.remembers(earlier, change))
 
   found = register.mandates.get(change.mandate) else return false

@@ -5,7 +5,7 @@ import time { Date }
 import ./changes { Amendment, Amount, Change, Details, Id, Outcome, Refusal }
 import ./clock
 import ./collection { Collection }
-import ./dormancy { EventDate, Rules }
+import ./dormancy { EventDate }
 
 pub type Status = active | lapsed | cancelled(on: EventDate)
 
@@ -65,17 +65,6 @@ pub fn Mandate.lapse_date(self) -> Date {
   dormancy.lapse_date(@dormant_since)
 }
 
-// Returns the lapse date that these rules judge a change by.
-pub fn Mandate.deadline(self, rules: Rules) -> Date {
-  claim if rules is :corrected { result == @lapse_date() } else { result >= @lapse_date() }
-
-  if rules is :original and @last_collected_on is some(on) and on > @dormant_since {
-    dormancy.lapse_date(on)
-  } else {
-    @lapse_date()
-  }
-}
-
 // A mandate as it stands, without its collections.
 pub data Summary { details: Details, status: Status, lapse_date: Date }
 
@@ -88,8 +77,8 @@ pub fn Mandate.is_due_to_lapse(self, on: Date) -> Bool {
   @status is :active and @lapse_date() <= on
 }
 
-// All that the lapse date decides is here. `lapses_on` is that date, except in the replay of an old
-// journal, where it may be later.
+// All that the lapse date decides is here. `lapses_on` is that date, apart from the one exception
+// in old_journals.stet.
 internal fn Mandate.apply(edit self, change: Change, lapses_on: Date) -> Outcome fails Refusal {
   proved require lapses_on >= @lapse_date()
 
@@ -177,14 +166,20 @@ fn Mandate.amended_details(self, amendment: Amendment) -> Details {
   }
 }
 
+// Refuses an amendment that would undo a later one.
+internal fn Mandate.check_amendment_order(self, amendment: Amendment, on: EventDate) fails Refusal {
+  if @has_replaced(amendment, on) { fail Refusal.amendment_replaced }
+  if @has_outdated(amendment, on) { fail Refusal.amendment_outdated }
+}
+
 // Returns whether this amendment was accepted before, and a later one has overwritten some of it.
-pub fn Mandate.has_replaced(self, amendment: Amendment, on: EventDate) -> Bool {
+fn Mandate.has_replaced(self, amendment: Amendment, on: EventDate) -> Bool {
   @amendments.has(DatedAmendment { on, amendment }) and @amended_details(amendment) != @details
 }
 
 // Returns whether this amendment would change a detail that was given with a later date, even by an
 // amendment that changed nothing.
-pub fn Mandate.has_outdated(self, amendment: Amendment, on: EventDate) -> Bool {
+fn Mandate.has_outdated(self, amendment: Amendment, on: EventDate) -> Bool {
   amended = @amended_details(amendment)
   @amendments.any(given => given.on > on and names_a_difference(given.amendment, @details, amended))
 }

@@ -3,8 +3,8 @@
 import random
 import time { Date }
 import ./changes { Action, Amendment, Change, Id, Outcome }
-import ./dormancy { Rules }
 import ./examples { ann, day }
+import ./old_journals { Rules }
 import ./register { Register }
 
 const today = Date { year: 2030, month: 2, day: 28 }
@@ -202,7 +202,7 @@ test "the register agrees with a plain model" (
     expect real.due_by(change.on).has(change.mandate) == is_due
     awaited =
       model.timely_settlements().map(row => (ever_held.find(row) else panic("it was held")) + 1)
-    lapses_on = found.deadline(model.rules)
+    lapses_on = model.rules.lapse_date_of(found)
     expect lapses_on == model.lapse_date(model.rules)
     expect real.held.awaited_settlement(change.mandate, lapses_on) == awaited.min()
     if model.rules is :corrected {
@@ -213,6 +213,6 @@ test "the register agrees with a plain model" (
 }
 
 fn try_apply(edit real: Register, change: Change, rules: Rules) -> Outcome? {
-  if rules is :original { return real.enter(:change(change), today, rules) }
-  real.apply_new(change, today) catch _ { none }
+  if rules is :original { return real.replay(:change(change), today, rules) }
+  real.apply(change, today) catch _ { none }
 }

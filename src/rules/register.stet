@@ -1,15 +1,15 @@
-// All of the mandates, and the rows that are held for them. `apply` is the only way to change a
-// mandate, both when a change is first made and when the journal is replayed.
+// All of the mandates, and the rows that are held for them. A new change goes through `apply`, and
+// one that's in the journal through `replay`.
 pub module
 
 import time { Date }
 import ./changes { Change, Detail, Id, Outcome, Refusal }
 import ./collection
-import ./dormancy { Rules }
 import ./effects
 import ./held { CollectionChange, DismissalRefusal, HeldRows }
 import ./hold_reasons
 import ./mandate { Mandate }
+import ./old_journals { Rules, current_rules }
 
 pub type Register {
   pub readonly mandates: Map<Id, Mandate> = Map(),
@@ -33,7 +33,7 @@ pub type Register {
     }
   }
 
-  // A change that was accepted is remembered for good, so `apply_new` never records it again.
+  // A change that was accepted is remembered for good, so `apply` never records it again.
   claim every method {
     every past: Change {
       if effects.remembers((old @mandates).get(past.mandate), past) {
@@ -80,12 +80,38 @@ pub spec fn is_lapsed(register: Register, id: Id) -> Bool {
 
 pub fn Register.new() -> Register { Register {} }
 
-pub fn Register.apply(edit self, change: Change, today: Date, rules: Rules = :corrected) -> Outcome
+// Makes a new change, by today's rules.
+pub fn Register.apply(edit self, change: Change, today: Date) -> Outcome fails Refusal {
+  spec earlier = (old @mandates).get(change.mandate)
+  claim succeeds == effects.is_acceptable(earlier, old @held, change, today)
+
+  // Whatever has happened since a change was accepted, giving it again does nothing.
+  claim if succeeds { effects.remembers(@mandates.get(change.mandate), change) }
+  claim if succeeds { (result is :repeat) == effects.remembers(earlier, change) }
+  claim if fails or result is :repeat { identical(self, old self) }
+
+  // In whatever order a customer's letters are entered, an older one never overrides a newer one.
+  claim if earlier is some(before) and @mandates.get(change.mandate) is some(after) {
+    effects.keeps_newer_details(before, after.details, change.on)
+  }
+
+  // All that `carry_out` claims of a change's effects holds here too.
+  claim if succeeds and result is not :repeat {
+    identical((old self).after(:change(change), today, current_rules), some(self))
+  }
+
+  if change.action is :amend(amendment) and @mandates.get(change.mandate) is some(found) {
+    found.check_amendment_order(amendment, change.on)
+  }
+
+  @carry_out(change, today, current_rules)
+}
+
+// What a change does, both when it's new and when it's replayed.
+fn Register.carry_out(edit self, change: Change, today: Date, rules: Rules) -> Outcome
     fails Refusal {
   spec earlier = (old @mandates).get(change.mandate)
-  claim succeeds
-    == (effects.is_acceptable(earlier, change, today, rules)
-      and not effects.ends_while_awaiting(earlier, old @held, change, rules))
+  claim succeeds == old_journals.is_replayable(earlier, old @held, change, today, rules)
   claim if succeeds and not effects.is_replaced(earlier, change) {
     (result is :repeat) == effects.remembers(earlier, change)
   }
@@ -120,7 +146,7 @@ pub fn Register.apply(edit self, change: Change, today: Date, rules: Rules = :co
   }
 
   claim if earlier is some(before) and @mandates.get(change.mandate) is some(after) {
-    effects.keeps_to_the_clock(before, after, change, rules)
+    effects.keeps_to_the_clock(before, after, change, rules.lapse_date_of(before))
       and effects.imports_only_the_date(before, after, change)
       and effects.ignores_returned_money(before, after, change)
       and effects.keeps_other_details(before.details, after.details, change.action)
@@ -147,7 +173,7 @@ pub fn Register.apply(edit self, change: Change, today: Date, rules: Rules = :co
     return :applied
   }
 
-  lapses_on = found.deadline(rules)
+  lapses_on = rules.lapse_date_of(found)
   hold_reasons.check_no_settlement_awaited(found, @held, change, lapses_on)
   outcome = found.apply(change, lapses_on)
   prove effects.remembers(@mandates.get(change.mandate), change)
@@ -207,55 +233,6 @@ pub fn Register.has_recorded(self, change: CollectionChange) -> Bool {
   }
 }
 
-// Takes the step that an entry describes. Returns none if it's refused.
-pub fn Register.enter(edit self, entry: Entry, today: Date, rules: Rules) -> Outcome? {
-  match entry {
-    :change(change) => @apply(change, today, rules) catch _ { none }
-    :hold(change, reason) => if @hold(change, reason, today) { :applied } else { :repeat }
-    :dismiss(number, note) => @dismiss(number, note, today) catch _ { none }
-  }
-}
-
-// Returns what `enter` would make of this register, or none for a refusal or a repeat. It's for
-// claims, which can't call a method that edits.
-pub fn Register.with_entry(self, entry: Entry, today: Date, rules: Rules) -> Register? {
-  var changed = self
-  outcome = try changed.enter(entry, today, rules)
-  if outcome is :repeat { none } else { changed }
-}
-
-// Applies a change that isn't in the journal yet. An amendment that's replaced or outdated is
-// refused here and not in `apply`, because earlier versions recorded those, and their journals have
-// to replay.
-pub fn Register.apply_new(edit self, change: Change, today: Date) -> Outcome fails Refusal {
-  spec earlier = (old @mandates).get(change.mandate)
-  claim succeeds
-    == (effects.is_acceptable_as_new(earlier, change, today)
-      and not effects.ends_while_awaiting(earlier, old @held, change, :corrected))
-
-  // Whatever has happened since a change was accepted, giving it again does nothing.
-  claim if succeeds { effects.remembers(@mandates.get(change.mandate), change) }
-  claim if succeeds { (result is :repeat) == effects.remembers(earlier, change) }
-  claim if fails or result is :repeat { identical(self, old self) }
-
-  // In whatever order a customer's letters are entered, an older one never overrides a newer one.
-  claim if earlier is some(before) and @mandates.get(change.mandate) is some(after) {
-    effects.keeps_newer_details(before, after.details, change.on)
-  }
-
-  // All that `apply` claims of a change's effects holds here too.
-  claim if succeeds and result is not :repeat {
-    identical((old self).with_entry(:change(change), today, :corrected), some(self))
-  }
-
-  if change.action is :amend(amendment) and @mandates.get(change.mandate) is some(found) {
-    if found.has_replaced(amendment, change.on) { fail Refusal.amendment_replaced }
-    if found.has_outdated(amendment, change.on) { fail Refusal.amendment_outdated }
-  }
-
-  @apply(change, today)
-}
-
 // Returns the active mandates whose lapse date is `date` or earlier, in order of registration.
 pub fn Register.due_by(self, date: Date) -> List<Id> {
   claim every id: Id {
@@ -268,4 +245,21 @@ pub fn Register.due_by(self, date: Date) -> List<Id> {
   claim every i in 0..result.size { not result[..i].has(result[i]) }
 
   @mandates.keys().filter(id => @mandates[id].is_due_to_lapse(date))
+}
+
+// Takes a step that the journal has, by the rules that accepted it. Returns none if it's refused.
+pub fn Register.replay(edit self, entry: Entry, recorded_on: Date, rules: Rules) -> Outcome? {
+  match entry {
+    :change(change) => @carry_out(change, recorded_on, rules) catch _ { none }
+    :hold(change, reason) => if @hold(change, reason, recorded_on) { :applied } else { :repeat }
+    :dismiss(number, note) => @dismiss(number, note, recorded_on) catch _ { none }
+  }
+}
+
+// Returns what `replay` would make of this register, or none for a refusal or a repeat. It's for
+// claims, which can't call a method that edits.
+pub fn Register.after(self, entry: Entry, recorded_on: Date, rules: Rules) -> Register? {
+  var changed = self
+  outcome = try changed.replay(entry, recorded_on, rules)
+  if outcome is :repeat { none } else { changed }
 }

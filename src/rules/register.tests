@@ -2,7 +2,7 @@ import ./changes { Amendment, Details }
 import ./examples { ann, day }
 
 fn Register.make(edit self, mandate: Id, on: Str, action: changes.Action) -> Outcome {
-  @apply_new(Change { mandate, on: day(on), action }, day("2027-03-01"))
+  @apply(Change { mandate, on: day(on), action }, day("2027-03-01"))
 }
 
 test "an id is registered once, and the same registration again is a repeat" {

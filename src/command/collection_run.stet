@@ -37,13 +37,13 @@ spec fn lists_lapses(ended: Map<Id, Date>, before: Register, after: Register) ->
 
 // These are exactly the mandates that lapsed between the journal's opening and the commit.
 pub spec fn were_ended(ended: Map<Id, Date>) -> Bool {
-  any journal.begin(_, _) returned begun {
+  any journal.Batch.begin(_, _) returned begun {
     any journal.Batch.commit(_) returned left { lists_lapses(ended, begun.draft, left) }
   }
 }
 
 pub fn Run.begin(session: Session) -> Run {
-  batch = journal.begin(session.folder, session.today)
+  batch = journal.Batch.begin(session.folder, session.today)
   Run { start: proof_only(batch.draft), ended: Map(), batch }
 }
 

@@ -11,7 +11,7 @@ pub fn dismiss(session: Session, names: [RowName], note: Detail) -> Text {
   claim if succeeds { journal.Batch.commit returned _ }
   claim before journal.Batch.commit(_) { stage_dismissal never failed }
 
-  var batch = journal.begin(session.folder, session.today), text = ""
+  var batch = journal.Batch.begin(session.folder, session.today), text = ""
   for name in names {
     outcome = stage_dismissal(edit batch, name, note) catch refusal {
       batch.abandon()

@@ -19,10 +19,10 @@ pub fn record_all(session: Session, lines: [MandateLine]) -> Text {
 
   // An import has no lapses to list.
   claim before journal.Batch.commit(batch) {
-    any journal.begin(_, _) returned begun { has_same_lapses(begun.draft, batch.draft) }
+    any journal.Batch.begin(_, _) returned begun { has_same_lapses(begun.draft, batch.draft) }
   }
 
-  var batch = journal.begin(session.folder, session.today)
+  var batch = journal.Batch.begin(session.folder, session.today)
   spec start = batch.draft
   var repeats = 0, refused = List<RefusedRow>()
   for at, line in lines {

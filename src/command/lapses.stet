@@ -20,7 +20,7 @@ pub fn mark_all(session: Session) -> Text {
 
   claim before journal.Batch.stage(_, change) { change.action is :mark_lapsed }
 
-  var batch = journal.begin(session.folder, session.today)
+  var batch = journal.Batch.begin(session.folder, session.today)
   due = stage_lapses(edit batch, session.today)
   reports.lapsed(batch.commit(), due, session.today)
 }

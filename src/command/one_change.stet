@@ -15,7 +15,7 @@ pub fn record(session: Session, id: Id, action: Action, on: EventDate?) -> Text 
   }
 
   change = Change { mandate: id, on: on else session.today, action }
-  var batch = journal.begin(session.folder, session.today)
+  var batch = journal.Batch.begin(session.folder, session.today)
   outcome = batch.stage(change) catch refusal {
     batch.abandon()
     fail Failure.refused("{id}: {refusal.message}")

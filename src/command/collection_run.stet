@@ -1,9 +1,11 @@
 // A journal batch for collections, which keeps the list of the mandates that they end.
 import journal
 import time { Date }
-import rules/changes { Id, Outcome, Refusal }
+import rules/changes { Change, Id, Outcome, Refusal }
+import rules/effects
 import rules/held { CollectionChange }
 import rules/register { Register }
+import rules/reused_ids { spares_old_collections }
 import ./session { Session }
 
 pub unique type Run {
@@ -48,7 +50,31 @@ pub fn Run.begin(session: Session) -> Run {
 }
 
 pub fn Run.stage(edit self, change: CollectionChange) -> Outcome fails Refusal {
+  // The change is recorded if it's new and the rules accept it. It holds no row, and loses none.
   spec before = (old @batch).draft
+  spec earlier = before.mandates.get(change.mandate)
+  claim succeeds == effects.is_acceptable(earlier, before.held, change, (old @batch).today())
+  claim if succeeds and not effects.remembers(earlier, change) {
+    result is :applied
+  } else {
+    identical(@batch.draft, before) and (fails or result is :repeat)
+  }
+
+  claim every row: Change {
+    @batch.draft.held.rows.get(row) == before.held.rows.get(row)
+      or (before.held.rows.has(row) and @batch.draft.held.rows.get(row)?.state is :recorded(_))
+  }
+
+  claim every row: Change {
+    if (succeeds and row == change) or register.is_accounted_for(before, row) {
+      register.is_accounted_for(@batch.draft, row)
+    }
+  }
+
+  claim effects.is_ambiguous(earlier, before.held, change)
+    or spares_old_collections(before, @batch.draft)
+
+  // A mandate that it ends is listed with the lapse date that it had.
   claim if register.is_lapsed(@batch.draft, change.mandate)
       and not register.is_lapsed(before, change.mandate) {
     before.mandates.get(change.mandate) is some(found)
@@ -76,6 +102,20 @@ pub fn Run.stage(edit self, change: CollectionChange) -> Outcome fails Refusal {
 
 // Keeps a refused row waiting, and returns its number. Returns none if it's already recorded.
 pub fn Run.hold(edit self, change: CollectionChange, reason: Refusal) -> Int? {
+  spec before = (old @batch).draft
+  claim spares_old_collections(before, @batch.draft)
+  claim every row: Change {
+    row == change or @batch.draft.held.rows.get(row) == before.held.rows.get(row)
+  }
+
+  claim if result is some(number) {
+    @batch.draft.held.number_of(change) == number
+      and (before.held.is_dismissed(change)
+        or @batch.draft.held.rows.get(change)?.state == :waiting)
+  } else {
+    identical(@batch.draft, before)
+  }
+
   @batch.hold(change, reason)
 }
 

@@ -5,7 +5,7 @@ import rules/effects
 import rules/held { CollectionChange }
 import rules/hold_reasons
 import rules/register { Register }
-import rules/reused_ids { HeldSubmissions }
+import rules/reused_ids { HeldSubmissions, spares_old_collections }
 import ./batch_file { CollectionLine }
 import ./collection_run { Run }
 import ./failure { Failure, RefusedRow }
@@ -126,18 +126,6 @@ fn stage_or_hold(edit run: Run, row: CollectionChange, edit submissions: HeldSub
   }
 
   if outcome is :applied { :recorded } else { :repeat }
-}
-
-// Once a reused id's submission is held, the old collection gains no settlement or return that's
-// dated from that submission on, and such a row never stops being in doubt.
-spec fn spares_old_collections(before: Register, after: Register) -> Bool {
-  every change: Change {
-    if effects.is_ambiguous(before.mandates.get(change.mandate), before.held, change) {
-      effects.is_ambiguous(after.mandates.get(change.mandate), after.held, change)
-        and effects.remembers(after.mandates.get(change.mandate), change)
-          == effects.remembers(before.mandates.get(change.mandate), change)
-    }
-  }
 }
 
 spec fn accounts_for(draft: Register, rows: [Change]) -> Bool {

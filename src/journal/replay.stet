@@ -17,6 +17,18 @@ spec fn after_steps(start: Register, steps: [Entry], today: Date, rules: Rules) 
   before.after(last, today, rules)
 }
 
+// Once a step has failed, no later one can make up for it.
+proof fn failure_is_final(start: Register, steps: [Entry], taken: Int, today: Date, rules: Rules) {
+  require 0 <= taken <= steps.size
+  claim if after_steps(start, steps[..taken], today, rules) is none {
+    after_steps(start, steps, today, rules) is none
+  }
+
+  if taken < steps.size {
+    failure_is_final(start, steps[..steps.size - 1], taken, today, rules)
+  }
+}
+
 // Returns false unless every step in the record applies, as it did when it was staged.
 // `observe` is given each change, the day on which it was recorded, and the register just after it.
 internal fn replay(
@@ -38,6 +50,7 @@ internal fn replay(
       some(replayed),
     )
 
+    proof failure_is_final(old replayed, record.steps(), at + 1, record.recorded_on, record.rules)
     step = record.step(at)
     outcome = replayed.replay(step, record.recorded_on, record.rules) else return false
     if outcome is :repeat { return false }

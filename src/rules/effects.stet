@@ -19,8 +19,12 @@ pub spec fn is_acceptable(before: Mandate?, rows: HeldRows, change: Change, toda
 
 // A mandate with this lapse date takes the change, if the order of its amendments is left aside.
 internal spec fn takes(before: Mandate, rows: HeldRows, change: Change, lapses_on: Date) -> Bool {
-  (is_allowed(before, change, lapses_on) or is_harmless_repeat(before, change, lapses_on))
-    and not ends_while_awaiting(before, rows, change, lapses_on)
+  fits(before, change, lapses_on) and not ends_while_awaiting(before, rows, change, lapses_on)
+}
+
+// The part of `takes` that depends on the mandate alone.
+internal spec fn fits(before: Mandate, change: Change, lapses_on: Date) -> Bool {
+  is_allowed(before, change, lapses_on) or is_harmless_repeat(before, change, lapses_on)
 }
 
 // The change would mark the mandate as lapsed, while a settlement that may save it is waiting.
@@ -150,8 +154,25 @@ spec fn is_outdated(found: Mandate?, change: Change) -> Bool {
   not keeps_newer_details(known, asked, change.on)
 }
 
+// All the limits on what a change may do to its mandate.
+internal spec fn does_only_its_job(
+  before: Mandate,
+  after: Mandate,
+  change: Change,
+  lapses_on: Date,
+) -> Bool {
+  keeps_to_the_clock(before, after, change, lapses_on)
+    and imports_only_the_date(before, after, change)
+    and ignores_returned_money(before, after, change)
+    and keeps_other_details(before.details, after.details, change.action)
+    and dates_the_amendment(before, after, change.on)
+    and lists_the_amendment(before, after, change)
+    and ends_only_for_cause(before, after, change.action)
+    and keeps_other_events(before, after, change.action)
+}
+
 // No amendment is forgotten, and none is made up.
-pub spec fn lists_the_amendment(before: Mandate, after: Mandate, change: Change) -> Bool {
+spec fn lists_the_amendment(before: Mandate, after: Mandate, change: Change) -> Bool {
   after.amendments == before.amendments
     or (change.action is :amend(amendment)
       and after.amendments == before.amendments + [DatedAmendment { on: change.on, amendment }])
@@ -165,7 +186,7 @@ spec fn agrees(details: Details, amendment: Amendment) -> Bool {
 }
 
 // A detail changes only by an amendment that names it.
-pub spec fn keeps_other_details(before: Details, after: Details, action: Action) -> Bool {
+spec fn keeps_other_details(before: Details, after: Details, action: Action) -> Bool {
   :amend(amendment) = action else return after == before
   (amendment.debtor is not none or after.debtor == before.debtor)
     and (amendment.account is not none or after.account == before.account)
@@ -186,7 +207,7 @@ pub spec fn keeps_newer_details(before: Mandate, after: Details, on: Date) -> Bo
 }
 
 // The date that later amendments are judged by is that of the latest change to the details.
-pub spec fn dates_the_amendment(before: Mandate, after: Mandate, on: Date) -> Bool {
+spec fn dates_the_amendment(before: Mandate, after: Mandate, on: Date) -> Bool {
   if after.details == before.details {
     after.amended_on == before.amended_on
   } else {
@@ -195,7 +216,7 @@ pub spec fn dates_the_amendment(before: Mandate, after: Mandate, on: Date) -> Bo
 }
 
 // Only a cancellation cancels a mandate, and only a mark or a settlement makes it lapse.
-pub spec fn ends_only_for_cause(before: Mandate, after: Mandate, action: Action) -> Bool {
+spec fn ends_only_for_cause(before: Mandate, after: Mandate, action: Action) -> Bool {
   after.status == before.status or match after.status {
     :active => false
     :cancelled(_) => action is :cancel
@@ -204,7 +225,7 @@ pub spec fn ends_only_for_cause(before: Mandate, after: Mandate, action: Action)
 }
 
 // A change touches no collection but the one that it names, and records only its own event there.
-pub spec fn keeps_other_events(before: Mandate, after: Mandate, action: Action) -> Bool {
+spec fn keeps_other_events(before: Mandate, after: Mandate, action: Action) -> Bool {
   every id, now in after.collections {
     if before.collections.get(id) is some(was) {
       (action == :settle(id) or now.settled_on == was.settled_on)
@@ -217,7 +238,7 @@ pub spec fn keeps_other_events(before: Mandate, after: Mandate, action: Action) 
 
 // A settlement of a collection that has been returned neither saves a mandate nor ends it. It takes
 // time away only if it's on the day of the imported last collection.
-pub spec fn ignores_returned_money(before: Mandate, after: Mandate, change: Change) -> Bool {
+spec fn ignores_returned_money(before: Mandate, after: Mandate, change: Change) -> Bool {
   if change.action is :settle(id) and before.collections.get(id)?.returned_on is not none {
     after.status == before.status
       and after.dormant_since <= before.dormant_since
@@ -227,7 +248,7 @@ pub spec fn ignores_returned_money(before: Mandate, after: Mandate, change: Chan
 
 // Only its own change gives a mandate a last collection. The clock then runs from that day, unless
 // it already ran from a later one, or that collection came back.
-pub spec fn imports_only_the_date(before: Mandate, after: Mandate, change: Change) -> Bool {
+spec fn imports_only_the_date(before: Mandate, after: Mandate, change: Change) -> Bool {
   if change.action is :import_last_collected and after.last_collected_on == change.on {
     counts =
       change.on > before.dormant_since and not clock.was_returned(before.collections, change.on)
@@ -239,7 +260,7 @@ pub spec fn imports_only_the_date(before: Mandate, after: Mandate, change: Chang
 
 // Only a settlement, recorded or imported, gives a mandate more time. It doesn't lapse before its
 // lapse date, and it gains no collection from that date on, whether or not it has been marked.
-pub spec fn keeps_to_the_clock(
+spec fn keeps_to_the_clock(
   before: Mandate,
   after: Mandate,
   change: Change,

@@ -35,6 +35,11 @@ pub fn check_id_not_reused(
   today: Date,
 ) fails Refusal {
   proved require submissions.covers(register.held)
+  spec earlier = register.mandates.get(row.mandate)
+  claim fails
+    == (effects.is_ambiguous(earlier, register.held, row)
+      and effects.is_acceptable(earlier, register.held, row, today)
+      and not effects.remembers(earlier, row))
 
   if submissions.is_ambiguous(register, row) and would_settle_or_return(register, row, today) {
     fail Refusal.ambiguous_id

@@ -6,6 +6,7 @@ import ./changes { Amendment, Amount, Change, Details, Id, Outcome, Refusal }
 import ./clock
 import ./collection { Collection }
 import ./dormancy { EventDate }
+import ./effects
 
 pub type Status = active | lapsed | cancelled(on: EventDate)
 
@@ -81,6 +82,13 @@ pub fn Mandate.is_due_to_lapse(self, on: Date) -> Bool {
 // in old_journals.stet.
 internal fn Mandate.apply(edit self, change: Change, lapses_on: Date) -> Outcome fails Refusal {
   proved require lapses_on >= @lapse_date()
+  claim succeeds == effects.fits(old self, change, lapses_on)
+  claim if succeeds {
+    effects.shows(self, change) and effects.remembers(self, change)
+  }
+
+  claim if fails or result is :repeat { identical(self, old self) }
+  claim effects.does_only_its_job(old self, self, change, lapses_on)
 
   // A new collection is accepted from signing until the day before the lapse date, and only then.
   claim if change.action is :submit(id, _) and not (old @collections).has(id) {

@@ -146,14 +146,7 @@ fn Register.carry_out(edit self, change: Change, today: Date, rules: Rules) -> O
   }
 
   claim if earlier is some(before) and @mandates.get(change.mandate) is some(after) {
-    effects.keeps_to_the_clock(before, after, change, rules.lapse_date_of(before))
-      and effects.imports_only_the_date(before, after, change)
-      and effects.ignores_returned_money(before, after, change)
-      and effects.keeps_other_details(before.details, after.details, change.action)
-      and effects.dates_the_amendment(before, after, change.on)
-      and effects.lists_the_amendment(before, after, change)
-      and effects.ends_only_for_cause(before, after, change.action)
-      and effects.keeps_other_events(before, after, change.action)
+    effects.does_only_its_job(before, after, change, rules.lapse_date_of(before))
   }
 
   // A new mandate comes only from a registration, and starts out active and with no past.

@@ -68,3 +68,15 @@ pub fn HeldSubmissions.is_ambiguous(self, register: Register, row: CollectionCha
       and (other.on != recorded.submitted_on or other.amount != recorded.amount)
   )
 }
+
+// Once a reused id's submission is held, the old collection gains no settlement or return that's
+// dated from that submission on, and such a row never stops being in doubt.
+pub spec fn spares_old_collections(before: Register, after: Register) -> Bool {
+  every change: Change {
+    if effects.is_ambiguous(before.mandates.get(change.mandate), before.held, change) {
+      effects.is_ambiguous(after.mandates.get(change.mandate), after.held, change)
+        and effects.remembers(after.mandates.get(change.mandate), change)
+          == effects.remembers(before.mandates.get(change.mandate), change)
+    }
+  }
+}

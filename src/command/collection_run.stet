@@ -93,6 +93,7 @@ pub fn Run.stage(edit self, change: CollectionChange) -> Outcome fails Refusal {
   }
 
   outcome = @batch.stage(change)
+  proof reused_ids.recording_spares(before, @batch.draft, change)
   if missed is some(lapse_date) and @batch.draft.mandates[id].status is :lapsed {
     @ended[id] = lapse_date
   }

@@ -82,6 +82,7 @@ pub fn Batch.stage(edit self, change: Change) -> Outcome fails Refusal {
     if register.is_accounted_for(old @draft, row) { register.is_accounted_for(@draft, row) }
   }
 
+  claim register.records_only(old @draft, @draft, change)
   claim if change.action is :mark_lapsed { identical(@draft.held, (old @draft).held) }
   claim if fails { identical(@draft, old @draft) }
 

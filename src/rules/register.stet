@@ -74,6 +74,22 @@ pub spec fn is_accounted_for(register: Register, row: Change) -> Bool {
     or (register.held.rows.get(row) is some(found) and found.state is :waiting | :dismissed(_, _))
 }
 
+// No collection event but this change was recorded, and no other held row was touched.
+pub spec fn records_only(before: Register, after: Register, change: Change) -> Bool {
+  (every other: Change {
+    other == change
+      or (after.held.rows.get(other) == before.held.rows.get(other)
+        and if effects.is_about_a_collection(other) {
+          effects.remembers(after.mandates.get(other.mandate), other)
+            == effects.remembers(before.mandates.get(other.mandate), other)
+        })
+  })
+    and every id, was in before.mandates {
+      after.mandates.get(id) is some(now)
+        and collection.keeps_collections(was.collections, now.collections)
+    }
+}
+
 pub spec fn is_lapsed(register: Register, id: Id) -> Bool {
   register.mandates.get(id) is some(found) and found.status is :lapsed
 }
@@ -89,6 +105,8 @@ pub fn Register.apply(edit self, change: Change, today: Date) -> Outcome fails R
   claim if succeeds { effects.remembers(@mandates.get(change.mandate), change) }
   claim if succeeds { (result is :repeat) == effects.remembers(earlier, change) }
   claim if fails or result is :repeat { identical(self, old self) }
+
+  claim records_only(old self, self, change)
 
   // In whatever order a customer's letters are entered, an older one never overrides a newer one.
   claim if earlier is some(before) and @mandates.get(change.mandate) is some(after) {
@@ -135,6 +153,8 @@ fn Register.carry_out(edit self, change: Change, today: Date, rules: Rules) -> O
         and (old @held).rows.get(other)?.state == :waiting
         and @held.rows.get(other)?.state == :recorded(today))
   }
+
+  claim records_only(old self, self, change)
 
   // Nobody can buy a mandate more time, or end it early, with a day that hasn't come.
   claim if change.on > today { fails }

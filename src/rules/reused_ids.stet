@@ -80,3 +80,15 @@ pub spec fn spares_old_collections(before: Register, after: Register) -> Bool {
     }
   }
 }
+
+// That holds when a row that isn't in doubt is recorded. If it's a submission, its id was unused.
+pub proof fn recording_spares(before: Register, after: Register, row: Change) {
+  spec earlier = before.mandates.get(row.mandate)
+  claim if register.records_only(before, after, row)
+      and not effects.is_ambiguous(earlier, before.held, row)
+      and not (row.action is :submit(id, _)
+        and earlier is some(found)
+        and found.collections.has(id)) {
+    spares_old_collections(before, after)
+  }
+}

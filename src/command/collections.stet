@@ -18,11 +18,9 @@ pub fn record_all(session: Session, lines: [CollectionLine]) -> Text {
   claim if succeeds { journal.Batch.commit returned _ }
   claim before journal.Batch.commit(batch) { has_all(batch.draft, lines) }
   claim before journal.Batch.commit(_) { journal.Batch.stage never failed }
-
   claim before reports.file_recorded(ended, _, _) { collection_run.were_ended(ended) }
 
-  var run = Run.begin(session)
-  var repeats = 0, refused = List<RefusedRow>()
+  var run = Run.begin(session), repeats = 0, refused = List<RefusedRow>()
   for at, line in lines {
     invariant if refused.is_empty() { has_all(run.batch.draft, lines[..at]) }
     invariant if refused.is_empty() { journal.Batch.stage never failed }
@@ -73,8 +71,7 @@ fn stage_or_hold_all(edit run: Run, rows: [Change]) -> List<Fate> {
   claim spares_old_collections((old run).batch.draft, run.batch.draft)
 
   spec start = run.batch.draft
-  var fates = List<Fate>()
-  var submissions = HeldSubmissions.of(run.batch.draft.held)
+  var fates = List<Fate>(), submissions = HeldSubmissions.of(run.batch.draft.held)
   for at, row in rows {
     invariant fates.size == at and accounts_for(run.batch.draft, rows[..at])
 

@@ -20,7 +20,6 @@ internal type Record {
 }
 
 pub Record is Bytes { is_saved = true }
-pub Record is Equal
 
 claim every record: Record { bytes.try_decode<Record>(bytes.encode(record)) == record }
 

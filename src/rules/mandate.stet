@@ -82,6 +82,8 @@ pub fn Mandate.is_due_to_lapse(self, on: Date) -> Bool {
 // in old_journals.stet.
 internal fn Mandate.apply(edit self, change: Change, lapses_on: Date) -> Outcome fails Refusal {
   proved require lapses_on >= @lapse_date()
+
+  // The register's claims about a change rest on these.
   claim succeeds == effects.fits(old self, change, lapses_on)
   claim if succeeds {
     effects.shows(self, change) and effects.remembers(self, change)
@@ -158,7 +160,7 @@ internal fn Mandate.would_settle_or_return(self, change: Change) -> Bool {
   outcome is :applied
 }
 
-fn Mandate.check_open(self, on: EventDate) {
+fn Mandate.check_active(self, on: EventDate) {
   match @status {
     :active => if on < @signed_on { fail Refusal.before_signing }
     :lapsed => fail Refusal.lapsed
@@ -202,7 +204,7 @@ fn names_a_difference(amendment: Amendment, before: Details, after: Details) -> 
 fn Mandate.amend(edit self, amendment: Amendment, on: EventDate) -> Outcome fails Refusal {
   claim @dormant_since == old @dormant_since
 
-  @check_open(on)
+  @check_active(on)
   dated = DatedAmendment { on, amendment }
   amended = @amended_details(amendment)
   if amended == @details {
@@ -227,7 +229,7 @@ fn Mandate.cancel(edit self, on: EventDate) -> Outcome fails Refusal {
   claim if succeeds { @status == :cancelled(on) }
 
   if @status == :cancelled(on) { return :repeat }
-  @check_open(on)
+  @check_active(on)
 
   @status = :cancelled(on)
   :applied
@@ -241,7 +243,7 @@ fn Mandate.submit(edit self, id: Id, amount: Amount, on: EventDate) -> Outcome f
     fail Refusal.collection_id_taken
   }
 
-  @check_open(on)
+  @check_active(on)
   @collections[id] = Collection { amount, submitted_on: on }
   :applied
 }

@@ -105,7 +105,6 @@ pub fn Register.apply(edit self, change: Change, today: Date) -> Outcome fails R
   claim if succeeds { effects.remembers(@mandates.get(change.mandate), change) }
   claim if succeeds { (result is :repeat) == effects.remembers(earlier, change) }
   claim if fails or result is :repeat { identical(self, old self) }
-
   claim records_only(old self, self, change)
 
   // In whatever order a customer's letters are entered, an older one never overrides a newer one.

@@ -29,79 +29,91 @@ None.
 11. Reports that keep overlapping never keep a change waiting. They run side by side and write nothing.
 
 ## Other rules
+### What's typed in
 - Today is the date in the machine's time zone, or in TZ. No change may be dated after it, or before
   the mandate was signed.
 - An id is one word of printable ASCII, and its case matters. A mandate's id is never used again. A
   collection's id only has to be unique within its mandate.
 - A name, an account or a creditor reference is any one line of text. Accounts aren't checked as IBANs.
 - An amount is more than zero, has at most two decimal places, and has no currency.
-- A collection is submitted before it's settled or returned, and those can't be dated before that.
-  It settles or is returned in full, so those rows of a file have no amount. A return is final.
-- The lapse date itself is too late. The last day to submit or settle a collection that keeps the
-  mandate alive is the day before.
-- A collection may be recorded after the fact, and is judged by its own date, as long as the mandate
-  hasn't been marked as lapsed or cancelled.
-- A settlement never brings a lapsed mandate back, even if it's dated before the lapse and was only
-  reported late. A collection that was under way can still be recorded as settled or returned.
-- A settlement that's dated on or after the lapse date marks the mandate as lapsed at once, unless
-  its collection has been returned. If an earlier settlement is held, it's refused instead, but any
-  other reason to refuse it comes first.
-- A returned collection can still be settled, once, with a date before, on or after the return. That's
-  in the history, and never changes the status. It moves the lapse date only by showing that the
-  `last_collected` was returned.
-- When a settled collection is returned, the lapse date goes back to what it would be without that
-  collection. That can be in the past. The mandate then takes no collection that's dated from that day
-  on, and the next nightly run marks it.
-- A return that opens a gap of 36 months in the past doesn't end the mandate. If C1 settles just before
-  the lapse date, C2 settles after it, and C1 is then returned, the clock runs from C2. Had the return
-  been recorded before C2's settlement, the mandate would have lapsed.
-- An amendment is refused if the mandate has ended, or if it's dated before the latest amendment or
-  from the lapse date on. One that changes nothing counts as already recorded, and isn't in the
-  history. The journal remembers it, so that it can't undo a later one when its job is run again,
-  and so that one with an earlier date is refused if it would change a detail that this one named.
-- An amendment that's given again for the same day, after another has replaced it, is refused. To
-  really go back, give a later date, or also name another detail as it stands, such as `--debtor`.
-- A journal in which an earlier version recorded an amendment twice, or let an older one override a
-  newer one, is still read as it was written.
-- A register from an earlier version gets its count from the first command that could change it,
-  even one that records nothing. `history` and `due` write nothing, so a change that they show after
-  a crash is counted only by the next such command.
+
+### Collections and lapses
+- A collection is submitted first, and its settlement and return can't be dated before that. Each comes
+  once, for the full amount, and in either order, even after the mandate has ended.
+- The lapse date itself is too late to submit or settle a collection that keeps the mandate alive. A
+  collection may be recorded after the fact, and is judged by its own date, unless the mandate has been
+  marked as lapsed or cancelled by then.
+- A settlement from the lapse date on marks the mandate as lapsed at once, unless its collection has
+  been returned. `batch` and `retry` list it in the order of their rows, with the lapse date that it had
+  just before. If that output is lost, only `history` shows it.
+- A return can move the lapse date into the past, and the next nightly run then marks the mandate. But
+  one that only opens a gap of 36 months before a later settlement doesn't end it.
 - An active mandate can be cancelled even after its lapse date, or with a date before its latest
   collection. A lapsed one can't be.
-- A change counts as already recorded only if its date is the same, apart from an amendment. So give
-  `--on` to repeat a command on a later day. A repeat isn't refused because the mandate has ended,
-  again apart from an amendment.
-- A registration counts as already recorded only while the mandate still has those details. So an
-  `import` file that's run again after an amendment is refused as a whole, while one with the amended
-  details counts as already recorded.
-- A CSV file is taken to be whole, and needs no final line break.
-- `batch` takes a file's rows in order of date, and those of one day in the file's order. A file with
-  only its header is accepted, and an empty one isn't.
-- A refused row that's in a file twice has one number, and is printed and counted twice.
-- A row that's already in the register is never held. If it's refused because its date is in the
-  future, as after a change of time zone, `batch --hold` counts it as already recorded.
-- A dismissed row stays dismissed, and `batch --hold` counts it so, even once staff have recorded the
-  same change.
-- `another submission has that id` is the reason only for a row that would otherwise be recorded, so
-  a repeat is still a repeat. The held submission can have been held for any reason, even before the
-  recorded one arrived. One that matches the recorded collection in date and amount holds nothing up.
-- `held_on` and `closed_on` are the days on which the commands ran.
-- `dismiss` takes an H and digits as a row's number, and anything else is a bad command line. A number
-  that's given twice is a repeat the second time.
-- Any waiting settlement that's dated before the lapse date holds off the lapse, whatever it was held
-  for, even if it can never be recorded. It's compared with the lapse date as that stands now.
-- An old mandate needs its `last_collected`, or its past collections, before the next nightly run.
-  Past collections need no gap of 36 months from signing, or from that date, or it counts as lapsed.
-- A `last_collected` never changes a mandate's status. One that's lapsed or cancelled is given the date
-  all the same, even a date after it ended, and its row counts as recorded.
-- A `last_collected` that's before a recorded settlement is kept, and counts if that one is returned.
-- A collection that an earlier version let in, because of a returned `last_collected`, counts like any
-  other. If that version recorded its settlement, the mandate stays active and the clock runs from
-  that day. If it settles now, on or after the corrected lapse date, the mandate lapses.
-- A refused row of an import gives one reason: that of its registration, or else that its
-  `last_collected` is in the future, is before signing, or differs from the mandate's, in that order.
-- A column's name has to match exactly, in its case and its spaces. One with no name, as after a
-  trailing comma, is unknown to `import`. `batch` ignores the columns that it doesn't know.
-- `import` takes a file's rows in order, so a mandate's second row can give it the date.
 - `due` looks 90 days ahead unless `--days` says otherwise, and includes mandates that are past their
   lapse date and not yet marked.
+
+### Amendments and repeats
+- An amendment is refused if the mandate has ended, or if it's dated before the latest amendment or
+  from the lapse date on.
+- One that changes nothing counts as already recorded, and isn't in the history. The journal remembers
+  it, so an amendment with an earlier date is refused if it would change a detail that this one named.
+- One that's given again for the same day, after another has replaced it, is refused. To really go back,
+  give a later date, or also name another detail as it stands, such as `--debtor`.
+- Any other change counts as already recorded only if its date is the same, and then even if the mandate
+  has ended. A registration also has to have the details as they now stand, so an `import` file that's
+  run again after an amendment is refused.
+
+### CSV files
+- A file with only its header is accepted, and an empty one isn't. It needs no final line break.
+- A column's name has to match exactly, in its case and its spaces. Unknown columns are ignored, except
+  that `import` exits with 2 if it finds one and no `last_collected`. A column with no name is unknown.
+- `import` takes its rows in the file's order. `batch` takes them by date, and then in the file's order.
+  Only a submission's row has an amount.
+- An import's row counts as `recorded` if it registers a mandate or gives it a `last_collected`. An empty
+  cell changes nothing.
+- A refused row of an import gives one reason: that of its registration, or else that its
+  `last_collected` is in the future, is before signing, or differs from the mandate's, in that order.
+
+### Old mandates
+- A `last_collected` never changes a mandate's status. One that has ended is given the date all the same,
+  even a date after it ended. `history` shows it as `last collected, as imported`.
+- A `last_collected` that's before a recorded settlement is kept, and counts if that one is returned.
+- Only its day is compared with a returned collection's settlement. So it still counts if that settlement
+  is a day off or isn't recorded, and stops counting for another collection of the same day.
+- An old mandate can be taken on by recording its past collections, if they leave no gap of 36 months
+  from its signing or its `last_collected`.
+
+### Held rows
+- `batch --hold` exits with 0 even if it holds rows, and a malformed file holds nothing. A refused row
+  that's in a file twice has one number, and is printed and counted twice.
+- A row that's already in the register is never held, even if its date is now in the future, as after a
+  change of time zone. It counts as already recorded.
+- `retry` tries each waiting row once: by date, a day's submissions first, and then by number.
+- `dismiss` closes all of its rows or none. It takes an H and digits as a row's number, and anything else
+  is a bad command line. A number that's given twice is a repeat the second time.
+- `batch --hold` passes over a dismissed row for good, and counts it as dismissed. Staff can still record
+  that change without `--hold`.
+- `held` gives the reason for which a row was first held. `held_on` and `closed_on` are the days on which
+  the commands ran.
+- Any waiting settlement that's dated before the lapse date, as that now stands, holds off the lapse, even
+  if it can never be recorded. The date doesn't move, so the mandate takes no collection from then on, and
+  a settlement that would end it is refused.
+- `an earlier settlement is held` and `another submission has that id` are given only to a change that
+  would otherwise be recorded, and in that order. So a repeat is still a repeat.
+- A submission that was held for any reason, even before the recorded one arrived, counts as reusing its
+  id, unless it matches the recorded collection in date and amount. `batch` without `--hold` doesn't check.
+- A row that's taken before the second submission goes on the old collection for good. That's one in an
+  earlier file, or one of the same day that's higher up in the same file.
+
+### The register's folder
+- The journal's files can be read only by the user who ran `init`.
+- A copy with no journal.count is refused, unless its log was also cut before its first counted change. A
+  change that a report shows after a crash is counted only by the next command that could change anything.
+- A report is `history`, `due` or `held`. Any other command is a change, and has the register to itself.
+  It waits for the reports that are already running, and later ones wait for it.
+- Changes that wait together go in no fixed order, and a round of reports can go between two of them. So
+  under a constant stream of changes, no run's wait has a bound.
+- A run that's paused while it has the register, or is next in line, keeps the others waiting. Backups
+  don't wait in line, so those that keep overlapping can keep a change waiting too.
+- Running `mandates` on a register while you hold its lock with `flock` can wait forever, even for a report.

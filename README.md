@@ -1,277 +1,186 @@
 # Mandate Register Journal
 
-`mandates` keeps a register of direct-debit mandates in a crash-safe journal. A mandate lapses after
-36 months without a settled collection, and one that's returned doesn't count.
+`mandates` is a command that keeps a collections department's register of direct-debit mandates. Staff
+use it to register, amend and cancel mandates. A nightly job uses it to record each collection as
+submitted, settled or returned, and to mark the mandates that have lapsed.
 
-## Using it
-Build it with `stet build`, and put tmp/main on your PATH as `mandates`. The register is in the
-folder `data`, or the one that `--data DIR` names. `mandates --help` lists the commands.
+A mandate lapses after 36 months without a settled collection, and a collection that's returned doesn't
+count. Every change is written to a journal before it's acknowledged, so a crash or a power loss takes
+nothing back.
 
-Staff record one change at a time. `--on` says when it happened, and is today if it's left out.
+## An example
+Build the program with `stet build`, and put tmp/main on your PATH as `mandates`. Then run this in an
+empty folder. It makes a register, registers one mandate, and runs the nightly job on a file from the bank.
 
-    mandates init
-    mandates register M1 --debtor 'Ann Lee' --account DE89370400440532013000 \
-      --creditor-ref GYM-1 --signed 2026-01-31
-    mandates amend M1 --account DE02120300000000202051 --on 2026-03-01
-    mandates submit M1 C1 12.50 --on 2026-04-01
-    mandates settle M1 C1 --on 2026-04-03
-    mandates return M1 C1 --on 2026-04-20
-    mandates due --days 1000
-    mandates cancel M1
-    mandates history M1
+```sh
+mandates init
+mandates register M1 --debtor 'Ann Lee' --account DE89370400440532013000 \
+  --creditor-ref GYM-1 --signed 2020-01-31
 
-`import` and `batch` read a CSV file, or standard input for `-`, and record all of it or none,
-unless `batch` is given `--hold` (see Held rows).
+cat > tonight.csv <<END
+mandate,collection,event,amount,date
+M1,C1,submitted,12.50,2021-03-01
+M1,C1,settled,,2021-03-03
+M1,C2,submitted,12.50,2022-03-01
+M1,C2,settled,,2022-03-03
+M1,C2,returned,,2022-03-10
+M9,C1,submitted,30.00,2022-03-01
+END
 
-    mandates import - <<END
-    mandate,debtor,account,creditor_ref,signed
-    M2,"Roy, Zoë",FR1420041010050500013M02606,GYM-2,2026-02-01
-    END
+mandates batch --hold tonight.csv && mandates retry && mandates lapse
+```
 
-    cat > tonight.csv <<END
-    mandate,collection,event,amount,date
-    M2,C1,submitted,30.00,2026-12-01
-    M2,C1,settled,,2026-12-03
-    M2,C1,returned,,2026-12-10
-    END
+It prints this:
 
-**A CSV file that's cut between rows, or inside its last cell, can pass for a whole one.** 12.50 can
-then be recorded as 12, and an amount can't be corrected. So check that a file has arrived in full
-before you run it.
+```text
+the register is ready
+recorded: M1 is active, lapse date 2023-01-31
+H1 held: M9: there's no such mandate
+5 recorded, 0 already recorded, 1 held, 0 dismissed
+H1 held: M9: there's no such mandate
+0 recorded, 1 held
+M1 lapsed on 2024-03-03
+1 marked as lapsed
+```
 
-Have a scheduler run this each night, in this order, so that the day's settlements count:
+The last command line is the nightly run, and a scheduler should run it in that order. `batch --hold`
+records the rows that the rules accept and holds the others, `retry` tries the held rows again, and
+`lapse` marks the mandates whose time has run out. Here C2 was returned, so M1 lapsed 36 months after C1
+settled. The row for M9 waits, because nobody has registered M9.
 
-    mandates batch --hold tonight.csv && mandates retry && mandates lapse
+Read the output of all three, since a settlement that comes too late also ends its mandate, and the
+command that records it says so only once.
 
-Each prints a line for each mandate that it ends, such as `M2 lapsed on 2023-01-31`, so read the output
-of all three. `batch` and `retry` end a mandate whose collection settles on or after its lapse date,
-unless that collection has already been returned. They give the lapse date from just before that
-settlement, in the order in which they take the rows. A second run doesn't list them again, so if the
-first was cut short or lost its output, only `history` shows them.
+## Everyday use
+`mandates --help` lists the commands. The register is in the folder `data`, or in the one that `--data DIR`
+names. Staff record one change at a time with `register`, `amend`, `cancel`, `submit`, `settle` and
+`return`, where `--on` gives the day if it isn't today. `due` lists the mandates that are near their lapse
+date, and `history` prints all that has happened to one. Commands that run at the same time take turns.
 
-After a crash, run the same command or file again. What's already recorded isn't recorded twice.
-An amendment that a later one has replaced is refused, so that it can't bring back old details.
-So is a registration whose details have been amended since.
-The journal's files can be read only by the user who ran `init`.
+`import` registers the mandates in a CSV file with the columns `mandate`, `debtor`, `account`,
+`creditor_ref` and `signed`. It records the whole file or none of it, and so does `batch` without `--hold`.
+Both read standard input if the file's name is `-`.
+
+- After a crash, run the same command or file again. Nothing is recorded twice.
+- Give `--on` when you run an amendment again on a later day. Otherwise it counts as a new amendment, and
+  can bring back old details.
+- Run every command in one time zone, since a zone that's ahead can end a mandate a day early.
+- Check that a file has arrived in full before you run it. One that's cut short can pass for a whole one,
+  so that 12.50 is recorded as 12, and an amount can't be corrected.
 
 | Exit code | Meaning |
 |-|-|
-| 0 | Done, and any change is on disk, as is any row that was held |
-| 1 | Refused by the rules, so nothing was recorded |
-| 2 | A bad command line or file, or no register in that folder |
-| 3 | The journal is damaged or the disk failed. The message says whether the change may be in it |
-| 4 | Done, but the output was lost |
+| 0 | It's done, and any change or held row is on disk. |
+| 1 | The rules refused it, so nothing was recorded. |
+| 2 | The command line or the file is wrong, or the folder has no register. |
+| 3 | The journal is damaged or the disk failed. The message says whether the change may be recorded. |
+| 4 | It's done, but the output was lost. |
 
-Every run replays the whole journal. With 10,000 mandates and ten years of monthly collections, that
-takes about a second and about 700 MB of memory. With every one of those rows held, it's about 1.2 GB,
-and the run that holds them takes 3 seconds and 2 GB.
+Every command reads the whole journal. With 10,000 mandates and ten years of monthly collections, that
+takes about a second and 700 MB of memory. Holding that many rows at once takes about 2 GB.
 
-The code has three layers: src/rules (no input or output), src/journal and src/command. NOTES.md has
-the smaller rules.
+## Held rows
+A held row waits until any command records the same change, or until staff close it, as with
+`mandates dismiss H1 --reason 'not ours'`. `held` lists the waiting rows as CSV, and `held --all` adds the
+closed ones.
 
-## Taking turns
-Reports (`history`, `due` and `held`) run side by side and write nothing. Any other command is a change,
-and has the register to itself. It waits for the reports that are already running, and later ones wait
-for it. These limits remain:
-- Changes that wait together go in no fixed order, and a round of reports can go between two of them. So
-  under a constant stream of changes, no run's wait has a bound.
-- A run that's paused, as by Ctrl-Z, while it has the register or is next in line, keeps the changes
-  waiting, and the reports behind them.
-- A backup, and a run of an earlier version, are kept apart from changes but don't wait in line. So backups
-  or such reports that keep overlapping can still keep a change waiting.
-- Don't run `mandates` on a register while you hold its lock with `flock`. Even a report would then wait
-  forever, behind any change that's waiting for you.
+- A held settlement that's dated before the lapse date may yet keep its mandate alive. So `lapse` leaves
+  that mandate alone, and prints a line such as `M1 waits for H3` each night.
+- A return that's held or dismissed doesn't stop its collection from counting.
+- `held` prints cells as they came, even one that a spreadsheet would take for a formula.
+
+If a collection's id is used twice, the second submission is held. So is each settlement or return with
+that id from that date on, even after you dismiss the submission. If such a row belongs to the old
+collection, record it with `settle` or `return`. If it belongs to the new one, record that collection under
+an unused id, and only then dismiss the held rows.
 
 ## Taking on an old mandate
 Give `import` the optional column `last_collected`, with the day on which the mandate's last collection
-settled. It counts as a settled collection on that day, however long after signing, so this mandate
-lapses on 2029-11-03 and not on 2018-03-01:
+settled. The 36 months then run from that day. If the mandate is already registered, run its row again with
+the date filled in, and with its details as they now stand. The date can't be corrected.
 
-    mandates import - <<END
-    mandate,debtor,account,creditor_ref,signed,last_collected
-    M3,Cy Poe,DE75512108001245126199,GYM-3,2015-03-01,2026-11-03
-    END
+Do this before the next nightly run, because a mandate that's marked as lapsed stays so. Afterwards, check
+that `mandates due --days 0` lists only mandates that should lapse.
 
-If a mandate is already registered, run its row again with the date filled in, and with its details as
-they now stand. A row counts as `recorded` if it registers a mandate or gives it the date. An empty
-cell changes nothing. The date can be from the day of signing to today, and `history` shows it as
-`last collected, as imported`. A mandate gets one such date, which can't be corrected.
-
-**Give the date before the next nightly run.** A mandate that's already marked as lapsed, or is
-cancelled, is given the date and counted as `recorded`, but stays ended and takes no collection. So after
-an import, check that `mandates due --days 0` lists only mandates that should lapse. Then `mandates retry`
-records any collections that were held for lack of the date.
-
-A file without `last_collected` is refused, with exit code 2, if it has a column that `import` doesn't
-know, since that may be a misspelling. A file that has `last_collected` may have any other columns.
-
-**The date doesn't count if that collection was returned.** That's so once the mandate has a returned
-collection that settled on that very day, in whichever order the import, the settlement and the return
-are recorded. Only the day is compared. So the date still counts if the settlement is a day off, or
-isn't recorded at all, and it stops counting for the return of another collection of the same day.
-
-**Record an earlier good collection first,** with `submit` and `settle`, before the last of those three
-is recorded. Otherwise the lapse date can go back to 36 months after signing. A collection that's dated
-from then on is refused, and the mandate may lapse that night.
-
-An earlier version counted the date even then. Its register keeps every change and each mandate's status,
-even a collection that the wrong date let in, and takes the corrected lapse date, which `history` shows
-on every line. So record those earlier collections before you upgrade, and check `mandates due --days 0`
-before the next nightly run.
-
-## Held rows
-With `--hold`, `batch` records the rows that the rules accept, holds those that they refuse, and exits
-with 0. A crash keeps all of the run or none, and a malformed file holds nothing. Each held row has a
-number, which it keeps if the same row is refused again:
-
-    H1 held: M9: there's no such mandate
-    5 recorded, 0 already recorded, 1 held, 0 dismissed
-
-A row waits until it's dismissed, or until any command records the same change. It's in `history` only
-once it's recorded.
-
-    mandates held        # the waiting rows as CSV, each with the reason for which it was first held
-    mandates held --all  # every row that was ever held, and when and how it was closed
-    mandates retry       # records the waiting rows that now pass
-    mandates dismiss H1 H2 --reason 'the bank sent them twice'
-
-`retry` tries each row once: by date, a day's submissions first, and then by number. `dismiss` closes all
-of its rows or none. `batch --hold` passes over a dismissed row from then on, but staff can still
-record that change without `--hold`.
-
-**A held settlement may be what keeps a mandate alive.** While one that's dated before the lapse date is
-waiting, nothing marks the mandate as lapsed. `lapse` prints `M1 waits for H3` each night until that row
-is recorded or dismissed, and a settlement that would end the mandate is refused. The lapse date doesn't
-move, so the mandate takes no collection that's dated from then on.
-
-**A collection id that's used twice needs staff.** The second submission is held. So is any settlement or
-return with that id that's dated on or after it, since it could belong to either collection:
-
-    H1 held: M1: that collection was already submitted, with another date or amount
-    H2 held: M1: another submission has that id
-
-Dismissing the submission doesn't release those rows. Find out which collection each belongs to.
-- If it's the new one, record that collection under an unused id, with `submit` and then `settle` or
-  `return`. Only then dismiss the held rows, since a waiting settlement may be holding off the lapse.
-- If it's the old one, record the row with `settle`, `return`, or `batch` without `--hold`. Those don't
-  make this check.
-
-A row that's taken before the second submission isn't caught, and goes on the old collection for good.
-That's one in an earlier file, or one of the same day that's higher up in the same file.
+The date stops counting once the register has a returned collection that settled on that very day. So record
+an earlier good collection first, with `submit` and `settle`. Otherwise the lapse date can go back to 36
+months after signing, the earlier collection is refused, and the mandate may lapse that night.
 
 ## Backups and damage
-The changes are in journal.0 and journal.1, and journal.count says how many records they have to
-hold. If any one file is cut short, emptied or missing, the register either opens with every
-acknowledged change, or every command exits with 3, says that the journal is incomplete or damaged,
-and leaves the files alone. A crash or a power loss never causes that. A register from an earlier
-version is protected from its next recorded change on, and that version can't open it any more.
-Nor can any other earlier version, once this one has recorded, held or dismissed anything.
-
-**A complete older copy of the whole folder can't be told from a current one.** After you restore a
-backup, record what has happened since before `lapse` runs, or it may end mandates that are live.
-
-To take a safe copy, hold the folder's lock so that no command writes meanwhile, and copy all of it
-to a new folder. Give the copy its real name only once it's complete and opens:
+This command takes a safe copy, in a new folder such as `backup-2027-01-07-230000-x7Kq2b`. It needs `flock`
+and GNU coreutils.
 
     copy=$(mktemp -d backup.partial.XXXXXX) &&
       flock --shared data/ cp -RLp data/. "$copy" && sync "$copy"/* "$copy" &&
       mandates --data "$copy" due > /dev/null &&
       mv -T "$copy" "backup-$(date +%F-%H%M%S)-${copy##*.}" && sync .
 
-Each run makes a folder of its own, such as `backup-2027-01-07-230000-x7Kq2b`, even if `data` is a link.
-It has every change that was acknowledged before the run began, or else the command fails. A run that
-fails or is interrupted may leave a `backup.partial.*` folder. That's no backup, and is in no later
-run's way, so delete it when none is running. The command needs `flock` and GNU coreutils.
+If it fails, it may leave a `backup.partial.*` folder. That isn't a backup, so delete it when none is running.
 
-Restore the whole folder too, and never mix the files of two copies. A copy that has no journal.count
-is refused, unless its log was also cut before the first change that this version recorded. If only
-the count is lost, and you're sure that the log is whole, `echo 0 > data/journal.count` accepts the
-log as it stands.
+Stop all commands before you restore a backup. Restore the whole folder, and never mix the files of two
+copies. An older copy can't be told from a current one, so record what has happened since before `lapse`
+runs, or it may end mandates that are live.
+
+The changes are in journal.0 and journal.1, and journal.count says how many records those have to hold. If
+damage to one of the files has lost a change, every command exits with 3 and leaves the files alone. If only
+the count is lost, and you're sure that the rest is whole, `echo 0 > data/journal.count` accepts it.
+
+## Earlier versions
+A register that an earlier version wrote still opens, and keeps every change and each mandate's status. That
+includes amendments that were recorded twice or out of order. There's no going back, since earlier versions
+refuse a register once this one has recorded, held or dismissed anything in it.
+
+- An earlier version counted a `last_collected` even if it was returned. Such a mandate now takes the
+  corrected lapse date, which `history` shows on every line. So record its earlier good collections before
+  you upgrade, and check `mandates due --days 0` before the next nightly run.
+- A collection that the wrong date let in counts like any other. If it has yet to settle, and does so on or
+  after the corrected lapse date, the mandate lapses.
+- A register with no journal.count gets one from the first command that could change it. It's fully
+  protected against lost changes from its next recorded change on.
+- An earlier version's reports don't wait in line, so they can keep a change waiting.
 
 ## What's proved
-The proofs start once a command or a file has been read, and take today's date as given. They stop at
-the library that writes the log, so recovery from a crash is tested and not proved.
+The proofs start once a command line or a file has been read, and take today's date as given. They cover new
+changes, and stop at the library that writes the log. `stet prove --list-claims` lists every claim.
 
-These hold for the register, whatever new changes it's given. Amendments that an earlier version
-recorded twice or out of order are still read as they were written. So is what it accepted because of a
-returned `last_collected`.
-- A mandate's lapse date is 36 calendar months after its latest settled collection that hasn't been
-  returned, or after signing if there's none, with the day clamped to the end of the month. An
-  imported last collection counts as one that settled, unless a returned collection settled that day.
-- Nothing but a settlement or an imported last collection makes that date later. A return that's
-  accepted is kept for good, and the return of a collection that never settled doesn't move the date
-  at all.
-- A mandate has a `last_collected` only if it was given one. That date is never before signing and is
-  never replaced, and it neither ends a mandate nor brings one back.
-- A collection's settlement and return are accepted in either order. A settlement that's recorded after
-  the return never changes the status, and never makes the lapse date later. It can make it earlier only
-  if it's on the day of the imported last collection.
-- A lapsed or cancelled mandate stays so, and gains no submitted collection. Nor does a mandate gain
-  one that's dated on or after its lapse date, even if it hasn't been marked yet.
-- No mandate is marked as lapsed before its lapse date, and no change is dated in the future. Only a
-  cancellation cancels a mandate.
-- A registration keeps the details given. An amendment sets those that it names and no others, and
-  no other change touches them. It never changes a detail that was given with a later date.
-- A collection's amount and dates are never overwritten. A submission, a settlement or a return
-  touches only the collection that it names, and no change touches another mandate.
-- A change is accepted exactly when the rules allow it, so a valid one is never refused. The
-  conditions are written out in src/rules/effects.stet.
-- A change that's refused or repeated changes nothing. Once a change has been accepted, the same one
-  with the same date is a repeat or is refused, whatever has happened in between.
-- The search behind `due` and `lapse` finds exactly the active mandates that lapse by a given day.
-- No mandate is marked as lapsed while a settlement dated before its lapse date is waiting. If several
-  are, the one with the lowest number is found.
-- Holding or dismissing a row changes no mandate. A held row is never removed, and keeps its number and
-  its first reason. Once it's recorded or dismissed it stays so, and a dismissal keeps its first note.
-- A row isn't left waiting once its change is in the register, and isn't called recorded before then.
-  No other change closes it.
+- A mandate's lapse date is 36 calendar months after its latest settled collection that hasn't been returned,
+  or after signing if there's none, with the day clamped to the end of the month. A `last_collected` counts
+  as a settled collection, unless a returned one settled that day. A return never makes that date later.
+- A lapsed or cancelled mandate stays so, and gains no collection. No mandate gains one that's dated on or
+  after its lapse date.
+- No mandate is marked as lapsed before its lapse date, or while a settlement dated before that is waiting.
+  `lapse` marks all the others that are active, and touches nothing else.
+- `batch` and `retry` list exactly the mandates that they ended, and `import` ends none. The order and the
+  dates that are printed are only tested.
+- A change is accepted exactly when the conditions in src/rules/effects.stet allow it. One that's refused or
+  repeated changes nothing, and no change touches another mandate.
+- A collection's amount and dates, and a `last_collected`, are never overwritten. An amendment sets only the
+  details that it names, and never one that was given with a later date.
+- A change or a file succeeds only once the log has accepted a record with all that was new in it, and the
+  count has been saved. For `import`, that covers each row's id and dates. Storing and comparing its name,
+  account and reference is only tested.
+- With `--hold`, every row ends up recorded, waiting or dismissed. A held row changes no mandate, is never
+  removed, and keeps its number and its first reason.
+- `batch --hold` and `retry` record a row exactly when it's new, the rules accept it, it isn't dismissed, and
+  it can't belong to a held submission with a reused id. Telling a dismissed row from a waiting one is only
+  tested.
+- Replaying a command's record gives exactly the register that the command ended with. The replay rejects a
+  record that can't be read or that breaks the rules, though it's only tested that the command then stops.
+- A log with fewer records than its count isn't opened for writing. Counting them is only tested.
 
-These hold for the journal. A command *commits* by writing all that it did to the log as one record.
-- Unless it's empty, a commit succeeds only after the log has accepted that record and journal.count has
-  then been saved. Nothing else adds to the log.
-- Replaying the record, on the register that the command began with, gives exactly the register that
-  the command ended with.
-- The replay rejects a record that can't be read or that breaks the rules. That the command then stops
-  is only tested.
-- A log with fewer records than its count, or whose count is damaged, fails its check and isn't opened
-  for writing. Counting the records, and reading and writing journal.count, are only tested.
-
-These hold for the commands:
-- A command that records, retries, dismisses or marks anything succeeds only after a commit.
-- A change to one mandate is in the register after its commit, and so is every row that was read from a
-  file. With `--hold`, every row is recorded, waiting or dismissed.
-- For `import`, that covers each row's id, signing date and `last_collected`. It isn't proved that the
-  row's name, account and reference are stored, or compared with those already registered.
-- An import's row is new exactly when the register lacked its mandate or its `last_collected`. It gives
-  that date to no other mandate, and an empty cell gives none.
-- `batch --hold` and `retry` record a row exactly when it's new, it isn't dismissed, the rules accept it,
-  and it can't belong to a held submission with a reused id. Any other row changes no mandate. Telling a
-  dismissed row from a waiting one is only tested.
-- Once a reused id's submission is held, neither of them gives the old collection a settlement or a
-  return that's dated on or after that submission.
-- `dismiss` commits nothing if one of its rows is refused.
-- `lapse` marks every active mandate whose lapse date has come and that isn't waiting for a settlement,
-  and touches no other.
-- The list of ended mandates that `batch` or `retry` makes has exactly those that became lapsed in that
-  run. The order and the dates that are printed are only tested.
-
-## What's checked at run time
-- Ids, names, amounts and dates are checked whenever they're read from a command line, a file or the
-  journal.
-- Each run puts the journal's changes through the rules again, and stops with exit code 3 if one fails.
+Ids, names, amounts and dates are checked whenever they're read, from the command line, a file or the journal.
 
 ## What's only tested
-- Recovery: after a kill, a power loss or a failing disk, the register is a prefix of the changes, with
-  every acknowledged one. That's tested by simulating a fault at each file operation, and by real kills.
-- That a file that's cut at any byte, emptied or missing gives the whole register or a refusal that
-  changes no file, and that a crash never causes that refusal.
-- The backup command, just as it's printed above, with an error, a failed write or a kill at each step.
-- That a power loss takes back nothing that `history` or `due` has shown, even just after a crash.
-- That a run begins from all of the journal's records, and that an earlier version's journal replays.
-- Runs that overlap and how long a change waits, reporting a damaged journal, and whether a disk
-  failure's message is right about what may have been recorded.
-- That the history has every change that was acknowledged, once and in order.
-- Which reason a refusal gives.
-- That `batch` takes a file's rows in order of date, so that a settlement in time counts before a late one.
-- That `retry` takes each waiting row once and in order, and that `dismiss` closes just the rows named.
-- Reading the command line, the CSV files and today's date, and all that's printed, including the counts.
+- Recovery is tested with a simulated kill, power loss or disk failure at each file operation, and with real
+  kills. The register keeps every change that was acknowledged or that a report has shown.
+- Damage is tested by cutting each file at every byte, and by removing it.
+- The example and the backup command are run just as they're printed above, the backup with a fault at each step.
+- Tests alone cover commands that overlap, the registers of earlier versions, and the completeness of `history`.
+- They also cover the order in which rows are taken, which rows `dismiss` closes, and which reason a refusal gives.
+- Reading the command line, the CSV files and today's date is only tested, and so is all that's printed.
+
+## Working on it
+src/rules has the rules, and does no input or output. Start there with `Register.apply`. src/journal keeps the
+changes on disk, and src/command has the commands. src/scenes tests the whole program, with a file for each
+subject, and the scripts in test/ try the built one. NOTES.md has the smaller rules. Before a change lands,
+`stet prove --thorough` and `stet test --thorough --scripts` have to pass.

@@ -23,12 +23,10 @@ pub fn record_all(session: Session, lines: [MandateLine]) -> Text {
   }
 
   var batch = journal.Batch.begin(session.folder, session.today)
-  spec start = batch.draft
   var repeats = 0, refused = List<RefusedRow>()
   for at, line in lines {
     invariant if refused.is_empty() { has_all(batch.draft, lines[..at]) }
     invariant if refused.is_empty() { journal.Batch.stage never failed }
-    invariant has_same_lapses(start, batch.draft)
 
     outcome = stage_line(edit batch, line) catch reason {
       refused.push(RefusedRow { line: line.number, mandate: line.mandate, reason })

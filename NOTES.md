@@ -39,7 +39,8 @@ None.
 
 ### Collections and lapses
 - A collection is submitted first, and its settlement and return can't be dated before that. Each comes
-  once, for the full amount, and in either order, even after the mandate has ended.
+  once, for the full amount, and in either order, even after the mandate has ended. A settlement
+  that's reported after the mandate was marked doesn't save it, even if it's dated in time.
 - The lapse date itself is too late to submit or settle a collection that keeps the mandate alive. A
   collection may be recorded after the fact, and is judged by its own date, unless the mandate has been
   marked as lapsed or cancelled by then.

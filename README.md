@@ -149,15 +149,15 @@ changes, and stop at the library that writes the log. `stet prove --list-claims`
 - A lapsed or cancelled mandate stays so, and gains no collection. No mandate gains one that's dated on or
   after its lapse date.
 - No mandate is marked as lapsed before its lapse date, or while a settlement dated before that is waiting.
-  `lapse` marks all the others that are active, and touches nothing else.
+  `lapse` marks every other active mandate whose date has come, and touches nothing else.
 - `batch` and `retry` list exactly the mandates that they ended, and `import` ends none. The order and the
   dates that are printed are only tested.
 - A change is accepted exactly when the conditions in src/rules/effects.stet allow it. One that's refused or
   repeated changes nothing, and no change touches another mandate.
 - A collection's amount and dates, and a `last_collected`, are never overwritten. An amendment sets only the
   details that it names, and never one that was given with a later date.
-- A change or a file succeeds only once the log has accepted a record with all that was new in it, and the
-  count has been saved. For `import`, that covers each row's id and dates. Storing and comparing its name,
+- A new change, or a file that has any, succeeds only once the log has accepted a record with all of them and
+  the count has been saved. For `import`, that covers each row's id and dates. Storing and comparing its name,
   account and reference is only tested.
 - With `--hold`, every row ends up recorded, waiting or dismissed. A held row changes no mandate, is never
   removed, and keeps its number and its first reason.
